@@ -1,0 +1,146 @@
+// All that stands in the river, and what becomes of each new half bridge.
+import ./grid { Bank }
+import ./joint { Half, Joint, Misfit, joint_for, measure }
+
+// Halves from one bank keep this many decimeters between their center lines.
+pub const clearance = 30
+
+// Halves whose tips are within this many decimeters face each other, and either join or miss.
+pub const facing_distance = 60
+
+pub data Bridge { west: Half, east: Half, joint: Joint }
+
+pub fn Bridge.misfit(self) -> Misfit { measure(@west, @east) }
+pub fn Bridge.has(self, half: Half) -> Bool { @west == half or @east == half }
+
+pub fn Bridge.half_on(self, bank: Bank) -> Half {
+  if bank == :west { @west } else { @east }
+}
+
+// What happens to a new half. If it misses another, they both become fishing piers.
+pub type Outcome = blocked | waits | joins(Bridge) | misses(Half)
+
+pub type River {
+  pub readonly halves: List<Half> = [],
+  pub readonly bridges: List<Bridge> = [],
+  pub readonly piers: List<Half> = [],
+}
+  // No two halves cross, whether they're joined, waiting or piers.
+  claim every later in 0..@halves.size {
+    every earlier in 0..later { keep_clear(@halves[earlier], @halves[later]) }
+  }
+  // Of any two bridges, one is upstream of the other from bank to bank.
+  claim every later in 0..@bridges.size {
+    every earlier in 0..later {
+      passes(@bridges[later].west, @bridges[later].east, @bridges[earlier])
+    }
+  }
+  claim every bridge in @bridges {
+    bridge.west.bank() == :west
+      and bridge.east.bank() == :east
+      and @halves.has(bridge.west)
+      and @halves.has(bridge.east)
+  }
+  claim every bridge in @bridges { joint_for(bridge.misfit()) == bridge.joint }
+  claim every pier in @piers { @halves.has(pier) }
+  claim every pier in @piers {
+    every bridge in @bridges { not bridge.has(pier) }
+  }
+
+pub fn River.new() -> River { River {} }
+
+fn is_upstream(a: Half, b: Half) -> Bool {
+  a.root + clearance <= b.root and a.tip + clearance <= b.tip
+}
+
+fn keep_clear(a: Half, b: Half) -> Bool {
+  a.bank() != b.bank() or is_upstream(a, b) or is_upstream(b, a)
+}
+
+// Whether a bridge of these two halves would stay on one side of the other bridge.
+fn passes(west: Half, east: Half, other: Bridge) -> Bool {
+  (is_upstream(west, other.west) and is_upstream(east, other.east))
+    or (is_upstream(other.west, west) and is_upstream(other.east, east))
+}
+
+fn west_first(a: Half, b: Half) -> (Half, Half) {
+  if a.bank() == :west { (a, b) } else { (b, a) }
+}
+
+pub fn River.is_waiting(self, half: Half) -> Bool {
+  not @piers.has(half) and not @bridges.any(bridge => bridge.has(half))
+}
+
+pub fn River.waiting(self) -> List<Half> { @halves.filter(half => @is_waiting(half)) }
+
+// Two halves face each other if their tips are near, with no bridge between them.
+fn River.are_facing(self, a: Half, b: Half) -> Bool {
+  (west, east) = west_first(a, b)
+  a.bank() != b.bank()
+    and measure(a, b).gap <= facing_distance
+    and @bridges.all(bridge => passes(west, east, bridge))
+}
+
+// Says what `add` would do. A half joins the nearest one that it can, and only misses if it can
+// join none of those that it faces.
+pub fn River.preview(self, half: Half) -> Outcome {
+  if not @halves.all(other => keep_clear(other, half)) { return :blocked }
+  facing = @waiting().filter(other => @are_facing(half, other))
+  partner = facing.min_by(other => rank(measure(half, other))) else return :waits
+  (west, east) = west_first(half, partner)
+  joint = joint_for(measure(west, east)) else return :misses(partner)
+  :joins(Bridge { west, east, joint })
+}
+
+fn rank(misfit: Misfit) -> (Bool, Int) { (joint_for(misfit) is none, misfit.gap) }
+
+pub fn River.add(edit self, half: Half) {
+  claim follows(old self, half, self)
+
+  outcome = @preview(half)
+  if outcome is :blocked { return }
+  @halves.push(half)
+  if outcome is :joins(bridge) { @bridges.push(bridge) }
+  if outcome is :misses(other) { @piers.extend([other, half]) }
+}
+
+// The river changed in just the way that its preview of this half said.
+pub spec fn follows(before: River, half: Half, after: River) -> Bool {
+  is_added = after.halves == before.halves + [half]
+  match before.preview(half) {
+    :blocked => after == before
+    :waits => is_added and after.bridges == before.bridges and after.piers == before.piers
+    :joins(bridge) =>
+      is_added and after.bridges == before.bridges + [bridge] and after.piers == before.piers
+    :misses(other) =>
+      is_added and after.bridges == before.bridges and after.piers == before.piers + [other, half]
+  }
+}
+
+// When the game ends, every half that's still waiting goes to the anglers.
+pub fn River.stop_waiting(edit self) {
+  claim @halves == old @halves and @bridges == old @bridges
+  claim @piers == old @piers + old @waiting()
+
+  @piers.append(@waiting())
+}
+
+pub proof fn no_half_has_two_partners(river: River, half: Half, i: Int, j: Int) {
+  require 0 <= i < j < river.bridges.size
+  claim not (river.bridges[i].has(half) and river.bridges[j].has(half))
+}
+
+// A bridge is three straight legs. This is how far downstream it is at some percent of the way
+// along one of them, in hundredths of a decimeter.
+spec fn position(bridge: Bridge, leg: Int, percent: Int) -> Int {
+  stops = [bridge.west.root, bridge.west.tip, bridge.east.tip, bridge.east.root]
+  stops[leg] * (100 - percent) + stops[leg + 1] * percent
+}
+
+// Someone who sets out upstream of a neighbor on another bridge stays upstream all the way over.
+pub proof fn bridges_never_cross(river: River, i: Int, j: Int, leg: Int, percent: Int) {
+  require 0 <= i < river.bridges.size and 0 <= j < river.bridges.size and i != j
+  require 0 <= leg < 3 and 0 <= percent <= 100
+  require river.bridges[i].west.root <= river.bridges[j].west.root
+  claim position(river.bridges[i], leg, percent) < position(river.bridges[j], leg, percent)
+}
