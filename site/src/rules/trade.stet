@@ -1,0 +1,64 @@
+// Houses: what they score, and how trade mixes their styles.
+import ./grid { Plot }
+import ./joint { Joint }
+import ./river { Bridge }
+import ./routes { Route }
+
+pub const points_per_joint = 2
+pub const goods_per_feature = 24
+pub const feature_count = 3
+pub const most_goods = goods_per_feature * feature_count
+
+pub type Goods = Int where 0 <= it <= most_goods
+
+// `goods` counts what the house has bought from the far bank.
+pub data House { plot: Plot, goods: Goods = 0 }
+
+// How many features of the far bank's style the house has taken on.
+pub fn House.borrowed(self) -> Int { @goods / goods_per_feature }
+
+// How a house is doing: its shortest route across, and the kinds of joint that it can walk to.
+pub data Standing { house: House, route: Route?, joints: List<Joint> }
+
+pub fn Standing.points(self) -> Int {
+  if @route is none { 0 } else { points_per_joint * @joints.size + @house.borrowed() }
+}
+
+// The shorter the walk to a bridge, the brisker the trade.
+pub fn Standing.goods_per_move(self) -> Int {
+  route = @route else return 0
+  max(1, 5 - route.steps.size)
+}
+
+pub fn standings(houses: [House], streets: [Plot], bridges: [Bridge]) -> List<Standing> {
+  claim result.size == houses.size and every i in 0..houses.size { result[i].house == houses[i] }
+  claim every standing in result {
+    if standing.points() > 0 or standing.goods_per_move() > 0 {
+      standing.route is some(route)
+        and routes.is_continuous(route, streets, bridges)
+        and route.end().touches(standing.house.plot)
+    }
+  }
+
+  found = routes.find_all(streets, bridges)
+  houses.map(house => Standing {
+    house,
+    route: found.first_where(route => route.end().touches(house.plot)),
+    joints: routes.joints_in_reach(house.plot, streets, bridges),
+  })
+}
+
+// The houses after one move's trade. None of them ever gives back what it has borrowed.
+pub fn after_trading(houses: [House], streets: [Plot], bridges: [Bridge]) -> List<House> {
+  claim result.size == houses.size
+  claim every i in 0..houses.size {
+    result[i].plot == houses[i].plot and 0 <= result[i].borrowed() - houses[i].borrowed() <= 1
+  }
+
+  claim if bridges.is_empty() { result == houses }
+
+  standings(houses, streets, bridges).map(standing => House {
+    plot: standing.house.plot,
+    goods: min(standing.house.goods + standing.goods_per_move(), most_goods),
+  })
+}
