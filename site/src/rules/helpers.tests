@@ -1,5 +1,9 @@
+import random
+import ./game { Company, Game }
 import ./grid { Bank, Plot }
 import ./joint { Decimeters, Half, Joint }
+import ./land { RiverNumber }
+import ./moves { Move }
 import ./river { Bridge }
 
 pub fn at(name: Str) -> Plot { grid.plot_named(name) else panic("there's no such plot") }
@@ -18,4 +22,37 @@ pub fn bridge(west: Str, east: Str, joint: Joint) -> Bridge {
     east: Half { ..half(:east, 0, 0), quay: at(east) },
     joint,
   }
+}
+
+// On river 1, each of these runs a street from a well on each bank to the water.
+pub const to_a_kink = "sC5 sD5 bE50 sH5 sG4 bF513"
+pub const to_a_stair = "sC2 sD2 bE20 sH3 sG3 bF3-23"
+pub const to_a_pavilion = "sC8 sD8 bE8-12 sG7 bF813"
+
+pub fn move(word: Str) -> Move { moves.parse(word) else panic("that isn't a move") }
+
+pub fn game_after(words: Str, company: Company = :alone) -> Game {
+  var played = Game(1, company)
+  for word in words.words() { played.play(move(word)) }
+  played
+}
+
+// Every move that's allowed on a plot.
+pub fn moves_on(played: Game, plot: Plot) -> List<Move> {
+  var choices: List<Move> = [Move { plot, work: :house }, Move { plot, work: :street }]
+  choices += played.aims(plot).map(aim => Move { plot, work: :half_bridge(aim.heading) })
+  choices.filter(choice => played.refusal(choice) is none)
+}
+
+// A whole game by a player who mostly heads for the water, so that the river gets crowded.
+pub fn random_game(number: RiverNumber, company: Company, seed: u16) -> Game {
+  var played = Game(number, company), rng = random.new(seed)
+  while not played.is_over() {
+    choices = grid.all_plots.flat_map(plot => moves_on(played, plot))
+    weights =
+      choices.map(it => if it.work == :house { 1.0 } else { F64(3.pow(4 - it.plot.column)) })
+    played.play(choices[rng.weighted(weights) else panic("there's no move to make")])
+  }
+
+  played
 }

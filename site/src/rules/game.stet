@@ -1,0 +1,150 @@
+// A game: the moves that are allowed, and what each one does.
+import ./grid { Bank, Plot }
+import ./joint { Half, Heading }
+import ./land { Land, RiverNumber }
+import ./moves { Move }
+import ./river { Bridge, River }
+import ./survey
+import ./trade { House, Standing }
+
+pub const moves_per_bank = 24
+pub const moves_per_turn = 3
+
+// Alone, one builds on either bank at any time. Friends have a bank each, and take turns.
+pub type Company = alone | friend
+
+pub type Refusal =
+  | game_over
+  | no_moves_left
+  | out_of_turn
+  | taken
+  | no_street
+  | no_approach
+  | bad_aim
+
+pub type Game {
+  pub readonly land: Land,
+  pub readonly company: Company,
+  pub readonly streets: List<Plot>,
+  pub readonly houses: List<House>,
+  pub readonly river: River = River(),
+  pub readonly moves: List<Move> = [],
+}
+  // Any street that reaches the water starts half a bridge, and every half bridge has its street.
+  claim every street in @streets {
+    if street.is_quay() {
+      any half in @river.halves { half.quay == street }
+    }
+  }
+  claim every half in @river.halves { @streets.has(half.quay) }
+
+pub fn Game.new(number: RiverNumber, company: Company) -> Game {
+  ground = Land(number)
+  houses = ground.first_houses.map(plot => House { plot })
+  Game { land: ground, company, streets: ground.wells, houses }
+}
+
+pub fn Game.moves_left(self, bank: Bank) -> Int {
+  moves_per_bank - @moves.count(move => move.plot.bank == bank)
+}
+
+pub fn Game.is_over(self) -> Bool { @moves.size >= 2 * moves_per_bank }
+
+// The bank whose turn it is, if the players are taking turns.
+pub fn Game.turn(self) -> Bank? {
+  if @company == :alone or @is_over() { return none }
+  if @moves.size / moves_per_turn % 2 == 0 { :west } else { :east }
+}
+
+pub fn Game.moves_left_in_turn(self) -> Int { moves_per_turn - @moves.size % moves_per_turn }
+
+pub fn Game.is_free(self, plot: Plot) -> Bool {
+  not (@streets.has(plot) or @land.groves.has(plot) or @houses.any(house => house.plot == plot))
+}
+
+// Why a house can't go on this plot, if it can't.
+pub fn Game.house_refusal(self, plot: Plot) -> Refusal? {
+  if @is_over() { return :game_over }
+  if not @is_free(plot) { return :taken }
+  if @moves_left(plot.bank) <= 0 { return :no_moves_left }
+  if @turn() == plot.bank.opposite() { return :out_of_turn }
+  none
+}
+
+// A street needs all that a house does, and another street to grow from.
+pub fn Game.street_refusal(self, plot: Plot) -> Refusal? {
+  if @house_refusal(plot) is some(refusal) { return refusal }
+  if not @streets.any(street => street.touches(plot)) { return :no_street }
+  if not plot.is_quay() { return none }
+  if not survey.approaches(plot).any(from => @streets.has(from)) { return :no_approach }
+  if @aims(plot).is_empty() { :bad_aim } else { none }
+}
+
+// The half bridges that could start from this quay now, from upstream to downstream.
+pub fn Game.aims(self, quay: Plot) -> List<Half> {
+  arriving = survey.approaches(quay).filter(from => @streets.has(from))
+  halves = arriving.flat_map(from => survey.fan(@land, from, quay))
+  halves.filter(half => @river.preview(half) != :blocked).sorted_by(half => half.tip)
+}
+
+pub fn Game.refusal(self, move: Move) -> Refusal? {
+  if move.work == :house { return @house_refusal(move.plot) }
+  if @street_refusal(move.plot) is some(refusal) { return refusal }
+  is_aimed_well = if move.work == :street {
+    not move.plot.is_quay()
+  } else {
+    @half_of(move) is not none
+  }
+
+  if is_aimed_well { none } else { :bad_aim }
+}
+
+// The half bridge that a move would start.
+pub fn Game.half_of(self, move: Move) -> Half? {
+  claim if result is some(half) { half.quay == move.plot and @river.preview(half) != :blocked }
+
+  @aims(move.plot).first_where(half => move.work == :half_bridge(half.heading))
+}
+
+pub fn Game.play(edit self, move: Move) {
+  claim fails == (old @refusal(move) is not none)
+  claim if fails { identical(self, old self) } else { @moves == old @moves + [move] }
+
+  // A bridge gets just the partner and the joint that were previewed, and no move alters another.
+  claim if succeeds {
+    @river.bridges == old @river.bridges + previewed_bridges(old self, move)
+  }
+
+  if @refusal(move) is some(refusal) { fail refusal }
+  @build(move)
+  @moves.push(move)
+  @houses = trade.after_trading(@houses, @streets, @river.bridges)
+  if @is_over() { @river.stop_waiting() }
+}
+
+spec fn previewed_bridges(game: Game, move: Move) -> [Bridge] {
+  half = game.half_of(move) else return []
+  if game.river.preview(half) is :joins(bridge) { [bridge] } else { [] }
+}
+
+fn Game.build(edit self, move: Move) {
+  proved require @refusal(move) is none
+
+  if @half_of(move) is some(half) { @river.add(half) }
+  if move.work == :house {
+    @houses.push(House { plot: move.plot })
+  } else {
+    @streets.push(move.plot)
+  }
+}
+
+// The game as it would be after a move, or none if that's refused.
+pub fn Game.after(self, move: Move) -> Game? {
+  var next = self
+  next.play(move) catch _ { return none }
+  next
+}
+
+pub fn Game.standings(self) -> List<Standing> { trade.standings(@houses, @streets, @river.bridges) }
+
+pub fn Game.score(self) -> Int { @standings().sum(standing => standing.points()) }

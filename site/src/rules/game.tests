@@ -1,0 +1,78 @@
+import ./geometry { Point }
+import ./helpers { at, game_after, move, random_game, to_a_kink, to_a_pavilion, to_a_stair }
+import ./joint { Joint }
+
+test "nothing scores until the first bridge is finished" {
+  expect game_after("sC5 sD5 bE50 sH5 sG4 hD4").score() == 0
+
+  // The houses behind the two middle wells now have a route, and the other four don't.
+  expect game_after(to_a_kink).score() == 4
+}
+
+test "the three joints can all be built on the first river" {
+  played = game_after("{to_a_kink} {to_a_stair} {to_a_pavilion}")
+  expect played.river.bridges.map(bridge => bridge.joint) == [Joint.kink, :stair, :pavilion]
+
+  // G3 touches G4, so four houses reach both the kink and the stair.
+  expect played.score() == 4 * 4 + 2 * 2
+}
+
+test "a move is refused for the right reason" {
+  played = game_after("sC5 sD5 bE50 hD4 sH5 sG4")
+  expect played.refusal(move(each("hC5", "sD4", "hC6", "sB5"))) == Refusal.taken
+  expect played.refusal(move("sD1")) == Refusal.no_street
+  expect played.refusal(move("bE60")) == Refusal.no_approach
+  expect played.refusal(move(each("sF5", "bF5-35", "bF514", "bG525"))) == Refusal.bad_aim
+}
+
+test "a second street into a quay gives it more aims, and a neighbor's half takes some away" {
+  expect game_after("sH5 sG4").aims(at("F5")).map(half => half.heading) == [13, 25, 37]
+  expect game_after("sH5 sG4 sG5").aims(at("F5")).size == 6
+  expect game_after("sH5 sG4 sG5 sG3 bF425").aims(at("F5")).map(half => half.heading)
+    == [13, 25, 37]
+}
+
+test "friends take three moves each, and the squares go first" {
+  expect game_after("", company: :friend).refusal(move("sH5")) == Refusal.out_of_turn
+  expect game_after("sC5 sD5", company: :friend).turn() == Bank.west
+  expect game_after("sC5 sD5 bE50", company: :friend).refusal(move("hA1")) == Refusal.out_of_turn
+  expect game_after(to_a_kink, company: :friend).turn() == Bank.west
+}
+
+test "a bank can't spend the other's moves" {
+  var played = game_after("")
+  free = grid.plots_of(:west).filter(plot => played.is_free(plot))
+  for plot in free[..24] { played.play(Move { plot, work: :house }) }
+  expect played.refusal(Move { plot: free[24], work: :house }) == Refusal.no_moves_left
+  expect played.moves_left(:east) == 24 and not played.is_over()
+}
+
+fn side_of(line: (Point, Point), point: Point) -> F64 {
+  (along, out) = (line.1 - line.0, point - line.0)
+  along.x * out.y - along.y * out.x
+}
+
+fn do_cross(a: (Point, Point), b: (Point, Point)) -> Bool {
+  side_of(a, b.0) * side_of(a, b.1) < 0.0 and side_of(b, a.0) * side_of(b, a.1) < 0.0
+}
+
+fn tip_of(half: Half) -> Point { Point { x: geometry.tip_x(half.bank()), y: F64(half.tip) } }
+
+test "any game can be finished, and no two lines cross on its map" (
+  number: RiverNumber,
+  company: Company,
+  seed: u16,
+) {
+  set_time_limit(120s)
+  played = random_game(number, company, seed)
+  expect played.moves_left(:west) == 0 and played.moves_left(:east) == 0
+  expect played.river.waiting().is_empty()
+
+  used = played.streets + played.houses.map(house => house.plot) + played.land.groves
+  expect Set.of(used).size == used.size
+  expect played.standings().all(standing => (standing.points() > 0) == (standing.route is not none))
+
+  decks = played.river.halves.map(half => (geometry.center(half.quay), tip_of(half)))
+  lines = decks + played.river.bridges.map(bridge => (tip_of(bridge.west), tip_of(bridge.east)))
+  expect not lines.any(a => lines.any(b => do_cross(a, b)))
+}

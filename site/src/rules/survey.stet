@@ -1,0 +1,30 @@
+// Setting out half bridges: a half carries on the way that its street was going, give or take a
+// swing.
+import ./geometry
+import ./grid { Plot }
+import ./joint { Half }
+import ./land { Land }
+
+// A half bridge can be coaxed this many degrees to either side of its street's line.
+pub const swing = 12
+
+// Tips keep this many decimeters from the ends of the map, so that a joint always fits on it.
+const margin = 40
+
+// The plots from which a street can arrive at this quay, heading for the water.
+pub fn approaches(quay: Plot) -> List<Plot> {
+  if quay.is_quay() { quay.neighbors().filter(plot => not plot.is_quay()) } else { [] }
+}
+
+// The half bridges that a street could start by stepping onto this quay.
+pub fn fan(ground: Land, from: Plot, quay: Plot) -> List<Half> {
+  claim every half in result { half.quay == quay }
+
+  line = geometry.heading(from, quay)
+  root = geometry.center(quay).y.round().to_int_clamped()
+  [line - swing, line, line + swing].filter_map(heading => {
+    tip = geometry.tip_y(quay, heading)
+    if not (margin <= tip <= geometry.river_length - margin) { return none }
+    some(Half { quay, root, tip, heading, height: ground.height(quay) })
+  })
+}

@@ -1,0 +1,26 @@
+import ./grid { Bank }
+import ./helpers { at }
+import ./joint { Joint, joint_for, measure }
+
+test "a half keeps to its street's line, or swings to either side" {
+  expect fan(Land(1), at("D5"), at("E5")).map(half => (half.heading, half.tip))
+    == [(-12, 323), (0, 348), (12, 373)]
+  expect fan(Land(1), at("G4"), at("F5")).map(half => half.heading) == [13, 25, 37]
+}
+
+test "no half points off the map" { expect fan(Land(1), at("G1"), at("F1")).is_empty() }
+
+fn every_half(ground: Land, bank: Bank) -> List<Half> {
+  grid.plots_of(bank).flat_map(quay => approaches(quay).flat_map(from => fan(ground, from, quay)))
+}
+
+test "every river has a place for each kind of joint" {
+  set_time_limit(120s)
+  for number in 1..=land.river_count {
+    ground = Land(number)
+    eastern = every_half(ground, :east)
+    possible = every_half(ground, :west)
+      .flat_map(west => eastern.filter_map(east => joint_for(measure(west, east))))
+    expect Joint.all.all(kind => possible.has(kind))
+  }
+}
