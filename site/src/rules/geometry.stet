@@ -67,3 +67,6 @@ pub fn tip_y(quay: Plot, degrees: Int) -> Int {
   reach = (tip_x(quay.bank) - root.x).abs()
   (root.y + reach * F64(degrees).to_radians().tan()).round().to_int_clamped()
 }
+
+// A length as people read it.
+pub fn meters(decimeters: Int) -> Text { "{decimeters / 10}.{decimeters % 10} m" }

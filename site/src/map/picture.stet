@@ -1,0 +1,30 @@
+// The whole map, in layers from the water up.
+import ../rules/game { Game }
+import ../rules/geometry
+import ../rules/grid { Bank }
+import ./bridges
+import ./houses
+import ./shapes
+import ./streets
+import ./terrain
+
+pub view Picture(shown: Game) {
+  live ground = shown.land
+
+  <g aria-hidden="true">
+    <terrain.Countryside/>
+    <terrain.Terraces ground={@ground}/>
+    <text class="town west" x="-271" y="29">{Bank.west.town}</text>
+    <text class="town east" x="290" y="-2" transform="rotate(5)">{Bank.east.town}</text>
+    for quay in grid.all_plots.filter(plot => plot.is_quay() and shown.is_free(plot))
+        key quay.name() {
+      <text class="height" y="24" transform={shapes.on_plot(quay)}>
+        {geometry.meters(@ground.height(quay))}
+      </text>
+    }
+    <streets.Streets streets={shown.streets} wells={@ground.wells}/>
+    <bridges.Crossings water={shown.river}/>
+    <terrain.Groves ground={@ground}/>
+    <houses.Houses standings={shown.standings()}/>
+  </g>
+}
