@@ -1,11 +1,15 @@
 // Two Grids, One River: a game of two towns whose streets won't line up.
-import ./map/picture { Picture }
-import ./rules/game { Game }
+import ./map/board { Board }
+import ./panel/notebook { Notebook }
+import ./panel/scores { Scores }
+import ./panel/tools { Tools }
 
 view Page() {
   <main class="light">
-    <svg viewBox="-455 0 900 690" role="img" aria-label="The two towns">
-      <Picture shown={Game(1, :alone)}/>
-    </svg>
+    <header><h1>"Two Grids, " <em>"One River"</em></h1></header>
+    <Scores/>
+    <Tools/>
+    <Board/>
+    <Notebook/>
   </main>
 }

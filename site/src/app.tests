@@ -1,4 +1,5 @@
 import test_tabs { css, open_tab }
+import ./player { click_plots, moves_left, plot }
 
 with test_tabs
 
@@ -6,4 +7,31 @@ test "each town starts with three wells and three houses, none of which scores" 
   tab = open_tab("/")
   expect tab.count(css(".well.west")) == 3 and tab.count(css(".well.east")) == 3
   expect tab.count(css(".house")) == 6 and tab.count(css(".points")) == 0
+}
+
+test "a street grows from a well, and spends one of its own town's moves" {
+  tab = open_tab("/")
+  expect tab.count(css(".dot[data-plot=D5]")) == 0
+  click_plots(tab, "C5")
+  expect tab.name_of(plot("C5")) == "C5, street"
+  expect tab.count(css(".dot[data-plot=D5]")) == 1
+  expect moves_left(tab) == ["23 moves left", "24 moves left"]
+  expect (tab.attribute(css(".west .paving"), "d") else "").contains("M-339 348L-271 348")
+}
+
+test "a street in the middle of nowhere is refused, but a house may go there" {
+  tab = open_tab("/")
+  click_plots(tab, "D1")
+  expect tab.has_text(css(".excuse"), "A street has to grow from a well")
+  tab.click("House")
+  expect tab.count(css(".excuse")) == 0
+  click_plots(tab, "D1")
+  expect tab.count(css(".house[data-plot=D1]")) == 1
+  expect tab.texts(css(".total")) == ["0"]
+}
+
+test "a double click builds once" {
+  tab = open_tab("/")
+  tab.double_click(plot("H5"))
+  expect moves_left(tab) == ["24 moves left", "23 moves left"]
 }

@@ -8,6 +8,7 @@ pub fn moved_to(point: Point) -> Text { "translate({pair(point)})" }
 pub fn on_plot(plot: Plot) -> Text { moved_to(geometry.center(plot)) }
 
 pub fn line(points: [Point]) -> Text { "M" + points.map(pair).join("L") }
+pub fn through(plots: [Plot]) -> Text { line(plots.map(geometry.center)) }
 pub fn outline(plot: Plot) -> Text { line(geometry.corners(plot)) + "Z" }
 
 // A number below `count` that looks random but stays with the plot, to vary what's drawn there.

@@ -1,5 +1,4 @@
 // Streets, and the wells that they start from.
-import ../rules/geometry { center }
 import ../rules/grid { Bank, Plot }
 import ./shapes
 
@@ -7,9 +6,9 @@ import ./shapes
 fn paving(streets: [Plot]) -> Text {
   var path = ""
   for i, street in streets {
-    path.add(shapes.line([center(street), center(street)]))
+    path.add(shapes.through([street, street]))
     for other in streets[..i] {
-      if street.touches(other) { path.add(shapes.line([center(other), center(street)])) }
+      if street.touches(other) { path.add(shapes.through([other, street])) }
     }
   }
 

@@ -148,3 +148,7 @@ pub fn Game.after(self, move: Move) -> Game? {
 pub fn Game.standings(self) -> List<Standing> { trade.standings(@houses, @streets, @river.bridges) }
 
 pub fn Game.score(self) -> Int { @standings().sum(standing => standing.points()) }
+
+pub fn Game.score_of(self, bank: Bank) -> Int {
+  @standings().filter(it => it.house.plot.bank == bank).sum(standing => standing.points())
+}

@@ -1,0 +1,16 @@
+main {
+  display: grid;
+  grid-template:
+    "board . header   ." auto
+    "board . scores   ." auto
+    "board . tools    ." auto
+    "board . notebook ." 1fr
+    "board . joints   ." auto
+    / minmax(0, 1fr) 1.1rem 21rem 1.1rem;
+  row-gap: 0.8rem;
+  min-height: 100dvh;
+}
+
+header { grid-area: header; padding-top: 0.9rem }
+h1 { margin: 0; font-size: 1.7rem; text-align: center }
+h1 em { color: var(--east-text) }

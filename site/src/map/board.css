@@ -1,0 +1,17 @@
+.board {
+  grid-area: board;
+  position: sticky;
+  top: 0;
+  height: 100dvh;
+  overflow: hidden;
+  border-right: 1px solid var(--rule);
+  background: #e9e4c6;
+}
+
+svg {
+  display: block;
+  width: 100%;
+  height: 100%;
+  user-select: none;
+  -webkit-tap-highlight-color: transparent;
+}

@@ -1,0 +1,13 @@
+// The map, with the layers that the player works on.
+import ../play
+import ./picture { Picture }
+import ./plots { Plots }
+
+pub view Board() {
+  <div class="board">
+    <svg viewBox="-455 -12 900 700" role="group" aria-label="The two towns">
+      <Picture shown={play.current}/>
+      <Plots/>
+    </svg>
+  </div>
+}

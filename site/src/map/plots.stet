@@ -1,0 +1,44 @@
+// The layer of the map that takes clicks, and shows where the tool can be used.
+import ../play
+import ../rules/grid { Plot }
+import ../words
+import ./houses
+import ./shapes
+
+pub view Plots() {
+  if play.tool == :street {
+    for plot in play.open_plots key plot.name() {
+      <circle class="dot" data-plot={plot.name()} r="5" transform={shapes.on_plot(plot)}/>
+    }
+  }
+  if play.cursor is some(plot) and play.open_plots.has(plot) { <Ghost plot={plot}/> }
+  <g on.pointerleave={if not event.touch { play.point_at(none) }}>
+    for plot in grid.all_plots key plot.name() { <Target plot={plot}/> }
+  </g>
+}
+
+view Target(plot: Plot) {
+  <path
+    id="plot-{plot.map_column()}-{plot.row}"
+    class="target"
+    class.open={play.open_plots.has(plot)}
+    class.current={play.cursor == plot}
+    d={shapes.outline(plot)}
+    role="button"
+    aria-label="{plot.name()}, {words.contents(play.current, plot)}"
+    on.pointerenter={play.point_at(plot)}
+    on.click={play.choose(plot)}
+  />
+}
+
+// A faint picture of what a click would build.
+view Ghost(plot: Plot) {
+  <g class="ghostly">
+    if play.tool == :house {
+      <g transform={shapes.on_plot(plot)}><houses.Building bank={plot.bank} borrowed={0}/></g>
+    } else {
+      joined = play.current.streets.filter(street => street.touches(plot))
+      <path class="lane" d={joined.map(street => shapes.through([street, plot])).join("")}/>
+    }
+  </g>
+}

@@ -1,0 +1,11 @@
+// The surveyor's notebook, which says what has just happened and what to do next.
+import ../play
+import ../words
+
+pub view Notebook() {
+  <section class="notebook" aria-label="Surveyor's notebook">
+    <div role="status">
+      if play.refused is some(refusal) { <p class="excuse">{words.excuse(refusal)}</p> }
+    </div>
+  </section>
+}

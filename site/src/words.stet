@@ -1,0 +1,24 @@
+// What the page says about a game.
+import ./rules/game { Game, Refusal }
+import ./rules/grid { Plot }
+
+pub table excuse(refusal: Refusal) -> Str {
+  :game_over     => "The towns are finished."
+  :no_moves_left => "This town has used all its moves."
+  :out_of_turn   => "It's the other town's turn."
+  :taken         => "There's something there already."
+  :no_street     => "A street has to grow from a well or another street. Try a plot with a dot."
+  :no_approach   => "A street has to come to a quay from inland, and not along the shore."
+  :bad_aim       => "There's no room for a bridge here. It would crowd another, or leave the map."
+}
+
+pub fn contents(played: Game, plot: Plot) -> Text {
+  if played.land.wells.has(plot) { return "well" }
+  if played.land.groves.has(plot) { return "trees" }
+  if played.streets.has(plot) {
+    return if plot.is_quay() { "bridgehead" } else { "street" }
+  }
+
+  if not played.is_free(plot) { return "house" }
+  if plot.is_quay() { "empty quay" } else { "empty" }
+}
