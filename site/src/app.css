@@ -9,6 +9,8 @@ main {
     / minmax(0, 1fr) 1.1rem 21rem 1.1rem;
   row-gap: 0.8rem;
   min-height: 100dvh;
+  background: var(--paper);
+  color: var(--ink);
 }
 
 header { grid-area: header; padding-top: 0.9rem }

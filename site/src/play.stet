@@ -1,6 +1,7 @@
 // The game that's being played, and what the player is doing to it.
 import ./rules/game { Game, Refusal }
 import ./rules/grid { Plot }
+import ./rules/joint { Half }
 import ./rules/moves { Move }
 
 pub table Tool | label: Str {
@@ -17,6 +18,10 @@ pub var cursor: Plot? = none
 // Why the last click did nothing. It's forgotten when the cursor moves on.
 pub var refused: Refusal? = none
 
+// The half bridge that's being aimed. Nothing is built or spent until it's confirmed.
+pub var aim: Half? = none
+
+pub live aims = if @aim is some(half) { @current.aims(half.quay) } else { List<Half>() }
 pub live standings = @current.standings()
 pub live open_plots = grid.all_plots.filter(plot => refusal_at(plot) is none)
 
@@ -30,6 +35,7 @@ pub fn move_at(plot: Plot) -> Move {
 
 pub fn pick_tool(picked: Tool) {
   @tool = picked
+  @aim = none
   @refused = none
 }
 
@@ -40,10 +46,42 @@ pub fn point_at(plot: Plot?) {
 
 pub fn choose(plot: Plot) {
   @cursor = plot
+
+  // While a half is being aimed, a click on the land only puts it away.
+  if @aim is some(half) {
+    if half.quay != plot { stop_aiming() }
+    return
+  }
+
   @refused = refusal_at(plot)
-  if @refused is none { make(move_at(plot)) }
+  if @refused is not none { return }
+  if plot.is_quay() { start_aiming(plot) } else { make(move_at(plot)) }
+}
+
+fn start_aiming(quay: Plot) {
+  choices = @current.aims(quay)
+  @aim = choices.get(choices.size / 2)
+}
+
+pub fn stop_aiming() { @aim = none }
+
+pub fn take_aim(half: Half) {
+  if @aims.has(half) { @aim = half }
+}
+
+// The aim that's some steps downstream of the present one, if there is one.
+pub fn aim_after(steps: Int) -> Half? { @aims.get(try @aims.find(try @aim) + steps) }
+
+pub fn swing(steps: Int) {
+  if aim_after(steps) is some(half) { @aim = half }
+}
+
+pub fn build_half() {
+  half = @aim else return
+  make(Move { plot: half.quay, work: :half_bridge(half.heading) })
 }
 
 fn make(move: Move) {
+  @aim = none
   @current.play(move) catch refusal { @refused = refusal }
 }

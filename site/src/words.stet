@@ -1,6 +1,7 @@
 // What the page says about a game.
 import ./rules/game { Game, Refusal }
 import ./rules/grid { Plot }
+import ./rules/river { Outcome }
 
 pub table excuse(refusal: Refusal) -> Str {
   :game_over     => "The towns are finished."
@@ -21,4 +22,18 @@ pub fn contents(played: Game, plot: Plot) -> Text {
 
   if not played.is_free(plot) { return "house" }
   if plot.is_quay() { "empty quay" } else { "empty" }
+}
+
+pub fn verdict(outcome: Outcome) -> Text {
+  match outcome {
+    :blocked => "No room"
+    :waits => "Waits for a partner"
+    :joins(bridge) => "Joins with a {bridge.joint.name}"
+    :misses(_) => "A hopeless miss"
+  }
+}
+
+pub fn bearing(heading: Int) -> Text {
+  if heading == 0 { return "straight across" }
+  "{heading.abs()}° {if heading < 0 { "upstream" } else { "downstream" }}"
 }

@@ -1,5 +1,6 @@
 // The map, with the layers that the player works on.
 import ../play
+import ./aiming { Aiming }
 import ./picture { Picture }
 import ./plots { Plots }
 
@@ -8,6 +9,7 @@ pub view Board() {
     <svg viewBox="-455 -12 900 700" role="group" aria-label="The two towns">
       <Picture shown={play.current}/>
       <Plots/>
+      if play.aim is some(half) { <Aiming chosen={half}/> }
     </svg>
   </div>
 }

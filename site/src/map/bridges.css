@@ -26,7 +26,7 @@
 .plinth { fill: #b9a583 }
 .floor { fill: var(--paving) }
 .posts { stroke-width: 2.2 }
-.landing { fill: #c39a66 }
+.landing { fill: #d2ac7a; stroke: #96734c }
 .coat { fill: #44618f }
 .face { fill: #f0c8a0 }
 .rod { fill: none }

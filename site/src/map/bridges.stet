@@ -110,7 +110,7 @@ view Pier(half: Half) {
 
 view Angler() {
   <g class="ornament">
-    <path class="landing" d="M-15-12H3v24h-18Z"/>
+    <path class="landing" d="M-19-9H5v22h-24ZM-13-9v22M-7-9v22M-1-9v22"/>
     <path class="coat" d="M-10 3q0-13 5-13t5 13Z"/>
     <circle class="face" cx="-5" cy="-13" r="3.6"/>
     <path class="gilt" d="M-12-14l7-6 7 6Z"/>

@@ -6,12 +6,14 @@ import ./houses
 import ./shapes
 
 pub view Plots() {
-  if play.tool == :street {
+  if play.tool == :street and play.aim is none {
     for plot in play.open_plots key plot.name() {
       <circle class="dot" data-plot={plot.name()} r="5" transform={shapes.on_plot(plot)}/>
     }
   }
-  if play.cursor is some(plot) and play.open_plots.has(plot) { <Ghost plot={plot}/> }
+  if play.cursor is some(plot) and play.open_plots.has(plot) and play.aim is none {
+    <Ghost plot={plot}/>
+  }
   <g on.pointerleave={if not event.touch { play.point_at(none) }}>
     for plot in grid.all_plots key plot.name() { <Target plot={plot}/> }
   </g>

@@ -1,0 +1,67 @@
+import test_tabs { css, open_blank_tab, open_tab }
+import ../player { click_plots, headline, make_moves, measurements, moves_left, plot }
+
+with test_tabs
+
+test "a street that reaches the water starts half a bridge" {
+  tab = open_tab("/")
+  click_plots(tab, "C5 D5 E5")
+  expect headline(tab) == "Waits for a partner"
+  expect tab.texts(css(".bearing")) == ["It heads straight across, 1.0 m above the water."]
+  tab.click("Swing downstream")
+  tab.click("Build")
+  expect tab.attribute(css(".waiting .boards"), "d") == "M-135 348L-17 373"
+  expect moves_left(tab) == ["21 moves left", "24 moves left"]
+}
+
+test "swinging changes the measurements, and the joint that's built is the one previewed" {
+  tab = open_tab("/")
+  make_moves(tab, "sC5 sD5 bE50 sH5 sG4")
+  click_plots(tab, "F5")
+
+  // F5 is 32.0 m downstream and 11.8 m from its tip, and 32.0 + 11.8 tan 25° is 37.5, against 34.8.
+  expect headline(tab) == "Joins with a pavilion"
+  expect measurements(tab) == ["2.7 m", "25°", "0.3 m"]
+  expect tab.count(css(".planned .joint.pavilion")) == 1
+
+  tab.click("Swing upstream")
+  expect headline(tab) == "Joins with a kink"
+  expect measurements(tab) == ["0.0 m", "13°", "0.3 m"]
+  planned = tab.attribute(css(".planned .kink .boards"), "d")
+
+  tab.click("Build")
+  expect tab.attribute(css(".bridge .kink .boards"), "d") == planned
+  expect tab.count(css(".waiting")) == 0 and tab.count(css(".buoy")) == 0
+  expect tab.texts(css(".total")) == ["4"]
+}
+
+test "a hopeless miss is announced, and leaves two piers and no points" {
+  tab = open_tab("/")
+  make_moves(tab, "sC5 sD5 bE5-12 sH5 sG4")
+  click_plots(tab, "F5")
+  expect headline(tab) == "A hopeless miss"
+  expect measurements(tab) == ["5.2 m", "13°", "0.3 m"]
+  tab.click("Build")
+  expect tab.count(css(".pier")) == 2 and tab.count(css(".bridge")) == 0
+  expect tab.texts(css(".total")) == ["0"]
+}
+
+test "an aim that's given up builds nothing" {
+  tab = open_tab("/")
+  click_plots(tab, "C5 D5 E5")
+  expect tab.count(css(".buoy")) == 3
+  tab.click(each("Cancel", "House", plot("D4")))
+  expect tab.count(css(".buoy")) == 0 and tab.count(css(".deck")) == 0
+  expect moves_left(tab) == ["22 moves left", "24 moves left"]
+}
+
+test "a finger's first tap on a buoy previews it, and the second builds" {
+  tab = open_blank_tab()
+  tab.add_touch_screen()
+  tab.visit("/")
+  for name in ["C5", "D5", "E5"] { tab.tap(plot(name)) }
+  tab.tap("Aim 12° downstream")
+  expect tab.has_text(css(".bearing"), "12° downstream") and tab.count(css(".waiting")) == 0
+  tab.tap("Aim 12° downstream")
+  expect tab.count(css(".waiting")) == 1
+}
