@@ -1,5 +1,6 @@
 // Two Grids, One River: a game of two towns whose streets won't line up.
 import ./map/board { Board }
+import ./panel/joints { Joints }
 import ./panel/notebook { Notebook }
 import ./panel/scores { Scores }
 import ./panel/tools { Tools }
@@ -11,5 +12,6 @@ view Page() {
     <Tools/>
     <Board/>
     <Notebook/>
+    <Joints/>
   </main>
 }

@@ -3,6 +3,7 @@ import ./rules/game { Game, Refusal }
 import ./rules/grid { Plot }
 import ./rules/joint { Half }
 import ./rules/moves { Move }
+import ./rules/prospects
 
 pub table Tool | label: Str {
   street       | "Street"
@@ -22,6 +23,13 @@ pub var refused: Refusal? = none
 pub var aim: Half? = none
 
 pub live aims = if @aim is some(half) { @current.aims(half.quay) } else { List<Half>() }
+
+pub live hints = if @aim is some(half) {
+  prospects.if_built(@current, half)
+} else {
+  prospects.for_waiting_halves(@current)
+}
+
 pub live standings = @current.standings()
 pub live open_plots = grid.all_plots.filter(plot => refusal_at(plot) is none)
 

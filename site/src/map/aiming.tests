@@ -65,3 +65,27 @@ test "a finger's first tap on a buoy previews it, and the second builds" {
   tab.tap("Aim 12° downstream")
   expect tab.count(css(".waiting")) == 1
 }
+
+test "arrows follow the aim, stay while the half waits, and go when it's met" {
+  tab = open_tab("/")
+  click_plots(tab, "C5 D5 E5")
+  expect tab.count(css(".hint[data-plot=F5] .kink")) == 1
+  tab.click("Swing upstream")
+  expect tab.count(css(".hint[data-plot=F5] .kink")) == 0
+  tab.click("Swing downstream")
+  tab.click("Build")
+  expect tab.count(css(".hint[data-plot=F5] .kink")) == 1
+  make_moves(tab, "sH5 sG4 bF513")
+  expect tab.count(css(".hint")) == 0
+}
+
+test "the list of joints strikes out the limits that an aim breaks, and counts what's built" {
+  tab = open_tab("/")
+  make_moves(tab, "sC5 sD5 bE50 sH5 sG4")
+  expect tab.count(css(".broken")) == 0
+  click_plots(tab, "F5")
+  expect tab.texts(css(".broken")) == ["gap ≤ 1.2 m", "gap ≤ 2.5 m", "rise 0.5–1.5 m"]
+  expect tab.texts(css(".called-for h3")) == ["Pavilion"]
+  tab.click("Build")
+  expect tab.texts(css(".tally")) == ["none built", "none built", "1 built"]
+}

@@ -19,7 +19,10 @@ pub view Preview(half: Half) {
       <Measurements misfit={measure(half, other)}/>
       <p>"No joint can mend that. Both halves will become fishing piers."</p>
     }
-    else => <p>"Nothing faces it yet."</p>
+    _ if play.hints.is_empty() => <p>
+      "As things stand, nothing can meet it, so it would end as a fishing pier."
+    </p>
+    else => <p>"The arrows show how {half.bank().opposite().town} could meet it."</p>
   }
 }
 
