@@ -4,6 +4,7 @@ import ./rules/grid { Plot }
 import ./rules/joint { Half }
 import ./rules/moves { Move }
 import ./rules/prospects
+import ./rules/trade { Standing }
 
 pub table Tool | label: Str {
   street       | "Street"
@@ -33,11 +34,19 @@ pub live hints = if @aim is some(half) {
 pub live standings = @current.standings()
 pub live open_plots = grid.all_plots.filter(plot => refusal_at(plot) is none)
 
+// How the house under the cursor is doing, or how one would do if it were built there.
+pub live inspected = if @aim is none and @cursor is some(plot) { standing_at(plot) } else { none }
+
+fn standing_at(plot: Plot) -> Standing? {
+  planned = if @tool == :house { @current.after(move_at(plot)) } else { none }
+  (planned?.standings() else @standings).first_where(it => it.house.plot == plot)
+}
+
 fn refusal_at(plot: Plot) -> Refusal? {
   if @tool == :house { @current.house_refusal(plot) } else { @current.street_refusal(plot) }
 }
 
-pub fn move_at(plot: Plot) -> Move {
+fn move_at(plot: Plot) -> Move {
   Move { plot, work: if @tool == :house { :house } else { :street } }
 }
 
@@ -63,7 +72,7 @@ pub fn choose(plot: Plot) {
 
   @refused = refusal_at(plot)
   if @refused is not none { return }
-  if plot.is_quay() { start_aiming(plot) } else { make(move_at(plot)) }
+  if @tool == :street and plot.is_quay() { start_aiming(plot) } else { make(move_at(plot)) }
 }
 
 fn start_aiming(quay: Plot) {

@@ -1,6 +1,8 @@
 // What the page says about a game.
 import ./rules/game { Game, Refusal }
+import ./rules/geometry { meters }
 import ./rules/grid { Plot }
+import ./rules/joint { Joint, Misfit }
 import ./rules/river { Outcome }
 
 pub table excuse(refusal: Refusal) -> Str {
@@ -37,3 +39,16 @@ pub fn bearing(heading: Int) -> Text {
   if heading == 0 { return "straight across" }
   "{heading.abs()}° {if heading < 0 { "upstream" } else { "downstream" }}"
 }
+
+// For example, "a kink, a stair or a pavilion".
+pub fn joints(kinds: [Joint], conjunction: Str) -> Text {
+  var names = kinds.map(kind => "a {kind.name}")
+  last = names.pop() else return "nothing"
+  if names.is_empty() { last } else { "{names.join(", ")} {conjunction} {last}" }
+}
+
+pub fn measured(misfit: Misfit) -> Text {
+  "Gap {meters(misfit.gap)}, angle {misfit.angle}°, rise {meters(misfit.rise)}"
+}
+
+expect joints(Joint.all, "or") == "a kink, a stair or a pavilion"

@@ -1,13 +1,16 @@
 // The surveyor's notebook, which says what has just happened and what to do next.
 import ../play
 import ../words
+import ./advice { Advice }
+import ./inspection { Inspection }
 import ./preview { Preview }
 
 pub view Notebook() {
   <section class="notebook" aria-label="Surveyor's notebook">
     <div role="status">
       if play.refused is some(refusal) { <p class="excuse">{words.excuse(refusal)}</p> }
-      if play.aim is some(half) { <Preview half={half}/> }
+      if play.aim is some(half) { <Preview half={half}/> } else { <Advice/> }
     </div>
+    if play.aim is none and play.cursor is some(plot) { <Inspection plot={plot}/> }
   </section>
 }

@@ -48,7 +48,8 @@ pub fn Game.moves_left(self, bank: Bank) -> Int {
   moves_per_bank - @moves.count(move => move.plot.bank == bank)
 }
 
-pub fn Game.is_over(self) -> Bool { @moves.size >= 2 * moves_per_bank }
+pub fn Game.moves_to_go(self) -> Int { 2 * moves_per_bank - @moves.size }
+pub fn Game.is_over(self) -> Bool { @moves_to_go() <= 0 }
 
 // The bank whose turn it is, if the players are taking turns.
 pub fn Game.turn(self) -> Bank? {

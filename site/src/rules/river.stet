@@ -1,5 +1,5 @@
 // All that stands in the river, and what becomes of each new half bridge.
-import ./grid { Bank }
+import ./grid { Bank, Plot }
 import ./joint { Half, Joint, Misfit, joint_for, measure }
 
 // Halves from one bank keep this many decimeters between their center lines.
@@ -72,6 +72,10 @@ pub fn River.is_waiting(self, half: Half) -> Bool {
 }
 
 pub fn River.waiting(self) -> List<Half> { @halves.filter(half => @is_waiting(half)) }
+
+pub fn River.half_at(self, quay: Plot) -> Half? { @halves.first_where(half => half.quay == quay) }
+
+pub fn River.bridge_of(self, half: Half) -> Bridge? { @bridges.first_where(it => it.has(half)) }
 
 // Two halves face each other if their tips are near, with no bridge between them.
 fn River.are_facing(self, a: Half, b: Half) -> Bool {

@@ -30,6 +30,12 @@ pub fn Standing.goods_per_move(self) -> Int {
   max(1, 5 - route.steps.size)
 }
 
+// How long until the house borrows again at its present rate, if it ever will.
+pub fn Standing.moves_to_next_feature(self) -> Int? {
+  if @route is none or @house.goods == most_goods { return none }
+  (goods_per_feature - @house.goods % goods_per_feature).ceil_div(@goods_per_move())
+}
+
 pub fn standings(houses: [House], streets: [Plot], bridges: [Bridge]) -> List<Standing> {
   claim result.size == houses.size and every i in 0..houses.size { result[i].house == houses[i] }
   claim every standing in result {

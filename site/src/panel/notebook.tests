@@ -1,0 +1,62 @@
+import test_tabs { BrowserTab, css, open_tab }
+import ../player { headline, make_moves, measurements, plot }
+import ../rules/helpers { to_a_kink, to_a_stair }
+
+with test_tabs
+
+fn notes_on(tab: BrowserTab, name: Str) -> List<Text> {
+  tab.hover(plot(name))
+  tab.texts(css(".inspection h3, .inspection li, .inspection p"))
+}
+
+test "the advice follows the player from the first street to the first bridge" {
+  tab = open_tab("/")
+  expect headline(tab) == "Head for the water"
+  make_moves(tab, "sC2 sD2 bE20")
+  expect headline(tab) == "Meet it halfway"
+  make_moves(tab, "sH3 sG3 bF3-23")
+  expect headline(tab) == "Joined with a stair!"
+  expect measurements(tab) == ["1.0 m", "23°", "0.9 m"]
+  expect notes_on(tab, "E2") == ["A bridge with a stair", "Gap 1.0 m, angle 23°, rise 0.9 m"]
+  make_moves(tab, "hE1")
+  expect tab.has_text(css(".advice"), "Building a kink or a pavilion adds 2 points")
+}
+
+test "a house's points are foretold, and then shown on it and in its town's share" {
+  tab = open_tab("/")
+  make_moves(tab, "{to_a_kink} {to_a_stair}")
+  tab.click("House")
+  expect notes_on(tab, "E8")
+    == ["A house here would score 0", "It has no continuous route across the river."]
+  expect notes_on(tab, "D4") == [
+    "A house here would score 4",
+    "4 for reaching a kink and a stair",
+    "Trade will mix its style further in 7 moves.",
+  ]
+
+  tab.click(plot("D4"))
+  expect tab.texts(css(".house[data-plot=D4] .points")) == ["4"]
+  expect tab.texts(css(".share")) == ["12 points", "8 points"]
+  expect tab.texts(css(".total")) == ["20"]
+}
+
+test "trade brings an awning, then a wing, then a roof, but not to a house that's cut off" {
+  tab = open_tab("/")
+  make_moves(tab, "{to_a_kink} hE4 hA1 hB1 hD1 hE1")
+  expect notes_on(tab, "E4").last() == "Trade will mix its style further in 1 move."
+  expect tab.count(css(".house[data-plot=E4] .east")) == 0
+
+  make_moves(tab, "hA9")
+  expect tab.count(css(".house[data-plot=E4] .awning.east")) == 1
+  expect tab.count(css(".house[data-plot=E4] .wing")) == 0
+
+  make_moves(tab, "hB9 hC9 hE9 hF1 hG1 hI1")
+  expect tab.count(css(".house[data-plot=E4] .wing .walls.east")) == 1
+  expect tab.count(css(".house[data-plot=E4] .body .roof.west")) == 1
+
+  make_moves(tab, "hJ1 hF9 hG9 hH9 hJ9 hJ8")
+  expect tab.count(css(".house[data-plot=E4] .body .roof.east")) == 1
+  expect notes_on(tab, "E4")
+    == ["This house scores 5", "2 for reaching a kink", "3 for Hexley's awning, wing and roof"]
+  expect tab.count(css(".house[data-plot=E1] .east")) == 0
+}
