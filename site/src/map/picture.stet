@@ -7,9 +7,11 @@ import ./houses
 import ./shapes
 import ./streets
 import ./terrain
+import ./traffic
 
 pub view Picture(shown: Game) {
   live ground = shown.land
+  live standings = shown.standings()
 
   <g aria-hidden="true">
     <terrain.Countryside/>
@@ -24,7 +26,8 @@ pub view Picture(shown: Game) {
     }
     <streets.Streets streets={shown.streets} wells={@ground.wells}/>
     <bridges.Crossings water={shown.river}/>
+    <traffic.Traders standings={@standings}/>
     <terrain.Groves ground={@ground}/>
-    <houses.Houses standings={shown.standings()}/>
+    <houses.Houses standings={@standings}/>
   </g>
 }
