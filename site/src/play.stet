@@ -1,9 +1,11 @@
 // The game that's being played, and what the player is doing to it.
+import storage
 import ./rules/game { Game, Refusal }
 import ./rules/grid { Plot }
 import ./rules/joint { Half }
 import ./rules/moves { Move }
 import ./rules/prospects
+import ./rules/record
 import ./rules/trade { Standing }
 
 pub table Tool | label: Str {
@@ -11,7 +13,10 @@ pub table Tool | label: Str {
   house        | "House"
 }
 
-pub var current = Game(1, :alone)
+// The game's record is all that's kept, and every tab shares it.
+live saved = storage.slot("game", Text(), on.outside_change: put_down_tools())
+pub live current = record.parse(@saved.value) else Game(1, :alone)
+
 pub var tool = Tool.street
 
 // The plot that's under the pointer or has the focus.
@@ -51,9 +56,8 @@ fn move_at(plot: Plot) -> Move {
 }
 
 pub fn pick_tool(picked: Tool) {
+  put_down_tools()
   @tool = picked
-  @aim = none
-  @refused = none
 }
 
 pub fn point_at(plot: Plot?) {
@@ -99,6 +103,20 @@ pub fn build_half() {
 }
 
 fn make(move: Move) {
+  if @current.after(move) is some(next) { switch_to(next) }
+}
+
+pub fn undo() {
+  if not @current.moves.is_empty() { switch_to(record.rewound(@current, @current.moves.size - 1)) }
+}
+
+fn switch_to(next: Game) {
+  put_down_tools()
+  @saved.set(record.write(next))
+}
+
+// An aim or an excuse was about the game as it stood, so it goes when the game changes.
+fn put_down_tools() {
   @aim = none
-  @current.play(move) catch refusal { @refused = refusal }
+  @refused = none
 }

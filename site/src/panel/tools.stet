@@ -10,5 +10,8 @@ pub view Tools() {
         {tool.label}
       </button>
     }
+    <button disabled={play.current.moves.is_empty()} on.click={play.undo()}>
+      <Icon name={icons.undo_2}/>"Undo"
+    </button>
   </div>
 }
