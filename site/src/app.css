@@ -6,6 +6,7 @@ main {
     "board . tools    ." auto
     "board . notebook ." 1fr
     "board . joints   ." auto
+    "board . menu     ." auto
     / minmax(0, 1fr) 1.1rem 21rem 1.1rem;
   row-gap: 0.8rem;
   min-height: 100dvh;

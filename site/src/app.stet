@@ -1,6 +1,7 @@
 // Two Grids, One River: a game of two towns whose streets won't line up.
 import ./map/board { Board }
 import ./panel/joints { Joints }
+import ./panel/menu { Menu }
 import ./panel/notebook { Notebook }
 import ./panel/scores { Scores }
 import ./panel/tools { Tools }
@@ -13,5 +14,6 @@ view Page() {
     <Board/>
     <Notebook/>
     <Joints/>
+    <Menu/>
   </main>
 }

@@ -1,8 +1,9 @@
 // The game that's being played, and what the player is doing to it.
 import storage
-import ./rules/game { Game, Refusal }
+import ./rules/game { Company, Game, Refusal }
 import ./rules/grid { Plot }
 import ./rules/joint { Half }
+import ./rules/land { RiverNumber }
 import ./rules/moves { Move }
 import ./rules/prospects
 import ./rules/record
@@ -36,6 +37,7 @@ pub live hints = if @aim is some(half) {
   prospects.for_waiting_halves(@current)
 }
 
+pub live is_under_way = not @current.moves.is_empty() and not @current.is_over()
 pub live standings = @current.standings()
 pub live open_plots = grid.all_plots.filter(plot => refusal_at(plot) is none)
 
@@ -108,6 +110,11 @@ fn make(move: Move) {
 
 pub fn undo() {
   if not @current.moves.is_empty() { switch_to(record.rewound(@current, @current.moves.size - 1)) }
+}
+
+pub fn start(number: RiverNumber, company: Company) {
+  @tool = :street
+  switch_to(Game(number, company))
 }
 
 fn switch_to(next: Game) {

@@ -12,3 +12,7 @@ h2 { margin: 0; color: var(--town); font-size: 1.05rem }
 .gauge { height: 5px; border-radius: 3px; background: var(--rule); overflow: hidden }
 .gauge div { height: 100%; background: var(--town); transition: width 200ms }
 .east .gauge div { margin-left: auto }
+
+.turn { grid-column: span 3; margin: 0; padding: 0.2rem; border-radius: 1rem; color: white; font-weight: 600; text-align: center }
+.turn.west { background: var(--west-text) }
+.turn.east { background: var(--east-text) }

@@ -11,6 +11,11 @@ pub view Scores() {
       <small>"points"</small>
     </p>
     <Town bank={Bank.east}/>
+    if play.current.turn() is some(bank) {
+      <p class="turn {bank.name}" role="status">
+        "{bank.town}'s turn: {play.current.moves_left_in_turn().with_noun("move", "moves")}"
+      </p>
+    }
   </section>
 }
 

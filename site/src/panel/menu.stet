@@ -1,0 +1,14 @@
+// The buttons that are about the game as a whole.
+import icons { Icon }
+import ./new_game { NewGame }
+
+pub view Menu() {
+  var is_starting = false
+
+  <footer class="menu">
+    <button class="ghost small" on.click={@is_starting = true}>
+      <Icon name={icons.map}/>"New game"
+    </button>
+  </footer>
+  if @is_starting { <NewGame on.close={@is_starting = false}/> }
+}

@@ -1,0 +1,1 @@
+.row { align-items: end }

@@ -1,0 +1,56 @@
+// Choosing a river, and who's playing.
+import icons { Icon }
+import widgets/dialog
+import ../play
+import ../rules/game { Company }
+import ../rules/land { RiverNumber }
+
+fn any_river() -> RiverNumber { 1 + Random.below(land.river_count) }
+
+pub view NewGame(on.close) {
+  var number: RiverNumber? = any_river()
+  var company = play.current.company
+
+  fn start() {
+    play.start(@number else return, @company)
+    on.close()
+  }
+
+  <dialog.Dialog aria-label="Start a new game" on.close={on.close()}>
+    <form on.submit={start()}>
+      <h2>"A new river"</h2>
+      <div class="segmented" role="group" aria-label="Players">
+        <button type="button" aria-pressed={@company == :alone} on.click={@company = :alone}>
+          "Alone"
+        </button>
+        <button type="button" aria-pressed={@company == :friend} on.click={@company = :friend}>
+          "With a friend"
+        </button>
+      </div>
+      <p>{described(@company)}</p>
+      <div class="row">
+        <label>"River number" <input inputmode="numeric" value={edit @number}/></label>
+        <button type="button" on.click={@number = any_river()}>
+          <Icon name={icons.dices}/>"Another"
+        </button>
+      </div>
+      <small>
+        "There are {land.river_count} rivers, and you're on number {play.current.land.number}."
+      </small>
+      if play.is_under_way {
+        <p class="alert warning">"This will replace the game that you're playing."</p>
+      }
+      <footer>
+        <button type="button" on.click={on.close()}>"Keep this game"</button>
+        <button class="primary" disabled={@number is none}>"Start"</button>
+      </footer>
+    </form>
+  </dialog.Dialog>
+}
+
+fn described(company: Company) -> Text {
+  match company {
+    :alone => "Build on either bank, in any order."
+    :friend => "Take a town each, and make {game.moves_per_turn} moves a turn. Neither of you can score without the other."
+  }
+}

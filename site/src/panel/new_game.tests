@@ -1,0 +1,38 @@
+import test_tabs { css, open_tab }
+import ../player { click_plots, make_moves, moves_left }
+
+with test_tabs
+
+test "friends take turns, and neither can build on the other's" {
+  tab = open_tab("/")
+  tab.click("New game")
+  tab.click("With a friend")
+  tab.type("River number", "1")
+  tab.click("Start")
+  expect tab.texts(css(".turn")) == ["Foursquare's turn: 3 moves"]
+  click_plots(tab, "H5")
+  expect tab.is_visible("It's the other town's turn.")
+  make_moves(tab, "sC5 sD5 bE50 sH5 sG4")
+  expect tab.texts(css(".turn")) == ["Hexley's turn: 1 move"]
+}
+
+test "a new game has the river that was asked for, and drops a half-made aim" {
+  tab = open_tab("/")
+  click_plots(tab, "C5 D5 E5")
+  tab.click("New game")
+  expect tab.is_visible("This will replace the game that you're playing.")
+  tab.type("River number", "42")
+  tab.click("Start")
+  expect tab.stored(:local, "game") == `"42.alone"`
+  expect tab.count(css(".buoy")) == 0
+}
+
+test "there's no starting on a river that doesn't exist, and backing out keeps the game" {
+  tab = open_tab("/")
+  click_plots(tab, "C5")
+  tab.click("New game")
+  tab.type("River number", each("", "0", "1000", "Nile"))
+  expect tab.is_disabled("Start")
+  tab.click("Keep this game")
+  expect moves_left(tab) == ["23 moves left", "24 moves left"]
+}
