@@ -1,6 +1,8 @@
 // Steps that the page tests share.
-import test_tabs { BrowserTab, css }
+import json
+import test_tabs { BrowserTab, css, open_tab }
 import ./rules/helpers
+import ./rules/record
 import ./words
 
 pub fn plot(name: Str) -> Text { css(".target[aria-label^='{name},']") }
@@ -26,3 +28,11 @@ pub fn make_moves(tab: BrowserTab, written: Str) {
 
 pub fn headline(tab: BrowserTab) -> Text { tab.texts(css(".notebook h2")).join("") }
 pub fn measurements(tab: BrowserTab) -> List<Text> { tab.texts(css(".measurements dd")) }
+
+// Opens a game on river 1 in which these moves have been made.
+pub fn resume(written: Str) -> BrowserTab {
+  tab = open_tab("/")
+  tab.store(:local, "game", json.encode(record.write(helpers.game_after(written))))
+  tab.reload()
+  tab
+}

@@ -2,6 +2,7 @@
 import ../play
 import ../words
 import ./advice { Advice }
+import ./ending { Ending }
 import ./inspection { Inspection }
 import ./preview { Preview }
 
@@ -9,7 +10,13 @@ pub view Notebook() {
   <section class="notebook" aria-label="Surveyor's notebook">
     <div role="status">
       if play.refused is some(refusal) { <p class="excuse">{words.excuse(refusal)}</p> }
-      if play.aim is some(half) { <Preview half={half}/> } else { <Advice/> }
+      if play.aim is some(half) {
+        <Preview half={half}/>
+      } else if play.current.is_over() {
+        <Ending/>
+      } else {
+        <Advice/>
+      }
     </div>
     if play.aim is none and play.cursor is some(plot) { <Inspection plot={plot}/> }
   </section>

@@ -29,6 +29,10 @@ pub const to_a_kink = "sC5 sD5 bE50 sH5 sG4 bF513"
 pub const to_a_stair = "sC2 sD2 bE20 sH3 sG3 bF3-23"
 pub const to_a_pavilion = "sC8 sD8 bE8-12 sG7 bF813"
 
+// This builds all three, links them on the east bank, and leaves a half waiting at E6.
+pub const all_but_the_last_move = "{to_a_kink} hE4 hF4 hF6 hD4 hC4 {to_a_stair} hE1 hE3 hF2 hG2 hD1"
+  + " {to_a_pavilion} sG5 sG6 hE7 hE9 hF7 hF9 hG8 hH6 hH7 hH2 hC3 hC7 hC9 hI3 hI4 hB4 hB3 hI6 sD6 bE60"
+
 pub fn move(word: Str) -> Move { moves.parse(word) else panic("that isn't a move") }
 
 pub fn game_after(words: Str, company: Company = :alone) -> Game {

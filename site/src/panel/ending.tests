@@ -1,0 +1,59 @@
+import json
+import test_tabs { css, open_tab, wait }
+import ../player { click_plots, headline, make_moves, moves_left, resume }
+import ../rules/helpers { all_but_the_last_move, random_game }
+import ../rules/record
+
+with test_tabs
+
+test "the last move ends the game, and turns a half that's still waiting into a pier" {
+  tab = resume(all_but_the_last_move)
+  expect tab.count(css(".waiting")) == 1
+  make_moves(tab, "hJ9")
+  expect tab.count(css(".waiting")) == 0 and tab.count(css(".pier")) == 1
+  expect tab.texts(css(".ending li")) == [
+    "3 bridges and 1 fishing pier",
+    "32 of 33 houses with a route across",
+    "{tab.count(css(".awning"))} in a mixture of styles",
+  ]
+
+  // Every house but J9 reaches all three joints, and each borrowed feature is drawn once.
+  swapped_roofs = css(".body .walls.west ~ .roof.east, .body .walls.east ~ .roof.west")
+  features = tab.count(css(".awning")) + tab.count(css(".wing")) + tab.count(swapped_roofs)
+  expect tab.texts(css(".total")) == ["{32 * 6 + features}"]
+  expect headline(tab) == "Twin towns"
+  expect tab.texts(css(".next-rank")) == ["Score 260 to make them “One city”."]
+
+  click_plots(tab, "A1")
+  expect tab.count(css(".house")) == 33
+}
+
+test "the time-lapse replays the game without changing it" {
+  tab = resume("{all_but_the_last_move} hJ9")
+  tab.set_frame_rate(2)
+  tab.click("Watch them grow")
+  expect tab.count(css(".house")) == 6
+  wait(1900ms)
+  expect tab.count(css(".bridge")) == 1 and tab.texts(css(".total")) == ["4"]
+  if each(true, false) { tab.click("Skip to the end") } else { wait(15s) }
+  expect tab.count(css(".house")) == 33 and tab.is_visible("Watch them grow")
+}
+
+test "Undo during the time-lapse goes back to the real game, which can be finished again" {
+  tab = resume("{all_but_the_last_move} hJ9")
+  tab.click("Watch them grow")
+  tab.click("Undo")
+  expect moves_left(tab) == ["0 moves left", "1 move left"]
+  make_moves(tab, "hH9")
+  expect tab.count(css(".house")) == 33
+}
+
+test "between friends, the town with more points takes the honors" {
+  played = random_game(1, :friend, 3)
+  lead = played.score_of(:east) - played.score_of(:west)
+  tab = open_tab("/")
+  tab.store(:local, "game", json.encode(record.write(played)))
+  tab.reload()
+  expect tab.texts(css(".honors"))
+    == ["{if lead > 0 { "Hexley" } else { "Foursquare" }} takes the honors by {lead.abs()} points."]
+}
