@@ -17,3 +17,21 @@ main {
 header { grid-area: header; padding-top: 0.9rem }
 h1 { margin: 0; font-size: 1.7rem; text-align: center }
 h1 em { color: var(--east-text) }
+
+@media (max-width: 56rem) {
+  main {
+    grid-template:
+      ".     header   ."
+      ".     scores   ."
+      "board board    board"
+      ".     tools    ."
+      ".     notebook ." minmax(13.5rem, 1fr)
+      ".     joints   ."
+      ".     menu     ."
+      / 0.8rem minmax(0, 1fr) 0.8rem;
+    row-gap: 0.6rem;
+  }
+
+  header { padding-top: 0.5rem }
+  h1 { font-size: 1.35rem }
+}

@@ -12,6 +12,11 @@ svg {
   display: block;
   width: 100%;
   height: 100%;
+  overflow: visible;
   user-select: none;
   -webkit-tap-highlight-color: transparent;
+}
+
+@media (max-width: 56rem) {
+  .board { position: static; height: min(78vw + 3rem, 85dvh); border-right: none }
 }

@@ -1,0 +1,52 @@
+import test_tabs { BrowserTab, browser_only, css, open_blank_tab, open_tab, wait }
+import ../player { click_plots, moves_left, plot }
+
+with test_tabs
+
+fn plot_width(tab: BrowserTab) -> F64 {
+  wait(1s)
+  tab.bounding_box(plot("D4")).width
+}
+
+test "a real mouse builds on a zoomed map, but not by dragging it" {
+  browser_only()
+  tab = open_tab("/")
+  click_plots(tab, "C5")
+  usual = plot_width(tab)
+  tab.click("Zoom in")
+  expect plot_width(tab) > 1.5 * usual
+
+  tab.point_at(plot("D5"), 20.0, 20.0)
+  tab.pointer_down()
+  tab.point_at(plot("D5"), 70.0, 40.0)
+  tab.pointer_up()
+  expect moves_left(tab) == ["23 moves left", "24 moves left"]
+
+  wait(1s)
+  click_plots(tab, "D5 E5")
+  tab.hover("Aim 12° upstream")
+  tab.click("Aim 12° upstream")
+  expect tab.attribute(css(".waiting .boards"), "d") == "M-135 348L-17 323"
+}
+
+test "a double click on a plot doesn't zoom" {
+  tab = open_tab("/")
+  usual = plot_width(tab)
+  tab.double_click(plot("C5"))
+  expect plot_width(tab) == usual
+}
+
+test "on a phone, the whole map and the Build button are on one screen" {
+  tab = open_blank_tab()
+  tab.add_touch_screen()
+  tab.resize(375, 667)
+  tab.visit("/")
+  for name in ["C5", "D5", "E5"] { tab.tap(plot(name)) }
+  expect not tab.overflows_horizontally(css("html"))
+  for target in [plot("A1"), plot("J1"), plot("J9"), "Build"] {
+    box = tab.bounding_box(target)
+    expect box.x >= 0.0 and box.x + box.width <= 375.0 and box.y + box.height <= 667.0
+  }
+
+  expect not tab.bounding_box("Zoom in").overlaps(tab.bounding_box(plot("H9")))
+}
