@@ -1,4 +1,5 @@
 // Two Grids, One River: a game of two towns whose streets won't line up.
+import ./keys
 import ./map/board { Board }
 import ./panel/joints { Joints }
 import ./panel/menu { Menu }
@@ -7,7 +8,7 @@ import ./panel/scores { Scores }
 import ./panel/tools { Tools }
 
 view Page() {
-  <main class="light">
+  <main class="light" on.keydown={keys.on_page(event)}>
     <header><h1>"Two Grids, " <em>"One River"</em></h1></header>
     <Scores/>
     <Tools/>

@@ -6,3 +6,4 @@
 .target.open { cursor: pointer }
 .target.current { stroke: rgb(58 46 42 / 0.3) }
 .target.current.open { stroke: white }
+.target.current:focus-visible, .target:focus-visible { stroke: var(--ink); stroke-width: 3.5 }

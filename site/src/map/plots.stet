@@ -1,9 +1,13 @@
 // The layer of the map that takes clicks, and shows where the tool can be used.
+import ../keys
 import ../play
 import ../rules/grid { Plot }
 import ../words
 import ./houses
 import ./shapes
+
+// The Tab key stops at one plot only, which is the last that had the focus.
+var tab_stop = Plot { bank: :west, column: 2, row: 4 }
 
 pub view Plots() {
   if play.tool == :street and play.aim is none {
@@ -21,7 +25,7 @@ pub view Plots() {
 
 view Target(plot: Plot) {
   <path
-    id="plot-{plot.map_column()}-{plot.row}"
+    id={keys.id_of(plot)}
     class="target"
     class.open={play.open_plots.has(plot)}
     class.current={play.cursor == plot}
@@ -30,6 +34,12 @@ view Target(plot: Plot) {
     aria-label="{plot.name()}, {words.contents(play.current, plot)}"
     on.pointerenter={play.point_at(plot)}
     on.click={play.choose(plot)}
+    tabindex={if plot == @tab_stop { 0 } else { -1 }}
+    on.focus={
+      @tab_stop = plot
+      play.point_at(plot)
+    }
+    on.keydown={keys.on_plot(event, plot)}
   />
 }
 

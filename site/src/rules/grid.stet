@@ -30,16 +30,17 @@ pub fn plots_of(bank: Bank) -> List<Plot> {
   plots
 }
 
-pub fn plot_at(bank: Bank, column: Int, row: Int) -> Plot? {
-  Plot { bank, column: try Column.of(column), row: try Row.of(row) }
-}
-
 // A quay is a plot at the water's edge.
 pub fn Plot.is_quay(self) -> Bool { @column == 0 }
 
 // The plot's column when both banks are counted together, from the left of the map.
 pub fn Plot.map_column(self) -> Int {
   if @bank == :west { columns - 1 - @column } else { columns + @column }
+}
+
+// The plot that's some columns to the right on the map and some rows down, on either bank.
+pub fn Plot.moved(self, right: Int, down: Int) -> Plot? {
+  all_plots.first_where(it => it.map_column() == @map_column() + right and it.row == @row + down)
 }
 
 // Plots are named as on a street map, from A1 to J9. The quays are in columns E and F.

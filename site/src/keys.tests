@@ -1,0 +1,39 @@
+import test_tabs { BrowserTab, css, open_tab }
+import ./player { headline, moves_left, plot, resume }
+
+with test_tabs
+
+fn press_all(tab: BrowserTab, pressed: Str) {
+  for key in pressed.words() { tab.press(key) }
+}
+
+test "a whole bridge and a house can be built by keyboard" {
+  tab = open_tab("/")
+  tab.focus(css(".target[tabindex='0']"))
+  press_all(tab, "enter right enter right enter enter")
+  press_all(tab, "right right right enter left up enter left down enter up")
+  expect headline(tab) == "Joins with a kink"
+  press_all(tab, "enter h down space")
+  expect tab.is_focused(plot("F6")) and tab.texts(css(".total")) == ["6"]
+  tab.press("ctrl+z")
+  expect tab.texts(css(".total")) == ["4"]
+}
+
+test "holding Enter doesn't skip the preview, and Escape gives it up" {
+  tab = resume("sC5 sD5")
+  tab.focus(plot("E5"))
+  tab.key_down("enter")
+  tab.key_repeat("enter")
+  tab.key_up("enter")
+  expect tab.count(css(".buoy")) == 3
+  tab.press("escape")
+  expect tab.count(css(".buoy")) == 0
+  expect moves_left(tab) == ["22 moves left", "24 moves left"]
+}
+
+test "the focus stops at the edge of the map" {
+  tab = open_tab("/")
+  tab.focus(plot("A1"))
+  press_all(tab, "left up")
+  expect tab.is_focused(plot("A1"))
+}
