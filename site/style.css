@@ -19,6 +19,7 @@
 
 body { background: var(--paper); color: var(--ink) }
 h1, h2, h3 { font-family: var(--font-heading) }
+.toast { overflow-wrap: anywhere }
 
 @media (prefers-reduced-motion: reduce) {
   * { animation: none !important }

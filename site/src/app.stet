@@ -1,4 +1,6 @@
 // Two Grids, One River: a game of two towns whose streets won't line up.
+import widgets/dialog
+import widgets/toasts
 import ./keys
 import ./map/board { Board }
 import ./panel/joints { Joints }
@@ -6,6 +8,9 @@ import ./panel/menu { Menu }
 import ./panel/notebook { Notebook }
 import ./panel/scores { Scores }
 import ./panel/tools { Tools }
+import ./sharing
+
+task open_shared_game { sharing.open_link() }
 
 view Page() {
   <main class="light" on.keydown={keys.on_page(event)}>
@@ -16,5 +21,7 @@ view Page() {
     <Notebook/>
     <Joints/>
     <Menu/>
+    <dialog.ConfirmDialog/>
+    <toasts.ToastList/>
   </main>
 }

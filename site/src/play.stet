@@ -117,7 +117,7 @@ pub fn start(number: RiverNumber, company: Company) {
   switch_to(Game(number, company))
 }
 
-fn switch_to(next: Game) {
+pub fn switch_to(next: Game) {
   put_down_tools()
   @saved.set(record.write(next))
 }

@@ -1,5 +1,6 @@
 // The buttons that are about the game as a whole.
 import icons { Icon }
+import ../sharing
 import ./new_game { NewGame }
 
 pub view Menu() {
@@ -8,6 +9,9 @@ pub view Menu() {
   <footer class="menu">
     <button class="ghost small" on.click={@is_starting = true}>
       <Icon name={icons.map}/>"New game"
+    </button>
+    <button class="ghost small" on.click={sharing.copy_link()}>
+      <Icon name={icons.link}/>"Copy link"
     </button>
   </footer>
   if @is_starting { <NewGame on.close={@is_starting = false}/> }

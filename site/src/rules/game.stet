@@ -146,6 +146,13 @@ pub fn Game.after(self, move: Move) -> Game? {
   next
 }
 
+// Whether this is the earlier game, with any number of moves added.
+pub fn Game.continues(self, earlier: Game) -> Bool {
+  @land.number == earlier.land.number
+    and @moves.size >= earlier.moves.size
+    and @moves[..earlier.moves.size] == earlier.moves
+}
+
 pub fn Game.standings(self) -> List<Standing> { trade.standings(@houses, @streets, @river.bridges) }
 
 pub fn Game.score(self) -> Int { @standings().sum(standing => standing.points()) }

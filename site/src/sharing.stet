@@ -1,0 +1,43 @@
+// Sending a game to a friend, as a link that holds all its moves.
+import browser
+import router
+import widgets/dialog
+import widgets/toasts
+import ./play
+import ./rules/record
+
+pub action copy_link() {
+  skip if running
+
+  link = "{window.location.origin}{window.location.pathname}?game={record.write(play.current)}"
+  if await Clipboard.write(link) {
+    toasts.show("Copied. Whoever opens the link can carry on from here.", kind: :success)
+  } else {
+    toasts.show("This browser wouldn't copy the link. It's {link}", kind: :error, duration: 0s)
+  }
+}
+
+pub action open_link() {
+  skip if running
+
+  text = router.query("game") else return
+
+  // If the address kept the game, a reload would offer it again.
+  router.replace("?")
+  sent = record.parse(text) else {
+    toasts.show("That link doesn't hold a game that can be played.", kind: :error)
+    return
+  }
+
+  loses_nothing = play.current.moves.is_empty() or sent.continues(play.current)
+  if loses_nothing or await may_replace() { play.switch_to(sent) }
+}
+
+fn may_replace() -> Bool {
+  await dialog.confirm(
+    "Open the game in this link?",
+    detail: "It will replace the game that you have here.",
+    accept: "Open it",
+    decline: "Keep mine",
+  )
+}

@@ -1,0 +1,46 @@
+import test_tabs { BrowserTab, css, open_tab }
+import ./player { make_moves, moves_left, resume }
+
+with test_tabs
+
+fn link_from(tab: BrowserTab) -> Text {
+  tab.click("Copy link")
+  link = tab.copied() else panic("nothing was copied")
+  expect link.starts_with("http")
+  "/?{link.cut('?').1 else ""}"
+}
+
+test "two friends can play by sending links back and forth" {
+  ours = open_tab("/?game=1.friend")
+  make_moves(ours, "sC5 sD5 bE50")
+  theirs = open_tab(link_from(ours), browser: "friend")
+  expect theirs.texts(css(".turn")) == ["Hexley's turn: 3 moves"]
+  make_moves(theirs, "sH5 sG4 bF513")
+  ours.visit(link_from(theirs))
+  expect ours.texts(css(".total")) == ["4"]
+}
+
+test "a reload doesn't go back to the link's game" {
+  tab = open_tab("/?game=1.alone.sC5")
+  make_moves(tab, "sD5")
+  tab.reload()
+  expect not tab.is_visible("Open it")
+  expect moves_left(tab) == ["22 moves left", "24 moves left"]
+}
+
+test "a link asks before it replaces a different game" {
+  tab = resume("sC5")
+  tab.visit("/?game=1.alone.sH5")
+  tab.click("Keep mine")
+  expect moves_left(tab) == ["23 moves left", "24 moves left"]
+  tab.visit("/?game=1.alone.sH5")
+  tab.click("Open it")
+  expect moves_left(tab) == ["24 moves left", "23 moves left"]
+}
+
+test "a broken link says so, and leaves the game alone" {
+  tab = resume("sC5")
+  tab.visit("/?game=1.alone.bE50")
+  expect tab.is_visible("That link doesn't hold a game that can be played.")
+  expect moves_left(tab) == ["23 moves left", "24 moves left"]
+}
