@@ -35,3 +35,14 @@ test "a double click builds once" {
   tab.double_click(plot("H5"))
   expect moves_left(tab) == ["24 moves left", "23 moves left"]
 }
+
+test "the rules open over the game, and its keys do nothing meanwhile" {
+  tab = open_tab("/")
+  click_plots(tab, "C5")
+  tab.click("How to play")
+  expect tab.is_visible("Two towns, 24 moves each")
+  tab.press("ctrl+z")
+  tab.click("Back to the river")
+  expect not tab.is_visible("Two towns, 24 moves each")
+  expect moves_left(tab) == ["23 moves left", "24 moves left"]
+}

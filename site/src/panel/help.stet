@@ -1,0 +1,60 @@
+// How to play.
+import widgets/dialog
+import widgets/shortcuts
+import ../keys
+import ../map/houses { Building }
+import ../rules/game
+import ../rules/geometry { meters }
+import ../rules/grid { Bank }
+import ../rules/river
+import ../rules/trade
+
+pub view Help(on.close) {
+  <dialog.Dialog class="help" aria-label="The rules" on.close={on.close()}>
+    <h2 tabindex="-1" autofocus>"Two towns, {game.moves_per_bank} moves each"</h2>
+    <ol>
+      <li>
+        <strong>"Grow streets from the wells. "</strong>
+        "One that comes to a quay starts half a bridge, which you can swing a little either way."
+      </li>
+      <li>
+        <strong>"Meet in midstream. "</strong>
+        "Halves whose tips are within {meters(river.facing_distance)} are measured for their gap, angle and rise. "
+        "They get the first joint that fits: a kink, a stair or a pavilion. "
+        "If none does, both become fishing piers."
+      </li>
+      <li>
+        <strong>"Build houses beside the streets. "</strong>
+        "A house scores {trade.points_per_joint} for each kind of joint that it can walk to, even by way of the far bank. "
+        "With no route across, it scores nothing."
+      </li>
+      <li>
+        <strong>"Let them trade. "</strong>
+        "As the moves go by, a house borrows the far bank's awning, wing and roof, for 1 more point each. "
+        "The nearer it is to a bridge, the sooner."
+      </li>
+    </ol>
+    <Mixtures/>
+    <p>"On the map, the arrow keys move and swing, and Enter builds."</p>
+    <shortcuts.Sheet commands={keys.commands}/>
+    <footer><button class="primary" on.click={on.close()}>"Back to the river"</button></footer>
+  </dialog.Dialog>
+}
+
+// The two styles, growing more alike toward the middle.
+view Mixtures() {
+  <svg
+    viewBox="-270 -36 540 68"
+    role="img"
+    aria-label="Houses of both towns, at each stage of mixing"
+  >
+    for bank in Bank.all {
+      for borrowed in 0..=trade.feature_count {
+        side = if bank == :west { -1 } else { 1 }
+        <g transform="translate({side * (240 - 66 * borrowed)} 0)">
+          <Building bank={bank} borrowed={borrowed}/>
+        </g>
+      }
+    }
+  </svg>
+}
