@@ -19,6 +19,8 @@
 
 body { background: var(--paper); color: var(--ink) }
 h1, h2, h3 { font-family: var(--font-heading) }
+dialog { background: #fffdf6; color: var(--ink) }
+dialog h2 { font-size: 1.4rem }
 .toast { overflow-wrap: anywhere }
 
 @media (prefers-reduced-motion: reduce) {

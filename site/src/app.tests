@@ -46,3 +46,10 @@ test "the rules open over the game, and its keys do nothing meanwhile" {
   expect not tab.is_visible("Two towns, 24 moves each")
   expect moves_left(tab) == ["23 moves left", "24 moves left"]
 }
+
+test "no run of random steps breaks the page" {
+  set_time_limit(120s)
+  tab = player.resume(each("", "sC5 sD5 bE50 sH5 sG4 sG5 sD4 sD6"))
+  tab.set_frame_rate(2)
+  tab.run_random_steps(60)
+}

@@ -1,4 +1,4 @@
-import test_tabs { BrowserTab, browser_only, css, open_blank_tab, open_tab, wait }
+import test_tabs { BrowserTab, css, open_blank_tab, open_tab, wait }
 import ../player { click_plots, moves_left, plot }
 
 with test_tabs
@@ -9,7 +9,6 @@ fn plot_width(tab: BrowserTab) -> F64 {
 }
 
 test "a real mouse builds on a zoomed map, but not by dragging it" {
-  browser_only()
   tab = open_tab("/")
   click_plots(tab, "C5")
   usual = plot_width(tab)

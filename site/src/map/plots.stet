@@ -15,9 +15,10 @@ pub view Plots() {
       <circle class="dot" data-plot={plot.name()} r="5" transform={shapes.on_plot(plot)}/>
     }
   }
-  if play.cursor is some(plot) and play.open_plots.has(plot) and play.aim is none {
-    <Ghost plot={plot}/>
-  }
+
+  planned = if play.aim is some(half) { some(half.quay) } else { play.cursor }
+
+  if planned is some(plot) and play.open_plots.has(plot) { <Ghost plot={plot}/> }
   <g on.pointerleave={if not event.touch { play.point_at(none) }}>
     for plot in grid.all_plots key plot.name() { <Target plot={plot}/> }
   </g>

@@ -18,6 +18,18 @@
   to { translate: 0 24px; opacity: 0 }
 }
 
+.ducks { translate: 0 250px; animation: paddle 110s -35s linear infinite }
+.duck { fill: white }
+.duckling .duck { fill: #ffe38a }
+.beak { fill: #ec8b2f }
+.wake { fill: rgb(255 255 255 / 0.25) }
+
+@keyframes paddle {
+  from { translate: -20px -60px; opacity: 0 }
+  4%, 96% { opacity: 1 }
+  to { translate: 20px 800px; opacity: 0 }
+}
+
 .west { --wall: #b18a52; --seam: #c5a463 }
 .west.low { --ground: #dfc280 }
 .west.middle { --ground: #ecd59c }
@@ -30,7 +42,7 @@
 .wall { fill: var(--wall); stroke: var(--wall); stroke-width: 1.5 }
 .tiles { fill: var(--ground); stroke: var(--seam); stroke-width: 1.5 }
 .quays { fill: url(#flagstones) }
-.hatching { stroke: rgb(60 50 40 / 0.1); stroke-width: 1.5 }
+.hatching { stroke: rgb(60 50 40 / 0.15); stroke-width: 1.5 }
 
 .trunk { stroke: #76543a; stroke-width: 3 }
 .apple { fill: #8fa84e; stroke: #647c36; stroke-width: 1.2 }

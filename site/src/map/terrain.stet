@@ -41,9 +41,26 @@ pub view Countryside() {
       />
     </g>
   }
+  <Ducks/>
   <g class="wild">
     for i, tree in wild_trees key i {
       <Tree bank={if tree.x < 0.0 { Bank.west } else { Bank.east }} at={tree}/>
+    }
+  </g>
+}
+
+// A family that belongs to neither town paddles downstream, under the bridges.
+view Ducks() {
+  <g class="ducks">
+    for i in 0..4 {
+      <g
+        class.duckling={i > 0}
+        transform="translate({-13 * i} {-15 * i}) scale({if i > 0 { 0.6 } else { 1.0 }})"
+      >
+        <ellipse class="wake" cy="3" rx="13" ry="4"/>
+        <path class="beak" d="M8-10l6 2-6 2Z"/>
+        <path class="duck" d="M-10-5Q-4-1 2-4a4.2 4.2 0 1 1 5 0Q11 4 0 4T-10-5Z"/>
+      </g>
     }
   </g>
 }

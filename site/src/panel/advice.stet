@@ -32,7 +32,9 @@ pub view Advice() {
       "Two surveyors disagreed about everything, even north. Their towns score nothing until a street gets across."
     </p>
     <p>
-      <strong>"Click a white dot"</strong>
+      <strong>
+        if play.tool == :street { "Click a white dot" } else { "Choose Street" }
+      </strong>
       " to grow a street from a well. At a striped quay, it starts half a bridge."
     </p>
   } else {

@@ -19,7 +19,7 @@ pub view Help(on.close) {
       </li>
       <li>
         <strong>"Meet in midstream. "</strong>
-        "Halves whose tips are within {meters(river.facing_distance)} are measured for their gap, angle and rise. "
+        "Halves whose tips are within {meters(river.facing_distance)} are measured for their gap, their angle, and the rise from one to the other. "
         "They get the first joint that fits: a kink, a stair or a pavilion. "
         "If none does, both become fishing piers."
       </li>

@@ -1,1 +1,3 @@
-.row { align-items: end }
+.row { flex-wrap: nowrap; align-items: end }
+label { flex: 1; min-width: 0 }
+input { width: 100% }

@@ -9,7 +9,10 @@ import ./preview { Preview }
 pub view Notebook() {
   <section class="notebook" aria-label="Surveyor's notebook">
     <div role="status">
-      if play.refused is some(refusal) { <p class="excuse">{words.excuse(refusal)}</p> }
+      // A finger has to tap a house to look at it, which is no mistake.
+      if play.refused is some(refusal) and play.inspected is none {
+        <p class="excuse">{words.excuse(refusal)}</p>
+      }
       if play.aim is some(half) {
         <Preview half={half}/>
       } else if play.current.is_over() {

@@ -1,5 +1,5 @@
 import test_tabs { BrowserTab, css, open_tab }
-import ../player { headline, make_moves, measurements, plot }
+import ../player { headline, make_moves, measurements, plot, resume }
 import ../rules/helpers { to_a_kink, to_a_stair }
 
 with test_tabs
@@ -41,8 +41,8 @@ test "a house's points are foretold, and then shown on it and in its town's shar
 }
 
 test "trade brings an awning, then a wing, then a roof, but not to a house that's cut off" {
-  tab = open_tab("/")
-  make_moves(tab, "{to_a_kink} hE4 hA1 hB1 hD1 hE1")
+  set_time_limit(120s)
+  tab = resume("{to_a_kink} hE4 hA1 hB1 hD1 hE1")
   expect notes_on(tab, "E4").last() == "Trade will mix its style further in 1 move."
   expect tab.count(css(".house[data-plot=E4] .east")) == 0
 
@@ -59,4 +59,12 @@ test "trade brings an awning, then a wing, then a roof, but not to a house that'
   expect notes_on(tab, "E4")
     == ["This house scores 5", "2 for reaching a kink", "3 for Hexley's awning, wing and roof"]
   expect tab.count(css(".house[data-plot=E1] .east")) == 0
+}
+
+test "clicking a house describes it, with no complaint" {
+  tab = resume(to_a_kink)
+  tab.click(plot("A5"))
+  expect tab.is_visible("This house scores 2") and tab.count(css(".excuse")) == 0
+  tab.click(plot("B5"))
+  expect tab.texts(css(".excuse")) == ["There's something there already."]
 }
