@@ -116,6 +116,9 @@ pub fn Game.play(edit self, move: Move) {
     @river.bridges == old @river.bridges + previewed_bridges(old self, move)
   }
 
+  // Nobody builds over what's there, or after the end.
+  claim if succeeds { old @is_free(move.plot) and not old @is_over() }
+
   if @refusal(move) is some(refusal) { fail refusal }
   @build(move)
   @moves.push(move)
@@ -159,4 +162,9 @@ pub fn Game.score(self) -> Int { @standings().sum(standing => standing.points())
 
 pub fn Game.score_of(self, bank: Bank) -> Int {
   @standings().filter(it => it.house.plot.bank == bank).sum(standing => standing.points())
+}
+
+// Piers and waiting halves are worth nothing, however many houses stand beside them.
+pub proof fn nothing_scores_without_a_bridge(played: Game) {
+  claim if played.river.bridges.is_empty() { played.score() == 0 }
 }

@@ -88,6 +88,13 @@ fn River.are_facing(self, a: Half, b: Half) -> Bool {
 // Says what `add` would do. A half joins the nearest one that it can, and only misses if it can
 // join none of those that it faces.
 pub fn River.preview(self, half: Half) -> Outcome {
+  spec has_room = every other in @halves { keep_clear(other, half) }
+  spec faced = @halves.filter(other => @is_waiting(other) and @are_facing(half, other))
+  spec can_join = any other in faced { joint_for(measure(half, other)) is not none }
+  claim (result is :blocked) == not has_room
+  claim (result is :waits) == (has_room and faced.is_empty())
+  claim (result is :joins(_)) == (has_room and can_join)
+
   if not @halves.all(other => keep_clear(other, half)) { return :blocked }
   facing = @waiting().filter(other => @are_facing(half, other))
   partner = facing.min_by(other => rank(measure(half, other))) else return :waits
