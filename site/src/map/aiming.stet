@@ -1,4 +1,5 @@
 // Aiming a half bridge: a buoy for each way that it could head, and a preview of the chosen one.
+import ../keys
 import ../play
 import ../rules/joint { Half }
 import ../words
@@ -34,6 +35,8 @@ view Buoy(half: Half, is_chosen: Bool) {
     class="buoy"
     role="button"
     aria-label="Aim {words.bearing(half.heading)}"
+    tabindex="-1"
+    on.keydown={keys.on_plot(event, half.quay)}
     on.pointerenter={if not event.touch { play.take_aim(half) }}
     on.click={if is_chosen { play.build_half() } else { play.take_aim(half) }}
   >

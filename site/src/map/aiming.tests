@@ -75,6 +75,7 @@ test "arrows follow the aim, stay while the half waits, and go when it's met" {
   tab.click("Swing downstream")
   tab.click("Build")
   expect tab.count(css(".hint[data-plot=F5] .kink")) == 1
+  expect tab.name_of(css(".hint[data-plot=F5]")) == "G4 to F5 for a kink or a pavilion"
   make_moves(tab, "sH5 sG4 bF513")
   expect tab.count(css(".hint")) == 0
 }

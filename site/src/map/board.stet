@@ -15,11 +15,10 @@ pub view Board() {
   var zoom_at_press = Zoom.new()
 
   <div class="board">
-    <Zoomable label="Map" fills={true} most={3.0} zoom={edit @zoom}>
+    <Zoomable label="The two towns" fills={true} most={3.0} zoom={edit @zoom}>
       <svg
         viewBox="-455 -12 900 700"
-        role="group"
-        aria-label="The two towns"
+        role="presentation"
         on.pointerdown={@zoom_at_press = @zoom}
         on.click={if event.click_count > 1 { @zoom = @zoom_at_press }}
       >
