@@ -9,6 +9,21 @@ test "each town starts with three wells and three houses, none of which scores" 
   expect tab.count(css(".house")) == 6 and tab.count(css(".points")) == 0
 }
 
+test "each empty quay shows its height, by its own town's terraces" {
+  tab = open_tab("/")
+  heights = tab.texts(css(".height")).map(text => text.replace(" m", ""))
+  expect heights[..9].join(" ") == "3.0 3.0 2.0 2.0 1.0 1.0 1.0 2.0 2.0"
+  expect heights[9..].join(" ") == "2.8 2.8 2.1 2.1 1.3 1.3 2.1 2.1 2.8"
+}
+
+test "the list of joints gives the limits that the README does" {
+  expect open_tab("/").texts(css(".limits span")).chunks(3).map(limits => limits.join(", ")) == [
+    "gap ≤ 1.2 m, angle ≤ 25°, rise ≤ 0.4 m",
+    "gap ≤ 2.5 m, angle ≤ 25°, rise 0.5–1.5 m",
+    "gap ≤ 4.0 m, angle ≤ 50°, rise ≤ 0.8 m",
+  ]
+}
+
 test "a street grows from a well, and spends one of its own town's moves" {
   tab = open_tab("/")
   expect tab.count(css(".dot[data-plot=D5]")) == 0

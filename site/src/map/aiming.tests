@@ -44,6 +44,9 @@ test "a hopeless miss is announced, and leaves two piers and no points" {
   tab.click("Build")
   expect tab.count(css(".pier")) == 2 and tab.count(css(".bridge")) == 0
   expect tab.texts(css(".total")) == ["0"]
+
+  // A pier stops well short of where its tip was, at (-17, 323), so it can't pass for a bridge.
+  expect tab.attribute(css(".pier[data-plot=E5] .boards"), "d") == "M-135 348L-50 330"
 }
 
 test "an aim that's given up builds nothing" {
