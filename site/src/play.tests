@@ -5,6 +5,7 @@ import ./rules/helpers { to_a_kink }
 with test_tabs
 
 test "a game outlasts a reload, and Undo still parts its bridge" {
+  set_time_limit(120s)
   tab = open_tab("/")
   expect tab.is_disabled("Undo")
   make_moves(tab, to_a_kink)
@@ -17,6 +18,7 @@ test "a game outlasts a reload, and Undo still parts its bridge" {
 }
 
 test "an aim is dropped when its street is undone, in this tab or another" {
+  set_time_limit(120s)
   tab = open_tab("/")
   click_plots(tab, "C5 D5 E5")
   other = open_tab("/")

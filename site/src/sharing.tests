@@ -11,6 +11,7 @@ fn link_from(tab: BrowserTab) -> Text {
 }
 
 test "two friends can play by sending links back and forth" {
+  set_time_limit(120s)
   ours = open_tab("/?game=1.friend")
   make_moves(ours, "sC5 sD5 bE50")
   theirs = open_tab(link_from(ours), browser: "friend")

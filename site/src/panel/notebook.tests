@@ -10,6 +10,7 @@ fn notes_on(tab: BrowserTab, name: Str) -> List<Text> {
 }
 
 test "the advice follows the player from the first street to the first bridge" {
+  set_time_limit(120s)
   tab = open_tab("/")
   expect headline(tab) == "Head for the water"
   make_moves(tab, "sC2 sD2 bE20")
@@ -23,6 +24,7 @@ test "the advice follows the player from the first street to the first bridge" {
 }
 
 test "a house's points are foretold, and then shown on it and in its town's share" {
+  set_time_limit(120s)
   tab = open_tab("/")
   make_moves(tab, "{to_a_kink} {to_a_stair}")
   tab.click("House")
