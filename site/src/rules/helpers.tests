@@ -1,4 +1,6 @@
+import codec
 import random
+import sha256
 import ./game { Company, Game }
 import ./grid { Bank, Plot }
 import ./joint { Decimeters, Half, Joint }
@@ -60,3 +62,6 @@ pub fn random_game(number: RiverNumber, company: Company, seed: u16) -> Game {
 
   played
 }
+
+// Stands for a text that's too long to write out in a test.
+pub fn fingerprint(text: Str) -> Text { codec.hex(sha256.sha256(text)[..6]) }

@@ -1,3 +1,5 @@
+import ./helpers { fingerprint }
+
 test "a river's number decides its land" (number: RiverNumber) {
   expect Land(number) == Land(number)
   expect Land(number).groves != Land(number % river_count + 1).groves
@@ -20,4 +22,48 @@ test "neighboring quays are at most one terrace apart" (number: RiverNumber) {
       expect (Int(land.terrace(a)) - Int(land.terrace(b))).abs() <= 1
     }
   }
+}
+
+fn names(plots: [Plot]) -> Text { plots.map(plot => plot.name()).join(" ") }
+
+fn without_groves(land: Land) -> Text {
+  heights = grid.all_plots.map(plot => "{land.height(plot)}").join(" ")
+  "{heights}, {names(land.wells)}, {names(land.first_houses)}"
+}
+
+const rivers_with_no_kink: List<RiverNumber> = [509, 664, 967]
+
+// All of these rivers' land, apart from the groves that the next test writes out.
+fn fingerprint_of_rivers(first: RiverNumber, last: RiverNumber) -> Text {
+  var described = ""
+  for number in first..=last {
+    land = Land(number)
+    groves = if rivers_with_no_kink.has(number) { "" } else { names(land.groves) }
+    described.add("{without_groves(land)}, {groves}\n")
+  }
+
+  fingerprint(described)
+}
+
+// Saves and links only hold a river's number. If this fails, some of them no longer open, or open
+// as a different game, so mend the land and leave these answers alone.
+test fingerprint_of_rivers {
+  1, 99    => "6d60ccb71837"
+  100, 199 => "2955c71eb7c5"
+  200, 299 => "c8bae3423deb"
+  300, 399 => "6cbaf807809d"
+  400, 499 => "57fd0abacb61"
+  500, 599 => "2d5f4ff77287"
+  600, 699 => "a15ec6324ec0"
+  700, 799 => "af200672e273"
+  800, 899 => "c8367a5eaccd"
+  900, 999 => "8fef3f4fdc52"
+}
+
+fn groves_of(number: RiverNumber) -> Text { names(Land(number).groves) }
+
+test groves_of {
+  509 => "A9 D8 A7 D3 D9 G3 J9 G6 J1 G4"
+  664 => "D5 C4 A3 D6 D3 G5 J2 J9 H4 G4"
+  967 => "D4 D7 B7 C6 D5 G7 J6 G9 J4 G3"
 }

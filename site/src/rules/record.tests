@@ -22,3 +22,37 @@ test "text that's garbled, or that breaks a rule, isn't a game" {
 test "rewinding takes back trade too" {
   expect rewound(game_after("{to_a_kink} hE4 hD4"), 7) == game_after("{to_a_kink} hE4")
 }
+
+fn ending_of(text: Str) -> Text {
+  played = parse(text) else return "refused"
+  bridges =
+    played.river.bridges.map(it => "{it.west.quay.name()}-{it.east.quay.name()} {it.joint.name}")
+  scores = "{played.score_of(:west)} to {played.score_of(:east)}"
+  "{bridges.join(", ")}; {played.river.piers.size} piers; {scores}"
+}
+
+test "games that the first version saved still open, and end as they did" {
+  expect ending_of(
+    "2.alone.sH6.sH5.sC6.hG3.sH1.sG1.hE9.hJ3.sG8.bF213.bF925.bF8-35.sG5.bF613.bF5-23"
+      + ".sC4.sD4.bE4-12.sG9.sG6.sG2.bF313.sB6.sC2.sH7.sH9.hE8.sG7.sD3.bE30.hC1.sH4"
+      + ".hC9.sD5.sI6.hC8.bE50.hE7.hA4.sD6.bE6-12.sD7.sD8.sD9.sI1.sB4.sH3.sC3"
+  ) == "E4-F5 pavilion, E3-F3 kink, E6-F6 stair; 4 piers; 56 to 30"
+
+  expect ending_of(
+    "509.friend.sD5.bE512.sD2.sH6.sG5.bF5-23.bE2-12.sD6.sB7.hJ3.sG8.bF8-23.bE612.sD7.bE712"
+      + ".sG2.bF2-23.bF313.sC8.hC6.sD4.sG7.bF7-35.sG1.sB6.sC9.bE40.sG9.bF9-35.sH5.hD1.sC7"
+      + ".sC4.hH3.sH9.sI7.sC3.hA3.sC1.sH4.hJ2.sI4.sB3.sB4.hA6.sI3.sH7.sH1"
+  ) == "E6-F8 pavilion, E5-F7 stair, E4-F5 stair, E7-F9 stair; 3 piers; 33 to 23"
+
+  expect ending_of(
+    "664.alone.sD2.sG2.bE20.bF337.hH3.sD8.sH1.bE8-12.bF2-23.sJ6.sI6.hE9.hH5.hJ8.hI9"
+      + ".sC1.sG3.hI4.sC9.hB9.sD1.hE6.bE10.bF437.sH6.hI1.sD7.bE7-12.sG1.sH7.hA9.sD9"
+      + ".sG8.bF8-47.sB4.sG7.sC3.bF925.hJ1.sC5.sG9.sG6.hD4.sB6.sC7.sC6.hA6.sB3"
+  ) == "E1-F2 stair; 7 piers; 15 to 12"
+
+  expect ending_of(
+    "967.friend.sD8.bE80.hB6.sH3.sG5.sG4.sC1.sD2.hC7.bF513.sH6.hF8.sD9.bE9-12.bE212"
+      + ".sG6.sG2.bF4-23.sD1.bE1-12.sC3.bF637.bF725.bF2-23.sD3.bE30.sC4.hF9.hJ7.hJ9.hB1.sC9"
+      + ".hC5.hJ1.sH7.sG1.hA3.sB9.sB4.hI4.sH1.hI1.sA4.hA6.sB3.sI6.hH8.hI7"
+  ) == "E2-F4 pavilion, E1-F2 pavilion; 6 piers; 15 to 21"
+}
