@@ -45,3 +45,9 @@ test "a broken link says so, and leaves the game alone" {
   expect tab.is_visible("That link doesn't hold a game that can be played.")
   expect moves_left(tab) == ["23 moves left", "24 moves left"]
 }
+
+// The other tests of the land run as native code, and this one runs the page's own JavaScript.
+test "a link to a river that once had no place for a kink can hold one" {
+  tab = open_tab("/?game=664.alone.sC5.sD5.bE512.sG7.bF7-35")
+  expect tab.texts(css(".tally")) == ["1 built", "none built", "none built"]
+}

@@ -1,4 +1,5 @@
-// The lie of the land before anyone builds. The same river number always gives the same land.
+// The lie of the land before anyone builds. The same river number always gives the same land,
+// which saves and links depend on.
 import random
 import ./grid { Bank, Plot }
 
@@ -33,7 +34,16 @@ pub fn Land.new(number: RiverNumber) -> Land {
     land.plant_groves(bank, edit rng)
   }
 
+  land.groves.retain(grove => grove.name() != felled_grove(number))
   land
+}
+
+// On these rivers, the groves as planted keep the streets from every place for a kink. One is
+// felled and not moved, since a saved game may have built on any plot that it could move to.
+table felled_grove(number: RiverNumber) -> Str? {
+  509        => "G4"
+  664 or 967 => "D5"
+  else       => none
 }
 
 pub fn Land.terrace(self, plot: Plot) -> Terrace {

@@ -1,17 +1,20 @@
 import ./helpers { fingerprint }
 
+const rivers_with_a_felled_grove: List<RiverNumber> = [509, 664, 967]
+
 test "a river's number decides its land" (number: RiverNumber) {
   expect Land(number) == Land(number)
   expect Land(number).groves != Land(number % river_count + 1).groves
 }
 
-test "wells, first houses and groves have plots of their own, away from the water" (
-  number: RiverNumber,
-) {
-  land = Land(number)
-  used = land.wells + land.first_houses + land.groves
-  expect Set.of(used).size == 2 * (3 + 3 + 5)
-  expect not used.any(plot => plot.is_quay())
+test "wells, first houses and groves have plots of their own, away from the water" {
+  for number in 1..=river_count {
+    land = Land(number)
+    used = land.wells + land.first_houses + land.groves
+    felled = if rivers_with_a_felled_grove.has(number) { 1 } else { 0 }
+    expect Set.of(used).size == 2 * (3 + 3 + 5) - felled
+    expect not used.any(plot => plot.is_quay())
+  }
 }
 
 test "neighboring quays are at most one terrace apart" (number: RiverNumber) {
@@ -31,14 +34,12 @@ fn without_groves(land: Land) -> Text {
   "{heights}, {names(land.wells)}, {names(land.first_houses)}"
 }
 
-const rivers_with_no_kink: List<RiverNumber> = [509, 664, 967]
-
 // All of these rivers' land, apart from the groves that the next test writes out.
 fn fingerprint_of_rivers(first: RiverNumber, last: RiverNumber) -> Text {
   var described = ""
   for number in first..=last {
     land = Land(number)
-    groves = if rivers_with_no_kink.has(number) { "" } else { names(land.groves) }
+    groves = if rivers_with_a_felled_grove.has(number) { "" } else { names(land.groves) }
     described.add("{without_groves(land)}, {groves}\n")
   }
 
@@ -63,7 +64,7 @@ test fingerprint_of_rivers {
 fn groves_of(number: RiverNumber) -> Text { names(Land(number).groves) }
 
 test groves_of {
-  509 => "A9 D8 A7 D3 D9 G3 J9 G6 J1 G4"
-  664 => "D5 C4 A3 D6 D3 G5 J2 J9 H4 G4"
-  967 => "D4 D7 B7 C6 D5 G7 J6 G9 J4 G3"
+  509 => "A9 D8 A7 D3 D9 G3 J9 G6 J1"
+  664 => "C4 A3 D6 D3 G5 J2 J9 H4 G4"
+  967 => "D4 D7 B7 C6 G7 J6 G9 J4 G3"
 }

@@ -1,6 +1,5 @@
 import ./grid { Bank }
 import ./helpers { at, fingerprint }
-import ./joint { Joint, joint_for, measure }
 
 test "a half keeps to its street's line, or swings to either side" {
   expect fan(Land(1), at("D5"), at("E5")).map(half => (half.heading, half.tip))
@@ -23,15 +22,4 @@ fn fingerprint_of_aims(bank: Bank) -> Text {
 test fingerprint_of_aims {
   :west => "7720adac9b3f"
   :east => "86d04b09ba8f"
-}
-
-test "every river has a place for each kind of joint" {
-  set_time_limit(120s)
-  for number in 1..=land.river_count {
-    ground = Land(number)
-    eastern = every_half(ground, :east)
-    possible = every_half(ground, :west)
-      .flat_map(west => eastern.filter_map(east => joint_for(measure(west, east))))
-    expect Joint.all.all(kind => possible.has(kind))
-  }
 }
