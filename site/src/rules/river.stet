@@ -54,6 +54,11 @@ fn is_upstream(a: Half, b: Half) -> Bool {
 }
 
 fn keep_clear(a: Half, b: Half) -> Bool {
+  spec at_root = a.root - b.root
+  spec at_tip = a.tip - b.tip
+  spec are_apart = min(at_root, at_tip) >= 30 or max(at_root, at_tip) <= -30
+  claim result == (a.quay.bank != b.quay.bank or are_apart)
+
   a.bank() != b.bank() or is_upstream(a, b) or is_upstream(b, a)
 }
 
@@ -68,6 +73,9 @@ fn west_first(a: Half, b: Half) -> (Half, Half) {
 }
 
 pub fn River.is_waiting(self, half: Half) -> Bool {
+  spec is_joined = any bridge in @bridges { bridge.west == half or bridge.east == half }
+  claim result == not (is_joined or @piers.has(half))
+
   not @piers.has(half) and not @bridges.any(bridge => bridge.has(half))
 }
 
@@ -79,6 +87,12 @@ pub fn River.bridge_of(self, half: Half) -> Bridge? { @bridges.first_where(it =>
 
 // Two halves face each other if their tips are near, with no bridge between them.
 fn River.are_facing(self, a: Half, b: Half) -> Bool {
+  spec is_open = every bridge in @bridges {
+    if a.bank() == :west { passes(a, b, bridge) } else { passes(b, a, bridge) }
+  }
+
+  claim result == (a.bank() != b.bank() and gap(a, b) <= 60 and is_open)
+
   (west, east) = west_first(a, b)
   a.bank() != b.bank()
     and measure(a, b).gap <= facing_distance
@@ -95,12 +109,44 @@ pub fn River.preview(self, half: Half) -> Outcome {
   claim (result is :waits) == (has_room and faced.is_empty())
   claim (result is :joins(_)) == (has_room and can_join)
 
+  claim if result is :joins(bridge) {
+    bridge.half_on(half.bank()) == half
+      and is_first_choice(bridge.half_on(half.bank().opposite()), half, faced)
+  }
+
+  claim if result is :misses(other) { is_first_choice(other, half, faced) }
+
   if not @halves.all(other => keep_clear(other, half)) { return :blocked }
-  facing = @waiting().filter(other => @are_facing(half, other))
-  partner = facing.min_by(other => rank(measure(half, other))) else return :waits
+  facing = @halves.filter(other => @is_waiting(other) and @are_facing(half, other))
+  partner = first_choice(half, facing) else return :waits
   (west, east) = west_first(half, partner)
   joint = joint_for(measure(west, east)) else return :misses(partner)
   :joins(Bridge { west, east, joint })
+}
+
+spec fn gap(a: Half, b: Half) -> Int { (a.tip - b.tip).abs() }
+spec fn fits(a: Half, b: Half) -> Bool { joint_for(measure(a, b)) is not none }
+
+// One that fits beats one that doesn't, and after that the smaller gap wins.
+spec fn beats(winner: Half, loser: Half, half: Half) -> Bool {
+  if fits(half, winner) != fits(half, loser) { return fits(half, winner) }
+  gap(half, winner) < gap(half, loser)
+}
+
+// No rival beats the chosen one, and it beats all that are older.
+spec fn is_first_choice(chosen: Half, half: Half, oldest_first: [Half]) -> Bool {
+  (every rival in oldest_first { not beats(rival, chosen, half) })
+    and any place in 0..oldest_first.size {
+      oldest_first[place] == chosen
+        and every older in 0..place { beats(chosen, oldest_first[older], half) }
+    }
+}
+
+fn first_choice(half: Half, oldest_first: [Half]) -> Half? {
+  claim (result is none) == oldest_first.is_empty()
+  claim if result is some(chosen) { is_first_choice(chosen, half, oldest_first) }
+
+  oldest_first.min_by(other => rank(measure(half, other)))
 }
 
 fn rank(misfit: Misfit) -> (Bool, Int) { (joint_for(misfit) is none, misfit.gap) }
