@@ -37,6 +37,8 @@ pub type Game {
     }
   }
   claim every half in @river.halves { @streets.has(half.quay) }
+  // Until the last move, nobody loses a half to the anglers except by a hopeless miss.
+  claim if @moves.size < 48 { river.has_only_hopeless_piers(@river) }
 
 pub fn Game.new(number: RiverNumber, company: Company) -> Game {
   ground = Land(number)
@@ -116,6 +118,15 @@ pub fn Game.play(edit self, move: Move) {
     @river.bridges == old @river.bridges + previewed_bridges(old self, move)
   }
 
+  // The only piers that a move makes are a previewed miss, until the 48th leaves nothing waiting.
+  claim if succeeds and @moves.size < 48 {
+    @river.piers == old @river.piers + previewed_piers(old self, move)
+  }
+
+  claim if succeeds and @moves.size == 48 {
+    every half in @river.halves { not @river.is_waiting(half) }
+  }
+
   // Nobody builds over what's there, or after the end.
   claim if succeeds { old @is_free(move.plot) and not old @is_over() }
 
@@ -129,6 +140,11 @@ pub fn Game.play(edit self, move: Move) {
 spec fn previewed_bridges(game: Game, move: Move) -> [Bridge] {
   half = game.half_of(move) else return []
   if game.river.preview(half) is :joins(bridge) { [bridge] } else { [] }
+}
+
+spec fn previewed_piers(game: Game, move: Move) -> [Half] {
+  half = game.half_of(move) else return []
+  if game.river.preview(half) is :misses(other) { [other, half] } else { [] }
 }
 
 fn Game.build(edit self, move: Move) {

@@ -153,6 +153,7 @@ fn rank(misfit: Misfit) -> (Bool, Int) { (joint_for(misfit) is none, misfit.gap)
 
 pub fn River.add(edit self, half: Half) {
   claim follows(old self, half, self)
+  claim if has_only_hopeless_piers(old self) { has_only_hopeless_piers(self) }
 
   outcome = @preview(half)
   if outcome is :blocked { return }
@@ -171,6 +172,16 @@ pub spec fn follows(before: River, half: Half, after: River) -> Bool {
       is_added and after.bridges == before.bridges + [bridge] and after.piers == before.piers
     :misses(other) =>
       is_added and after.bridges == before.bridges and after.piers == before.piers + [other, half]
+  }
+}
+
+spec fn is_hopeless_miss(a: Half, b: Half) -> Bool {
+  a.bank() != b.bank() and gap(a, b) <= 60 and not fits(a, b)
+}
+
+pub spec fn has_only_hopeless_piers(river: River) -> Bool {
+  every pier in river.piers {
+    any other in river.piers { is_hopeless_miss(pier, other) }
   }
 }
 
