@@ -4,6 +4,8 @@ import ./grid { Plot }
 import ./joint { Joint }
 import ./river { Bridge }
 
+part lemmas/routes
+
 // A walk that comes over a bridge and goes on along streets, of which the first is the bridge's
 // quay.
 pub data Route { bridge: Bridge, steps: List<Plot> } where steps.size >= 1
@@ -18,7 +20,33 @@ pub spec fn is_continuous(route: Route, streets: [Plot], bridges: [Bridge]) -> B
     }
 }
 
+// Whether someone could walk this route from a house's door to the far bank.
+pub spec fn serves(route: Route, house: Plot, streets: [Plot], bridges: [Bridge]) -> Bool {
+  is_continuous(route, streets, bridges) and route.steps[route.steps.size - 1].touches(house)
+}
+
+// This is about every route that there could be, and not just those that a search has found.
+pub spec fn has_route(house: Plot, streets: [Plot], bridges: [Bridge]) -> Bool {
+  any route: Route { serves(route, house, streets, bridges) }
+}
+
 fn reaches(routes: [Route], street: Plot) -> Bool { routes.any(route => route.end() == street) }
+
+spec fn reaches_within(routes: [Route], street: Plot, limit: Int) -> Bool {
+  any route in routes { route.end() == street and route.steps.size <= limit }
+}
+
+spec fn goes_on_from(route: Route, routes: [Route], streets: [Plot]) -> Bool {
+  every street in streets {
+    if route.end().touches(street) { reaches_within(routes, street, route.steps.size + 1) }
+  }
+}
+
+spec fn starts_from(bridges: [Bridge], routes: [Route]) -> Bool {
+  every bridge in bridges {
+    reaches_within(routes, bridge.west.quay, 1) and reaches_within(routes, bridge.east.quay, 1)
+  }
+}
 
 // A route to each street that has one, with the shortest first.
 pub fn find_all(streets: [Plot], bridges: [Bridge]) -> List<Route> {
@@ -35,6 +63,15 @@ pub fn find_all(streets: [Plot], bridges: [Bridge]) -> List<Route> {
     }
   }
 
+  // Wherever any route leads, one of these gets there in as few steps.
+  claim every other: Route {
+    if is_continuous(other, streets, bridges) {
+      reaches_within(result, other.end(), other.steps.size)
+    }
+  }
+
+  claim is_shortest_first(result)
+
   var routes = List<Route>()
   for bridge in bridges {
     routes.push(Route { bridge, steps: [bridge.west.quay] })
@@ -43,14 +80,17 @@ pub fn find_all(streets: [Plot], bridges: [Bridge]) -> List<Route> {
 
   var next = 0
   while next < routes.size {
-    invariant every done in 0..next {
-      every street in streets {
-        if routes[done].end().touches(street) { reaches(routes, street) }
-      }
+    invariant starts_from(bridges, routes) and is_shortest_first(routes)
+    invariant every done in 0..next { goes_on_from(routes[done], routes, streets) }
+    invariant if next < routes.size {
+      every found in routes { found.steps.size <= routes[next].steps.size + 1 }
     }
 
     route = routes[next]
-    for street in streets {
+    for at, street in streets {
+      invariant every found in routes { found.steps.size <= route.steps.size + 1 }
+      invariant goes_on_from(route, routes, streets[..at])
+
       if route.end().touches(street) and not reaches(routes, street) {
         routes.push(Route { bridge: route.bridge, steps: route.steps + [street] })
       }
@@ -59,25 +99,98 @@ pub fn find_all(streets: [Plot], bridges: [Bridge]) -> List<Route> {
     next += 1
   }
 
+  prove every other: Route {
+    if is_continuous(other, streets, bridges) {
+      reaches_within(routes, other.end(), other.steps.size)
+    }
+  } by {
+    keeps_pace(routes, other, other.steps.size - 1, streets, bridges)
+  }
+
   routes
+}
+
+spec fn is_shortest_first(routes: [Route]) -> Bool {
+  every later in 0..routes.size {
+    every earlier in 0..later { routes[earlier].steps.size <= routes[later].steps.size }
+  }
+}
+
+// One step takes someone onto a neighboring street, or over a bridge.
+spec fn is_step(from: Plot, to: Plot, streets: [Plot], bridges: [Bridge]) -> Bool {
+  is_crossing = any bridge in bridges {
+    (bridge.west.quay, bridge.east.quay) == (from, to)
+      or (bridge.west.quay, bridge.east.quay) == (to, from)
+  }
+
+  streets.has(to) and (from.touches(to) or is_crossing)
+}
+
+// Whether someone who starts on a street beside the house can be at the goal after so many steps.
+spec fn is_steps_away(
+  goal: Plot,
+  count: Int,
+  house: Plot,
+  streets: [Plot],
+  bridges: [Bridge],
+) -> Bool {
+  if count <= 0 { return streets.has(goal) and goal.touches(house) }
+  any from: Plot {
+    is_steps_away(from, count - 1, house, streets, bridges)
+      and is_step(from, goal, streets, bridges)
+  }
+}
+
+pub spec fn can_walk_to(kind: Joint, house: Plot, streets: [Plot], bridges: [Bridge]) -> Bool {
+  any bridge in bridges {
+    bridge.joint == kind and any count: Size {
+      is_steps_away(bridge.west.quay, count, house, streets, bridges)
+    }
+  }
 }
 
 // The kinds of joint that someone can walk to from a house, along both banks and over any bridge.
 pub fn joints_in_reach(house: Plot, streets: [Plot], bridges: [Bridge]) -> List<Joint> {
-  doorsteps = streets.filter(street => street.touches(house))
-  reached = graph.reachable(doorsteps, from => next_steps(from, streets, bridges))
+  claim result == Joint.all.filter(kind => can_walk_to(kind, house, streets, bridges))
+
+  reached = plots_in_reach(house, streets, bridges)
   Joint.all.filter(
     joint => bridges.any(bridge => bridge.joint == joint and reached.has(bridge.west.quay))
   )
 }
 
-fn next_steps(from: Plot, streets: [Plot], bridges: [Bridge]) -> List<Plot> {
-  var steps = streets.filter(street => from.touches(street))
-  for bridge in bridges {
-    if bridge.half_on(from.bank).quay == from {
-      steps.push(bridge.half_on(from.bank.opposite()).quay)
-    }
+fn plots_in_reach(house: Plot, streets: [Plot], bridges: [Bridge]) -> Set<Plot> {
+  claim every goal: Plot {
+    result.has(goal) == any count: Size { is_steps_away(goal, count, house, streets, bridges) }
   }
 
-  steps
+  doorsteps = streets.filter(street => street.touches(house))
+  reached = graph.reachable(doorsteps, from => next_steps(from, streets, bridges))
+  prove every goal: Plot {
+    every count: Size {
+      if is_steps_away(goal, count, house, streets, bridges) { reached.has(goal) }
+    }
+  } by {
+    misses_no_plot(reached, goal, count, house, streets, bridges)
+  }
+
+  prove every at, goal in reached.keys() {
+    any count: Size { is_steps_away(goal, count, house, streets, bridges) }
+  } by {
+    invents_no_plot(reached.keys(), at, house, streets, bridges)
+  }
+
+  reached
+}
+
+fn next_steps(from: Plot, streets: [Plot], bridges: [Bridge]) -> List<Plot> {
+  claim every to: Plot { result.has(to) == is_step(from, to, streets, bridges) }
+
+  crossings = bridges.filter(bridge => far_quay(bridge, from) is not none)
+  streets.filter(to => from.touches(to) or crossings.any(bridge => far_quay(bridge, from) == to))
+}
+
+fn far_quay(bridge: Bridge, from: Plot) -> Plot? {
+  if from == bridge.west.quay { return bridge.east.quay }
+  if from == bridge.east.quay { bridge.west.quay } else { none }
 }

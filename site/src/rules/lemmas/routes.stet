@@ -1,0 +1,70 @@
+// The inductions behind the claims in routes.stet.
+part of routes
+
+// A finished search gets to each step of any other route at least as soon.
+proof fn keeps_pace(found: [Route], other: Route, step: Int, streets: [Plot], bridges: [Bridge]) {
+  require starts_from(bridges, found)
+    and every route in found { goes_on_from(route, found, streets) }
+  require is_continuous(other, streets, bridges) and 0 <= step < other.steps.size
+  claim reaches_within(found, other.steps[step], step + 1)
+
+  if step > 0 { keeps_pace(found, other, step - 1, streets, bridges) }
+}
+
+proof fn misses_no_plot(
+  reached: Set<Plot>,
+  goal: Plot,
+  count: Int,
+  house: Plot,
+  streets: [Plot],
+  bridges: [Bridge],
+) {
+  require every street in streets {
+    if street.touches(house) { reached.has(street) }
+  }
+
+  require every from in reached {
+    every to: Plot {
+      if is_step(from, to, streets, bridges) { reached.has(to) }
+    }
+  }
+
+  claim if is_steps_away(goal, count, house, streets, bridges) { reached.has(goal) }
+
+  if count > 0 {
+    prove every from: Plot {
+      if is_steps_away(from, count - 1, house, streets, bridges) { reached.has(from) }
+    } by {
+      misses_no_plot(reached, from, count - 1, house, streets, bridges)
+    }
+  }
+}
+
+proof fn invents_no_plot(
+  reached: [Plot],
+  at: Int,
+  house: Plot,
+  streets: [Plot],
+  bridges: [Bridge],
+) {
+  require 0 <= at < reached.size
+  require every i, plot in reached {
+    (streets.has(plot) and plot.touches(house))
+      or any earlier in 0..i { is_step(reached[earlier], plot, streets, bridges) }
+  }
+
+  claim any count in 0..=at { is_steps_away(reached[at], count, house, streets, bridges) }
+  decreases at
+
+  if not is_steps_away(reached[at], 0, house, streets, bridges) {
+    if reached[..at].find_where(from => is_step(from, reached[at], streets, bridges))
+        is some(earlier) {
+      invents_no_plot(reached, earlier, house, streets, bridges)
+      prove every count in 0..=earlier {
+        if is_steps_away(reached[earlier], count, house, streets, bridges) {
+          is_steps_away(reached[at], count + 1, house, streets, bridges)
+        }
+      }
+    }
+  }
+}
