@@ -30,6 +30,18 @@ pub spec fn has_route(house: Plot, streets: [Plot], bridges: [Bridge]) -> Bool {
   any route: Route { serves(route, house, streets, bridges) }
 }
 
+pub spec fn is_shortest(route: Route, house: Plot, streets: [Plot], bridges: [Bridge]) -> Bool {
+  serves(route, house, streets, bridges) and every other: Route {
+    if serves(other, house, streets, bridges) { route.steps.size <= other.steps.size }
+  }
+}
+
+pub spec fn are_paved(bridges: [Bridge], streets: [Plot]) -> Bool {
+  every bridge in bridges {
+    streets.has(bridge.west.quay) and streets.has(bridge.east.quay)
+  }
+}
+
 fn reaches(routes: [Route], street: Plot) -> Bool { routes.any(route => route.end() == street) }
 
 spec fn reaches_within(routes: [Route], street: Plot, limit: Int) -> Bool {

@@ -36,6 +36,26 @@ pub fn Standing.moves_to_next_feature(self) -> Int? {
   (goods_per_feature - @house.goods % goods_per_feature).ceil_div(@goods_per_move())
 }
 
+// The standing gives the house's shortest route if it has any, and just the joints that it can
+// reach.
+pub spec fn is_accurate(standing: Standing, streets: [Plot], bridges: [Bridge]) -> Bool {
+  plot = standing.house.plot
+  has_the_right_route = match standing.route {
+    some(route) => routes.is_shortest(route, plot, streets, bridges)
+    none => not routes.has_route(plot, streets, bridges)
+  }
+
+  has_the_right_route
+    and standing.joints
+      == Joint.all.filter(kind => routes.can_walk_to(kind, plot, streets, bridges))
+}
+
+pub spec fn points_due(house: House, streets: [Plot], bridges: [Bridge]) -> Int {
+  if not routes.has_route(house.plot, streets, bridges) { return 0 }
+  kinds = Joint.all.filter(kind => routes.can_walk_to(kind, house.plot, streets, bridges))
+  2 * kinds.size + house.goods / 24
+}
+
 pub fn standings(houses: [House], streets: [Plot], bridges: [Bridge]) -> List<Standing> {
   claim result.size == houses.size and every i in 0..houses.size { result[i].house == houses[i] }
   claim every standing in result {
@@ -46,12 +66,24 @@ pub fn standings(houses: [House], streets: [Plot], bridges: [Bridge]) -> List<St
     }
   }
 
+  claim every standing in result { is_accurate(standing, streets, bridges) }
+
   found = routes.find_all(streets, bridges)
   houses.map(house => Standing {
     house,
     route: found.first_where(route => route.end().touches(house.plot)),
     joints: routes.joints_in_reach(house.plot, streets, bridges),
   })
+}
+
+pub proof fn scores_just_with_a_route(standing: Standing, streets: [Plot], bridges: [Bridge]) {
+  require routes.are_paved(bridges, streets) and is_accurate(standing, streets, bridges)
+  claim (standing.points() > 0) == routes.has_route(standing.house.plot, streets, bridges)
+
+  if standing.route is some(route) {
+    routes.a_route_leads_to_a_joint(route, standing.house.plot, streets, bridges)
+    prove standing.joints.has(route.bridge.joint)
+  }
 }
 
 // The houses after one move's trade. None of them ever gives back what it has borrowed.

@@ -68,3 +68,26 @@ proof fn invents_no_plot(
     }
   }
 }
+
+pub proof fn a_route_leads_to_a_joint(
+  route: Route,
+  house: Plot,
+  streets: [Plot],
+  bridges: [Bridge],
+) {
+  require are_paved(bridges, streets) and serves(route, house, streets, bridges)
+  claim can_walk_to(route.bridge.joint, house, streets, bridges)
+
+  walks_back(route, route.steps.size - 1, house, streets, bridges)
+  if route.steps[0] != route.bridge.west.quay {
+    prove is_steps_away(route.bridge.west.quay, route.steps.size, house, streets, bridges)
+  }
+}
+
+proof fn walks_back(route: Route, count: Int, house: Plot, streets: [Plot], bridges: [Bridge]) {
+  require are_paved(bridges, streets) and serves(route, house, streets, bridges)
+  require 0 <= count < route.steps.size
+  claim is_steps_away(route.steps[route.steps.size - 1 - count], count, house, streets, bridges)
+
+  if count > 0 { walks_back(route, count - 1, house, streets, bridges) }
+}
