@@ -42,6 +42,9 @@ pub type Game {
   claim if @moves.size < 48 { river.has_only_hopeless_piers(@river) }
 
 pub fn Game.new(number: RiverNumber, company: Company) -> Game {
+  claim result.streets == result.land.wells and result.river.halves.is_empty()
+  claim every house in result.houses { house.goods == 0 }
+
   ground = Land(number)
   houses = ground.first_houses.map(plot => House { plot })
   Game { land: ground, company, streets: ground.wells, houses }
@@ -128,6 +131,18 @@ pub fn Game.play(edit self, move: Move) {
     every half in @river.halves { not @river.is_waiting(half) }
   }
 
+  // A move adds its own street or house, and then each house trades over the streets as they stand.
+  claim if succeeds { @streets == old @streets + new_streets(move) }
+  claim if succeeds { @houses.size == old @houses.size + new_houses(move).size }
+  claim if succeeds {
+    every i, house in old @houses + new_houses(move) {
+      trade.has_traded(house, @houses[i], @streets, @river.bridges)
+    }
+  }
+
+  // No house loses a feature, or gains two at once.
+  claim every i, house in old @houses { 0 <= @houses[i].borrowed() - house.borrowed() <= 1 }
+
   // Nobody builds over what's there, or after the end.
   claim if succeeds { old @is_free(move.plot) and not old @is_over() }
 
@@ -136,6 +151,14 @@ pub fn Game.play(edit self, move: Move) {
   @moves.push(move)
   @houses = trade.after_trading(@houses, @streets, @river.bridges)
   if @is_over() { @river.stop_waiting() }
+}
+
+spec fn new_streets(move: Move) -> [Plot] {
+  if move.work == :house { [] } else { [move.plot] }
+}
+
+spec fn new_houses(move: Move) -> [House] {
+  if move.work == :house { [House { plot: move.plot, goods: 0 }] } else { [] }
 }
 
 spec fn previewed_bridges(game: Game, move: Move) -> [Bridge] {

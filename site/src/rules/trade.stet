@@ -86,6 +86,16 @@ pub proof fn scores_just_with_a_route(standing: Standing, streets: [Plot], bridg
   }
 }
 
+// A house buys 4 goods beside a bridge, one fewer for each further street, and never fewer than 1.
+// With no route, it buys nothing.
+pub spec fn has_traded(before: House, after: House, streets: [Plot], bridges: [Bridge]) -> Bool {
+  if not routes.has_route(before.plot, streets, bridges) { return after == before }
+  after.plot == before.plot and any route: Route {
+    routes.is_shortest(route, before.plot, streets, bridges)
+      and after.goods == min(72, before.goods + max(1, 5 - route.steps.size))
+  }
+}
+
 // The houses after one move's trade. None of them ever gives back what it has borrowed.
 pub fn after_trading(houses: [House], streets: [Plot], bridges: [Bridge]) -> List<House> {
   claim result.size == houses.size
@@ -94,6 +104,7 @@ pub fn after_trading(houses: [House], streets: [Plot], bridges: [Bridge]) -> Lis
   }
 
   claim if bridges.is_empty() { result == houses }
+  claim every i, house in houses { has_traded(house, result[i], streets, bridges) }
 
   standings(houses, streets, bridges).map(standing => House {
     plot: standing.house.plot,
