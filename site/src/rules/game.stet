@@ -38,6 +38,11 @@ pub type Game {
     }
   }
   claim every half in @river.halves { @streets.has(half.quay) }
+  // A quay has only one half, which starts from its middle and at its height.
+  claim every later in 0..@river.halves.size {
+    every earlier in 0..later { @river.halves[earlier].quay != @river.halves[later].quay }
+  }
+  claim every half in @river.halves { half.quay.is_quay() and survey.is_surveyed(half, @land) }
   // Until the last move, nobody loses a half to the anglers except by a hopeless miss.
   claim if @moves.size < 48 { river.has_only_hopeless_piers(@river) }
 
@@ -89,6 +94,10 @@ pub fn Game.street_refusal(self, plot: Plot) -> Refusal? {
 
 // The half bridges that could start from this quay now, from upstream to downstream.
 pub fn Game.aims(self, quay: Plot) -> List<Half> {
+  claim every half in result {
+    half.quay == quay and quay.is_quay() and survey.is_surveyed(half, @land)
+  }
+
   arriving = survey.approaches(quay).filter(from => @streets.has(from))
   halves = arriving.flat_map(from => survey.fan(@land, from, quay))
   halves.filter(half => @river.preview(half) != :blocked).sorted_by(half => half.tip)
@@ -113,9 +122,19 @@ pub fn Game.half_of(self, move: Move) -> Half? {
   @aims(move.plot).first_where(half => move.work == :half_bridge(half.heading))
 }
 
+// The page previews an aim, and then plays a move that only has that aim's quay and heading.
+pub proof fn a_move_builds_the_half_that_was_aimed(played: Game, quay: Plot, aim: Half) {
+  require played.aims(quay).has(aim)
+  claim played.half_of(Move { plot: aim.quay, work: :half_bridge(aim.heading) }) == aim
+}
+
 pub fn Game.play(edit self, move: Move) {
   claim fails == (old @refusal(move) is not none)
   claim if fails { identical(self, old self) } else { @moves == old @moves + [move] }
+  claim identical(@land, old @land) and @company == old @company
+  claim if succeeds {
+    @river.halves == old @river.halves + new_halves(old self, move)
+  }
 
   // A bridge gets just the partner and the joint that were previewed, and no move alters another.
   claim if succeeds {
@@ -159,6 +178,10 @@ spec fn new_streets(move: Move) -> [Plot] {
 
 spec fn new_houses(move: Move) -> [House] {
   if move.work == :house { [House { plot: move.plot, goods: 0 }] } else { [] }
+}
+
+spec fn new_halves(game: Game, move: Move) -> [Half] {
+  if game.half_of(move) is some(half) { [half] } else { [] }
 }
 
 spec fn previewed_bridges(game: Game, move: Move) -> [Bridge] {

@@ -21,6 +21,10 @@ pub fn Half.bank(self) -> Bank { @quay.bank }
 pub data Misfit { gap: Int, angle: Int, rise: Int }
 
 pub fn measure(a: Half, b: Half) -> Misfit {
+  claim result.gap == max(a.tip, b.tip) - min(a.tip, b.tip)
+  claim result.angle == max(a.heading, -b.heading) - min(a.heading, -b.heading)
+  claim result.rise == max(a.height, b.height) - min(a.height, b.height)
+
   // The halves face each other, so they're in line when one heads as far upstream as the other
   // heads downstream.
   Misfit {

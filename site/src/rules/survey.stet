@@ -16,12 +16,21 @@ pub fn approaches(quay: Plot) -> List<Plot> {
   if quay.is_quay() { quay.neighbors().filter(plot => not plot.is_quay()) } else { [] }
 }
 
+// A half's ends and its height all follow from its quay and its heading.
+pub spec fn is_surveyed(half: Half, ground: Land) -> Bool {
+  half.root == root_of(half.quay)
+    and half.tip == geometry.tip_y(half.quay, half.heading)
+    and half.height == ground.height(half.quay)
+}
+
+fn root_of(quay: Plot) -> Int { geometry.center(quay).y.round().to_int_clamped() }
+
 // The half bridges that a street could start by stepping onto this quay.
 pub fn fan(ground: Land, from: Plot, quay: Plot) -> List<Half> {
-  claim every half in result { half.quay == quay }
+  claim every half in result { half.quay == quay and is_surveyed(half, ground) }
 
   line = geometry.heading(from, quay)
-  root = geometry.center(quay).y.round().to_int_clamped()
+  root = root_of(quay)
   [line - swing, line, line + swing].filter_map(heading => {
     tip = geometry.tip_y(quay, heading)
     if not (margin <= tip <= geometry.river_length - margin) { return none }
