@@ -98,12 +98,34 @@ pub fn Game.aims(self, quay: Plot) -> List<Half> {
     half.quay == quay and quay.is_quay() and survey.is_surveyed(half, @land)
   }
 
-  arriving = survey.approaches(quay).filter(from => @streets.has(from))
-  halves = arriving.flat_map(from => survey.fan(@land, from, quay))
+  // It offers each swing of each street that arrives, unless the river has no room for it.
+  claim every half: Half {
+    result.has(half)
+      == (@river.preview(half) != :blocked and survey.is_aim(half, quay, @streets, @land))
+  }
+
+  halves = survey.aims(quay, @streets, @land)
   halves.filter(half => @river.preview(half) != :blocked).sorted_by(half => half.tip)
 }
 
+// The rules for a move, put as a player would put them.
+spec fn Game.allows(self, move: Move) -> Bool {
+  plot = move.plot
+  is_empty = not @streets.has(plot)
+    and not @land.groves.has(plot)
+    and every house in @houses { house.plot != plot }
+  has_a_move = @moves.size < 48 and @moves.count(made => made.plot.bank == plot.bank) < 24
+  is_its_turn = @company == :alone or (plot.bank == :west) == (@moves.size % 6 < 3)
+  is_empty and has_a_move and is_its_turn and match move.work {
+    :house => true
+    :street => plot.column > 0 and any street in @streets { street.touches(plot) }
+    :half_bridge(heading) => any aim in @aims(plot) { aim.heading == heading }
+  }
+}
+
 pub fn Game.refusal(self, move: Move) -> Refusal? {
+  claim (result is none) == @allows(move)
+
   if move.work == :house { return @house_refusal(move.plot) }
   if @street_refusal(move.plot) is some(refusal) { return refusal }
   is_aimed_well = if move.work == :street {

@@ -64,4 +64,21 @@ pub proof fn touching_is_mutual(a: Plot, b: Plot) {
   claim not a.touches(a)
 }
 
-pub fn Plot.neighbors(self) -> List<Plot> { all_plots.filter(other => @touches(other)) }
+pub fn Plot.neighbors(self) -> List<Plot> {
+  claim every other: Plot { result.has(other) == @touches(other) } by { is_listed(other) }
+
+  all_plots.filter(other => @touches(other))
+}
+
+fn place_of(plot: Plot) -> Int { (Int(plot.bank) * rows + plot.row) * columns + plot.column }
+
+// The build works this out, since a proof can't look through so long a constant.
+const is_in_order: Bool = all_plots.size == 2 * rows * columns
+  and all_plots.map(place_of) == List.filled_by(all_plots.size, i => i)
+
+proof fn is_listed(plot: Plot) {
+  claim all_plots.has(plot)
+
+  prove is_in_order
+  prove place_of(all_plots[place_of(plot)]) == place_of(plot)
+}

@@ -13,6 +13,10 @@ const margin = 40
 
 // The plots from which a street can arrive at this quay, heading for the water.
 pub fn approaches(quay: Plot) -> List<Plot> {
+  claim every from: Plot {
+    result.has(from) == (quay.column == 0 and from.column == 1 and from.touches(quay))
+  }
+
   if quay.is_quay() { quay.neighbors().filter(plot => not plot.is_quay()) } else { [] }
 }
 
@@ -36,4 +40,30 @@ pub fn fan(ground: Land, from: Plot, quay: Plot) -> List<Half> {
     if not (margin <= tip <= geometry.river_length - margin) { return none }
     some(Half { quay, root, tip, heading, height: ground.height(quay) })
   })
+}
+
+pub spec fn is_aim(half: Half, quay: Plot, streets: [Plot], ground: Land) -> Bool {
+  any from in streets {
+    quay.column == 0
+      and from.column == 1
+      and from.touches(quay)
+      and fan(ground, from, quay).has(half)
+  }
+}
+
+// The half bridges that any of these streets could start from this quay, in an empty river.
+pub fn aims(quay: Plot, streets: [Plot], ground: Land) -> List<Half> {
+  claim every half in result {
+    half.quay == quay and quay.is_quay() and is_surveyed(half, ground)
+  }
+
+  claim every half: Half { result.has(half) == is_aim(half, quay, streets, ground) }
+
+  arriving = approaches(quay).filter(from => streets.has(from))
+  prove every from: Plot {
+    arriving.has(from)
+      == (streets.has(from) and quay.column == 0 and from.column == 1 and from.touches(quay))
+  }
+
+  arriving.flat_map(from => fan(ground, from, quay))
 }
