@@ -51,3 +51,10 @@ test "a link to a river that once had no place for a kink can hold one" {
   tab = open_tab("/?game=664.alone.sC5.sD5.bE512.sG7.bF7-35")
   expect tab.texts(css(".tally")) == ["1 built", "none built", "none built"]
 }
+
+test "a link asks first if it's an older copy of this game, or the same moves on another river" {
+  tab = resume("sC5 sD5")
+  tab.visit(each("/?game=1.alone.sC5", "/?game=664.alone.sC5.sD5"))
+  tab.click("Keep mine")
+  expect tab.stored(:local, "game") == `"1.alone.sC5.sD5"`
+}

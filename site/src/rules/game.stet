@@ -229,6 +229,9 @@ fn Game.build(edit self, move: Move) {
 
 // The game as it would be after a move, or none if that's refused.
 pub fn Game.after(self, move: Move) -> Game? {
+  claim (result is not none) == @allows(move)
+  claim if result is some(later) { later.moves == @moves + [move] }
+
   var next = self
   next.play(move) catch _ { return none }
   next

@@ -20,11 +20,18 @@ pub fn parse(text: Str) -> Game? {
 
 // The game as it was after its first `count` moves.
 pub fn rewound(played: Game, count: Int) -> Game {
+  claim result.moves == played.moves[..count]
+  claim result.land.number == played.land.number and result.company == played.company
+
   replay(played.land.number, played.company, played.moves[..count])
     else panic("these moves were allowed before")
 }
 
 fn replay(number: RiverNumber, company: Company, made: [Move]) -> Game? {
+  claim if result is some(replayed) {
+    replayed.moves == made and replayed.land.number == number and replayed.company == company
+  }
+
   var played = Game(number, company)
   for move in made {
     played.play(move) catch _ { return none }
