@@ -1,5 +1,7 @@
-import ./helpers { at, game_after }
+import ./helpers { at, game_after, random_game }
 import ./moves { Move }
+import ./record
+import ./land
 
 fn hints(played: Game) -> List<Text> {
   for_waiting_halves(played)
@@ -29,4 +31,75 @@ test "a town gets no hint that it hasn't the moves to follow" {
   expect hints(played) == ["G4 F5 kink pavilion"]
   played.play(Move { plot: spare[21], work: :house })
   expect hints(played).is_empty()
+}
+
+// For each plot that a street can get to, the game in which one has got there soonest.
+fn games_by_street(start: Game) -> List<(Plot, Game)> {
+  var games = start.streets.map(street => (street, copy start))
+  var next = 0
+  while next < games.size {
+    (street, played) = copy games[next]
+    for plot in street.neighbors() {
+      if games.any(it => it.0 == plot) { continue }
+      if played.after(Move { plot, work: :street }) is some(later) { games.push((plot, later)) }
+    }
+
+    next += 1
+  }
+
+  games
+}
+
+// A slow model, which finds the ways to meet these halves by making the moves.
+fn ways_by_playing(start: Game, wanted: [Half]) -> List<Text> {
+  var ways = Set<Text>()
+  for (from, played) in games_by_street(start).filter(it => it.0.column == 1) {
+    for quay in from.neighbors().filter(plot => plot.is_quay()) {
+      for aim in survey.fan(start.land, from, quay) {
+        later = played.after(Move { plot: quay, work: :half_bridge(aim.heading) }) else continue
+        bridge = later.river.bridge_of(aim) else continue
+        if wanted.has(bridge.half_on(quay.bank.opposite())) {
+          ways.add("{from.name()} {quay.name()} {bridge.joint.name}")
+        }
+      }
+    }
+  }
+
+  ways.keys().sorted()
+}
+
+fn ways_hinted(found: [Prospect]) -> List<Text> {
+  found
+    .flat_map(it => it.joints.map(kind => "{it.from.name()} {it.quay.name()} {kind.name}"))
+    .sorted()
+}
+
+test "the hints are just the ways that can really be played" (number: land.RiverNumber, seed: u16) {
+  set_time_limit(120s)
+  whole = random_game(number, :alone, seed)
+  for count in [6, 12, 18, 24, 40, 44, 46, 47] {
+    played = record.rewound(whole, count)
+    expect ways_hinted(for_waiting_halves(played))
+      == ways_by_playing(played, played.river.waiting())
+  }
+}
+
+test "the hints for an aim leave out the other halves that are waiting" {
+  before = game_after("sC2 sD2 bE20 sC5 sD5")
+  expect ways_hinted(if_built(before, before.aims(at("E5"))[1]))
+    == ["G4 F5 kink", "G4 F5 pavilion", "G6 F6 kink"]
+}
+
+test "a town with no moves left gets no hint, though its street is ready" {
+  var played = game_after("sC5 sD5 bE50 sH5 sG4")
+  spare = grid.plots_of(:east).filter(plot => played.is_free(plot) and plot != at("F5"))
+  for plot in spare[..21] { played.play(Move { plot, work: :house }) }
+  expect hints(played) == ["G4 F5 kink pavilion"]
+  played.play(Move { plot: spare[21], work: :house })
+  expect hints(played).is_empty()
+}
+
+test "no hint needs a street to run along the shore" {
+  expect hints(game_after("sH5 sG4 bF513")) == ["D5 E5 kink pavilion"]
+  expect hints(game_after("sH5 sG4 bF513 hC5 hD4")).is_empty()
 }
