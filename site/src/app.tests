@@ -9,6 +9,17 @@ test "each town starts with three wells and three houses, none of which scores" 
   expect tab.count(css(".house")) == 6 and tab.count(css(".points")) == 0
 }
 
+test "every grove is drawn, and nothing can be built on one" {
+  tab = open_tab("/")
+  expect tab.count(css("[data-grove]")) == 10
+  expect tab.count(css("[data-grove=C6] .trunk")) == 3 and tab.name_of(plot("C6")) == "C6, trees"
+  click_plots(tab, "C5")
+  tab.click(each("Street", "House"))
+  click_plots(tab, "C6")
+  expect tab.texts(css(".excuse")) == ["There's something there already."]
+  expect moves_left(tab) == ["23 moves left", "24 moves left"]
+}
+
 test "each empty quay shows its height, by its own town's terraces" {
   tab = open_tab("/")
   heights = tab.texts(css(".height")).map(text => text.replace(" m", ""))

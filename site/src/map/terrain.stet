@@ -92,10 +92,12 @@ pub view Terraces(ground: Land) {
 
 pub view Groves(ground: Land) {
   for grove in ground.groves key grove.name() {
-    for i, offset in [Point { x: 6, y: -2 }, Point { x: -13, y: 11 }, Point { x: 12, y: 21 }]
-        key i {
-      <Tree bank={grove.bank} at={geometry.center(grove) + offset}/>
-    }
+    <g data-grove={grove.name()}>
+      for i, offset in [Point { x: 6, y: -2 }, Point { x: -13, y: 11 }, Point { x: 12, y: 21 }]
+          key i {
+        <Tree bank={grove.bank} at={geometry.center(grove) + offset}/>
+      }
+    </g>
   }
 }
 

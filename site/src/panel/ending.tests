@@ -1,7 +1,10 @@
 import json
 import test_tabs { css, open_tab, wait }
 import ../player { click_plots, headline, make_moves, moves_left, resume }
+import ../rules/game { Game }
+import ../rules/grid
 import ../rules/helpers { all_but_the_last_move, random_game }
+import ../rules/moves { Move }
 import ../rules/record
 
 with test_tabs
@@ -56,4 +59,20 @@ test "between friends, the town with more points takes the honors" {
   tab.reload()
   expect tab.texts(css(".honors"))
     == ["{if lead > 0 { "Hexley" } else { "Foursquare" }} takes the honors by {lead.abs()} points."]
+}
+
+test "friends who only build houses end level, as strangers" {
+  var played = Game(1, :friend)
+  while grid.all_plots.first_where(it => played.house_refusal(it) is none) is some(plot) {
+    played.play(Move { plot, work: :house })
+  }
+
+  tab = open_tab("/?game={record.write(played)}")
+  expect headline(tab) == "Strangers, waving"
+  expect tab.texts(css(".ending li")) == [
+    "0 bridges and 0 fishing piers",
+    "0 of 54 houses with a route across",
+    "0 in a mixture of styles",
+  ]
+  expect tab.texts(css(".honors")) == ["The towns are level, which pleases neither surveyor."]
 }

@@ -70,3 +70,20 @@ test "clicking a house describes it, with no complaint" {
   tab.click(plot("B5"))
   expect tab.texts(css(".excuse")) == ["There's something there already."]
 }
+
+test "a half is described as waiting, and after a miss as a pier" {
+  tab = resume("sC5 sD5 bE5-12 sH5 sG4")
+  expect notes_on(tab, "E5")
+    == ["Half a bridge", "If nothing meets it, it will end as a fishing pier."]
+  make_moves(tab, "bF525")
+  expect headline(tab) == "Gone fishing"
+  expect notes_on(tab, "E5") == ["A fishing pier", "It leads nowhere, but the perch are biting."]
+}
+
+test "an aim that nothing could meet comes with a warning" {
+  is_cut_off = each(false, true)
+  tab = resume(if is_cut_off { "sC5 sD5 hF5 hF6" } else { "sC5 sD5 hF5" })
+  tab.click(plot("E5"))
+  expect tab.has_text(css(".notebook"), "nothing can meet it") == is_cut_off
+  expect tab.is_visible("The arrows show how Hexley could meet it.") != is_cut_off
+}

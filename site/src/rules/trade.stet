@@ -32,6 +32,12 @@ pub fn Standing.goods_per_move(self) -> Int {
 
 // How long until the house borrows again at its present rate, if it ever will.
 pub fn Standing.moves_to_next_feature(self) -> Int? {
+  spec lacking = 24 * (@house.borrowed() + 1) - @house.goods
+  claim (result is none) == (@goods_per_move() == 0 or @house.borrowed() == 3)
+  claim if result is some(moves) {
+    (moves - 1) * @goods_per_move() < lacking <= moves * @goods_per_move()
+  }
+
   if @route is none or @house.goods == most_goods { return none }
   (goods_per_feature - @house.goods % goods_per_feature).ceil_div(@goods_per_move())
 }
