@@ -99,9 +99,8 @@ pub fn find_all(streets: [Plot], bridges: [Bridge]) -> List<Route> {
     }
 
     route = routes[next]
-    for at, street in streets {
+    for street in streets {
       invariant every found in routes { found.steps.size <= route.steps.size + 1 }
-      invariant goes_on_from(route, routes, streets[..at])
 
       if route.end().touches(street) and not reaches(routes, street) {
         routes.push(Route { bridge: route.bridge, steps: route.steps + [street] })

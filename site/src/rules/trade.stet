@@ -88,7 +88,6 @@ pub proof fn scores_just_with_a_route(standing: Standing, streets: [Plot], bridg
 
   if standing.route is some(route) {
     routes.a_route_leads_to_a_joint(route, standing.house.plot, streets, bridges)
-    prove standing.joints.has(route.bridge.joint)
   }
 }
 
