@@ -33,6 +33,12 @@ New game offers 999 rivers. Friends take a town each, and three moves a turn, at
 sending each other Copy link. The game is saved in the browser, and any move can be undone. On the
 map, the arrow keys move and swing, Enter builds, and S and H choose streets and houses.
 
+## An open question
+
+On rivers 63, 158, 166, 406, 497 and 507, each joint can be built, but the groves leave no way to
+build all three in one game, and the notebook still suggests the one that's missing. Felling a grove
+on each would mend that and break no save. Should they change? For now, they keep their land.
+
 ## Where the brief was silent
 
 - A new half that could join several takes the one with the smallest gap, and the older in a tie.
@@ -40,42 +46,63 @@ map, the arrow keys move and swing, Enter builds, and S and H choose streets and
 - An aim isn't offered if it would cross a half from its own bank, come within 3 m of one, or leave
   the map. A pier keeps the whole of its lane.
 - Streets on neighboring plots always connect. A route is across once it reaches the far quay.
+- Each move, a house buys 4 goods if it's beside a bridge's quay, and one fewer for each further
+  street on its shortest route, down to 1. It borrows a feature for every 24, up to three.
+- A save or a link is a river's number and a list of moves, so a river's land must stay as it is.
+  Rivers 509, 664 and 967 each lost one grove, so that a kink can be built. That only freed a plot,
+  and their old saves still open.
 
 ## What's proved
 
 These hold for every game, of calls that return. The claims are in site/src/rules.
 
-- **Every street on a quay has its half bridge** (game.stet).
+- **A move is allowed just when the rules allow it:** on an empty plot, in turn, and within its
+  town's 24 moves. A street has to touch another, and on a quay it has to come from inland, with an
+  aim that there's room for. A move that's refused changes nothing (game.stet).
+- **Every street on a quay has just one half bridge,** at that quay's height (game.stet).
 - **A half joins at most one partner,** which is from the other bank, and a pier is never part of a
   bridge (river.stet).
+- **A new half joins the nearest that fits,** of the waiting halves within 6 m that no bridge cuts
+  it off from, and the older in a tie. If none of them fits, it misses the nearest (river.stet).
 - **Bridges never cross.** Of any two, one is upstream of the other at both quays, at both tips and
-  on the straight lines between. Waiting halves and piers keep clear of their own bank's halves too
-  (river.stet).
+  on the straight lines between. All halves keep 3 m from their own bank's, at both ends (river.stet).
 - **The gap, angle and rise decide the joint,** just as in the table, and a closer fit never turns a
-  joint into a miss (joint.stet). A new half always joins if it faces one that fits (river.stet).
-- **A move builds just the bridge that the preview gave,** and changes no other. A move that's
-  refused changes nothing (game.stet).
-- **A house scores or trades only if it has a route across:** an unbroken chain of streets from
-  beside it to a finished bridge (trade.stet). The search misses no street that leads to one
-  (routes.stet).
-- **Styles mix gradually.** A move's trade adds at most one feature to a house, and never takes one
-  away (trade.stet).
+  joint into a miss (joint.stet).
+- **A move builds just the half that was aimed, and the bridge that its preview gave.** It changes no
+  other bridge (game.stet).
+- **Until the last move, only a hopeless miss makes piers,** and just the two that were previewed.
+  The last move leaves no half waiting (game.stet).
+- **A house scores if it has a route across, and only then:** an unbroken chain of the game's own
+  streets, however long, from beside it to a finished bridge. It gets 2 for each kind of joint that
+  it can walk to, and 1 for each feature. The total and each town's share are the sums of those
+  (game.stet, in the terms of routes.stet and trade.stet).
+- **Each move, every house trades at the rate for its shortest route,** and one with no route buys
+  nothing. A move adds at most one feature to a house, and never takes one away (game.stet).
+
+The proofs start from the land, from which plots touch, and from each street's three aims and where
+their ends lie. They stop at the page, and don't show that a call never panics.
 
 ## What's only tested
 
-- Working out the plots' neighbors, the halves' positions and the three measurements, which those
-  proofs start from. Random games also check that no two lines cross in the map's own coordinates.
-- How many points a house gets, which joints it reaches, how fast it trades, and that its route is
-  the shortest.
-- That all 999 rivers have quays that suit each joint, and that a game can always be finished.
-- Turns, hints, saving, Undo and links. A saved game or a link is a list of moves, which is played
-  again through the rules.
+- Those starting points. Plots touch just when their drawings share an edge, and random games check
+  that no two lines cross in the map's own coordinates.
+- That a player can build each joint on all 999 rivers, by making the moves, and all three together
+  on all but the six above. That random games can be finished.
+- That saves keep their meaning. Tests pin every river's land, every aim, and four whole games.
+- That the hints are just the ways that can be played, in random games.
+- Saving, Undo and links. It's proved that a replay holds just the moves that it was given
+  (record.stet), but writing and reading the text is only tested.
 - All that the page shows and does, including that the preview on the screen is what gets built.
+
+## What's checked as it runs
+
+A saved game or a link is played again through the rules whenever it's opened, and is turned away if
+any move is refused. Undo replays too, and panics if a move that was allowed is now refused.
 
 ## The code
 
 In site/src, rules/ has no vars or views, play.stet has the game's state, map/ draws the SVG, and
-panel/ draws what's beside it.
+panel/ draws what's beside it. The longer proofs are in rules/lemmas.
 
 The page uses Stet's look, icons, dialog, toasts, shortcuts and extra/zoomable. It leaves out
 extra/undo, since replaying the saved moves gives an Undo that outlasts a reload. It leaves out
