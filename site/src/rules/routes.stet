@@ -36,9 +36,13 @@ pub spec fn is_shortest(route: Route, house: Plot, streets: [Plot], bridges: [Br
   }
 }
 
+// Both ends of each bridge are quays that have a street, as they are in every game.
 pub spec fn are_paved(bridges: [Bridge], streets: [Plot]) -> Bool {
   every bridge in bridges {
-    streets.has(bridge.west.quay) and streets.has(bridge.east.quay)
+    bridge.west.quay.is_quay()
+      and streets.has(bridge.west.quay)
+      and bridge.east.quay.is_quay()
+      and streets.has(bridge.east.quay)
   }
 }
 
@@ -129,7 +133,7 @@ spec fn is_shortest_first(routes: [Route]) -> Bool {
 
 // One step takes someone onto a neighboring street, or over a bridge.
 spec fn is_step(from: Plot, to: Plot, streets: [Plot], bridges: [Bridge]) -> Bool {
-  is_crossing = any bridge in bridges {
+  is_crossing = from.is_quay() and to.is_quay() and any bridge in bridges {
     (bridge.west.quay, bridge.east.quay) == (from, to)
       or (bridge.west.quay, bridge.east.quay) == (to, from)
   }
@@ -197,11 +201,14 @@ fn plots_in_reach(house: Plot, streets: [Plot], bridges: [Bridge]) -> Set<Plot> 
 fn next_steps(from: Plot, streets: [Plot], bridges: [Bridge]) -> List<Plot> {
   claim every to: Plot { result.has(to) == is_step(from, to, streets, bridges) }
 
-  crossings = bridges.filter(bridge => far_quay(bridge, from) is not none)
-  streets.filter(to => from.touches(to) or crossings.any(bridge => far_quay(bridge, from) == to))
+  // Only quays have bridges, so the other streets are spared the search through them.
+  if not from.is_quay() { return streets.filter(to => from.touches(to)) }
+  streets.filter(
+    to => from.touches(to) or (to.is_quay() and bridges.any(it => links(it, from, to)))
+  )
 }
 
-fn far_quay(bridge: Bridge, from: Plot) -> Plot? {
-  if from == bridge.west.quay { return bridge.east.quay }
-  if from == bridge.east.quay { bridge.west.quay } else { none }
+fn links(bridge: Bridge, a: Plot, b: Plot) -> Bool {
+  (bridge.west.quay == a and bridge.east.quay == b)
+    or (bridge.west.quay == b and bridge.east.quay == a)
 }
