@@ -64,6 +64,14 @@ fn keep_clear(a: Half, b: Half) -> Bool {
 
 // Whether a bridge of these two halves would stay on one side of the other bridge.
 fn passes(west: Half, east: Half, other: Bridge) -> Bool {
+  spec leads = [
+    west.root - other.west.root,
+    west.tip - other.west.tip,
+    east.tip - other.east.tip,
+    east.root - other.east.root,
+  ]
+  claim result == ((every lead in leads { lead >= 30 }) or (every lead in leads { lead <= -30 }))
+
   (is_upstream(west, other.west) and is_upstream(east, other.east))
     or (is_upstream(other.west, west) and is_upstream(other.east, east))
 }
