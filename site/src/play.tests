@@ -45,3 +45,14 @@ test "the game goes on when it can't be saved" {
   make_moves(tab, to_a_kink)
   expect tab.texts(css(".total")) == ["4"]
 }
+
+// A test can't kill its browser, so this takes what a crash would: the latest writes to :local.
+test "a game outlasts a crash of the browser" {
+  tab = open_tab("/")
+  click_plots(tab, "C5")
+  on_disk = tab.stored(:local, "game")
+  click_plots(tab, "D5 H5")
+  tab.store(:local, "game", on_disk, is_heard: false)
+  tab.reload()
+  expect moves_left(tab) == ["22 moves left", "23 moves left"]
+}
