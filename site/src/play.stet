@@ -1,4 +1,5 @@
 // The game that's being played, and what the player is doing to it.
+import json
 import storage
 import ./rules/game { Company, Game, Refusal }
 import ./rules/grid { Plot }
@@ -14,8 +15,11 @@ pub table Tool | label: Str {
   house        | "House"
 }
 
-// The game's record is all that's kept, and every tab shares it.
-live saved = storage.slot("game", Text(), on.outside_change: put_down_tools())
+// Earlier versions kept the game here. It stands in until the next save.
+var older_save: Text = json.try_decode<Text>(Storage.get(:local, "game") else "") else "1.alone"
+
+// The game's record is all that's kept, and every tab shares it. Its area outlasts a crash.
+live saved = storage.slot("game", @older_save, area: :unsent, on.outside_change: put_down_tools())
 pub live current = record.parse(@saved.value) else Game(1, :alone)
 
 pub var tool = Tool.street

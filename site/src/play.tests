@@ -31,10 +31,10 @@ test "an aim is dropped when its street is undone, in this tab or another" {
 
 test "a saved game that breaks the rules gives way to a new one" {
   tab = open_tab("/")
-  tab.store(:local, "game", `"1.alone.sC5"`)
+  tab.store(:unsent, "game", `"1.alone.sC5"`)
   tab.reload()
   expect moves_left(tab) == ["23 moves left", "24 moves left"]
-  tab.store(:local, "game", `"1.alone.sC5.bE50"`)
+  tab.store(:unsent, "game", `"1.alone.sC5.bE50"`)
   tab.reload()
   expect moves_left(tab) == ["24 moves left", "24 moves left"]
 }
@@ -55,4 +55,15 @@ test "a game outlasts a crash of the browser" {
   tab.store(:local, "game", on_disk, is_heard: false)
   tab.reload()
   expect moves_left(tab) == ["22 moves left", "23 moves left"]
+}
+
+test "a game that an earlier version saved carries on, and doesn't come back later" {
+  tab = open_tab("/")
+  tab.store(:local, "game", `"1.alone.sC5"`)
+  tab.reload()
+  click_plots(tab, "D5")
+  expect moves_left(tab) == ["22 moves left", "24 moves left"]
+  for _ in 0..2 { tab.click("Undo") }
+  tab.reload()
+  expect moves_left(tab) == ["24 moves left", "24 moves left"]
 }

@@ -32,7 +32,7 @@ pub fn measurements(tab: BrowserTab) -> List<Text> { tab.texts(css(".measurement
 // Opens a game on river 1 in which these moves have been made.
 pub fn resume(written: Str) -> BrowserTab {
   tab = open_tab("/")
-  tab.store(:local, "game", json.encode(record.write(helpers.game_after(written))))
+  tab.store(:unsent, "game", json.encode(record.write(helpers.game_after(written))))
   tab.reload()
   tab
 }

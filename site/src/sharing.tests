@@ -56,5 +56,5 @@ test "a link asks first if it's an older copy of this game, or the same moves on
   tab = resume("sC5 sD5")
   tab.visit(each("/?game=1.alone.sC5", "/?game=664.alone.sC5.sD5"))
   tab.click("Keep mine")
-  expect tab.stored(:local, "game") == `"1.alone.sC5.sD5"`
+  expect tab.stored(:unsent, "game") == `"1.alone.sC5.sD5"`
 }

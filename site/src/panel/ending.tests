@@ -55,7 +55,7 @@ test "between friends, the town with more points takes the honors" {
   played = random_game(1, :friend, 3)
   lead = played.score_of(:east) - played.score_of(:west)
   tab = open_tab("/")
-  tab.store(:local, "game", json.encode(record.write(played)))
+  tab.store(:unsent, "game", json.encode(record.write(played)))
   tab.reload()
   expect tab.texts(css(".honors"))
     == ["{if lead > 0 { "Hexley" } else { "Foursquare" }} takes the honors by {lead.abs()} points."]

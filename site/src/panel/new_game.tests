@@ -23,7 +23,7 @@ test "a new game has the river that was asked for, and drops a half-made aim" {
   expect tab.is_visible("This will replace the game that you're playing.")
   tab.type("River number", "42")
   tab.click("Start")
-  expect tab.stored(:local, "game") == `"42.alone"`
+  expect tab.stored(:unsent, "game") == `"42.alone"`
   expect tab.count(css(".buoy")) == 0
 }
 
