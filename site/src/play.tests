@@ -1,5 +1,5 @@
 import test_tabs { css, open_tab, wait }
-import ./player { click_plots, make_moves, moves_left }
+import ./player { click_plots, make_moves, moves_left, resume }
 import ./rules/helpers { to_a_kink }
 
 with test_tabs
@@ -66,4 +66,14 @@ test "a game that an earlier version saved carries on, and doesn't come back lat
   for _ in 0..2 { tab.click("Undo") }
   tab.reload()
   expect moves_left(tab) == ["24 moves left", "24 moves left"]
+}
+
+test "a tab that has slept through another's moves doesn't erase them" {
+  tab = resume("sC5")
+  tab.store(:unsent, "game", `"1.alone.sC5.sD5.bE50"`, is_heard: false)
+  click_plots(tab, "C2")
+  expect tab.stored(:unsent, "game") == `"1.alone.sC5.sD5.bE50"`
+  expect moves_left(tab) == ["21 moves left", "24 moves left"]
+  click_plots(tab, "C2")
+  expect tab.stored(:unsent, "game") == `"1.alone.sC5.sD5.bE50.sC2"`
 }
