@@ -1,4 +1,4 @@
-import test_tabs { css, open_tab, wait }
+import test_tabs { BrowserTab, css, open_tab, wait }
 import ./player { click_plots, make_moves, moves_left, resume }
 import ./rules/helpers { to_a_kink }
 
@@ -76,4 +76,36 @@ test "a tab that has slept through another's moves doesn't erase them" {
   expect moves_left(tab) == ["21 moves left", "24 moves left"]
   click_plots(tab, "C2")
   expect tab.stored(:unsent, "game") == `"1.alone.sC5.sD5.bE50.sC2"`
+}
+
+type Change = street | house | half_bridge | undo | new_game | link
+
+// Does all but the last click of a change to the game "sC5 sD5", and returns what's left to click.
+fn prepare(tab: BrowserTab, change: Change) -> Text {
+  match change {
+    :house => tab.click("House")
+    :half_bridge => click_plots(tab, "E5")
+    :new_game => tab.click("New game")
+    :link => tab.visit("/?game=2.alone")
+    :street | :undo => {}
+  }
+
+  match change {
+    :street | :house => player.plot("D4")
+    :half_bridge => "Build"
+    :undo => "Undo"
+    :new_game => "Start"
+    :link => "Open it"
+  }
+}
+
+test "a change is saved just if the game that it replaces is the one on the screen" {
+  tab = resume("sC5 sD5")
+  last_click = prepare(tab, each(Change.all))
+  seen = `"1.alone.sC5.sD5"`
+  newest = each(seen, `"1.alone.sC5.sD5.sH5.sG4.bF513"`, `"1.alone"`, `"664.friend.sC5"`)
+  tab.store(:unsent, "game", newest, is_heard: false)
+  tab.click(last_click)
+  expect (tab.stored(:unsent, "game") != newest) == (newest == seen)
+  expect tab.has_text(css("main"), "changed in another tab") == (newest != seen)
 }
