@@ -1,6 +1,7 @@
 // The game that's being played, and what the player is doing to it.
 import json
 import storage
+import widgets/toasts
 import ./rules/game { Company, Game, Refusal }
 import ./rules/grid { Plot }
 import ./rules/joint { Half }
@@ -121,9 +122,20 @@ pub fn start(number: RiverNumber, company: Company) {
   switch_to(Game(number, company))
 }
 
+// A tab that was asleep may be showing an old game. It then catches up, and changes nothing.
 pub fn switch_to(next: Game) {
   put_down_tools()
-  @saved.set(record.write(next))
+  seen = copy @saved.value
+  written = record.write(next)
+  was_up_to_date = @saved.change(newest => {
+    if newest != seen { return false }
+    newest = copy written
+    true
+  })
+
+  if not was_up_to_date {
+    toasts.show("The game has changed in another tab. Have a look, and try again.")
+  }
 }
 
 // An aim or an excuse was about the game as it stood, so it goes when the game changes.
