@@ -109,3 +109,11 @@ test "a change is saved just if the game that it replaces is the one on the scre
   expect (tab.stored(:unsent, "game") != newest) == (newest == seen)
   expect tab.has_text(css("main"), "changed in another tab") == (newest != seen)
 }
+
+test "a save that can't be opened isn't erased by the next move" {
+  tab = open_tab("/")
+  tab.store(:unsent, "game", `"1.alone.sC5.bE50"`)
+  tab.reload()
+  click_plots(tab, "H5")
+  expect tab.stored(:unsent, "game.unread") == `"1.alone.sC5.bE50"`
+}
