@@ -117,3 +117,17 @@ test "a save that can't be opened isn't erased by the next move" {
   click_plots(tab, "H5")
   expect tab.stored(:unsent, "game.unread") == `"1.alone.sC5.bE50"`
 }
+
+test "whatever is saved either opens, or is reported and kept" {
+  text = each(`"2.friend"`, `"1.alone.sD5"`, `"1000.alone"`, `"1.alone.tC5"`, `"1.alo`, "[1]")
+  opens = text == `"2.friend"`
+  tab = open_tab("/")
+  tab.store(:unsent, "game", text)
+  if each(true, false) { tab.reload() }
+  expect tab.has_text(css("main"), "can't be opened") != opens
+
+  tab.click("New game")
+  tab.click("Start")
+  expect not tab.has_text(css("main"), "can't be opened")
+  expect tab.stored_keys(:unsent).any(key => tab.stored(:unsent, key) == text) != opens
+}
