@@ -20,8 +20,23 @@ pub table Tool | label: Str {
 var older_save: Text = json.try_decode<Text>(Storage.get(:local, "game") else "") else "1.alone"
 
 // The game's record is all that's kept, and every tab shares it. Its area outlasts a crash.
-live saved = storage.slot("game", @older_save, area: :unsent, on.outside_change: put_down_tools())
-pub live current = record.parse(@saved.value) else Game(1, :alone)
+live saved = storage.slot(
+  "game",
+  @older_save,
+  from_text: playable_record,
+  area: :unsent,
+  on.outside_change: put_down_tools(),
+)
+
+live replayed = record.parse(@saved.value)
+pub live current = @replayed else Game(1, :alone)
+pub live is_save_unreadable = @saved.is_unreadable or @replayed is none
+
+// If this refuses a save, the slot keeps a copy of it before writing over it.
+fn playable_record(stored: Str) -> Text? {
+  text = try json.try_decode<Text>(stored)
+  if record.parse(text) is none { none } else { text }
+}
 
 pub var tool = Tool.street
 

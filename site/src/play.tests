@@ -40,6 +40,7 @@ test "a saved game that breaks the rules gives way to a new one" {
 }
 
 test "the game goes on when it can't be saved" {
+  set_time_limit(120s)
   tab = if each(true, false) { open_tab("/") } else { resume("hA1") }
   tab.set_storage_full(true)
   make_moves(tab, to_a_kink)

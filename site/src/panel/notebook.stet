@@ -9,6 +9,11 @@ import ./preview { Preview }
 pub view Notebook() {
   <section class="notebook" aria-label="Surveyor's notebook">
     <div role="status">
+      if play.is_save_unreadable {
+        <p class="alert warning">
+          "Your last game can't be opened, so this is another. The browser will keep a copy."
+        </p>
+      }
       // A finger has to tap a house to look at it, which is no mistake.
       if play.refused is some(refusal) and play.inspected is none {
         <p class="excuse">{words.excuse(refusal)}</p>
