@@ -37,3 +37,11 @@ test "the focus stops at the edge of the map" {
   press_all(tab, "left up")
   expect tab.is_focused(plot("A1"))
 }
+
+test "holding Ctrl+Z takes back one move, and not the whole game" {
+  tab = resume("sC5 sD5 bE50")
+  tab.key_down("ctrl")
+  tab.key_down("z")
+  for _ in 0..5 { tab.key_repeat("z") }
+  expect moves_left(tab) == ["22 moves left", "24 moves left"]
+}
