@@ -45,3 +45,14 @@ test "holding Ctrl+Z takes back one move, and not the whole game" {
   for _ in 0..5 { tab.key_repeat("z") }
   expect moves_left(tab) == ["22 moves left", "24 moves left"]
 }
+
+test "holding a key changes the game no more than pressing it does" {
+  tab = resume("sH5 sC5 sD5")
+  tab.focus(plot(each("D4", "E5")))
+  chord = each(commands.map(command => command.keys.replace("mod", "ctrl")) + ["enter", "space"])
+  held = chord.split('+').list()
+  for key in held { tab.key_down(key) }
+  after_one_press = tab.stored(:unsent, "game")
+  for _ in 0..3 { tab.key_repeat(held[held.size - 1]) }
+  expect tab.stored(:unsent, "game") == after_one_press
+}
