@@ -16,6 +16,9 @@ var listener = shortcuts.Listener()
 
 pub fn on_page(event: KeyEvent) {
   shortcut = @listener.press(event, commands) else return
+
+  // A key that's held down would undo the whole game, and there's no Redo.
+  if event.repeat { return }
   match shortcut {
     :street => play.pick_tool(:street)
     :house => play.pick_tool(:house)
