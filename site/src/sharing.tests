@@ -58,3 +58,9 @@ test "a link asks first if it's an older copy of this game, or the same moves on
   tab.click("Keep mine")
   expect tab.stored(:unsent, "game") == `"1.alone.sC5.sD5"`
 }
+
+test "a link asks first if it would turn a game between friends into one played alone" {
+  tab = open_tab("/?game=1.friend.sC5")
+  tab.visit("/?game=1.alone.sC5.sH5")
+  expect tab.stored(:unsent, "game") == `"1.friend.sC5"` and tab.is_visible("Keep mine")
+}
