@@ -23,6 +23,20 @@ test "rewinding takes back trade too" {
   expect rewound(game_after("{to_a_kink} hE4 hD4"), 7) == game_after("{to_a_kink} hE4")
 }
 
+test "one game continues another just if Undo leads back to it" {
+  var games = List<Game>()
+  for start in ["1.alone", "1.friend", "664.alone", "664.friend"] {
+    for made in ["", ".sC5", ".hC5", ".sC5.sD5", ".sC5.sD5.bE50", ".sC5.sD5.bE512"] {
+      games.push(parse(start + made) else panic("these moves are allowed"))
+    }
+  }
+
+  for later in games {
+    past = List.filled_by(later.moves.size + 1, count => write(rewound(later, count)))
+    expect games.filter(earlier => later.continues(earlier)).map(write) == past
+  }
+}
+
 fn ending_of(text: Str) -> Text {
   played = parse(text) else return "refused"
   bridges =
