@@ -240,6 +240,7 @@ pub fn Game.after(self, move: Move) -> Game? {
 // Whether this is the earlier game, with any number of moves added.
 pub fn Game.continues(self, earlier: Game) -> Bool {
   @land.number == earlier.land.number
+    and @company == earlier.company
     and @moves.size >= earlier.moves.size
     and @moves[..earlier.moves.size] == earlier.moves
 }
