@@ -1,6 +1,6 @@
 import test_tabs { BrowserTab, css, open_tab }
 import ../player { headline, make_moves, measurements, plot, resume }
-import ../rules/helpers { to_a_kink, to_a_stair }
+import ../rules/helpers { all_but_the_last_move, to_a_kink, to_a_stair }
 
 with test_tabs
 
@@ -86,4 +86,16 @@ test "an aim that nothing could meet comes with a warning" {
   tab.click(plot("E5"))
   expect tab.has_text(css(".notebook"), "nothing can meet it") == is_cut_off
   expect tab.is_visible("The arrows show how Hexley could meet it.") != is_cut_off
+}
+
+fn resume_after(count: Int) -> BrowserTab {
+  resume(all_but_the_last_move.words().list()[..count].join(" "))
+}
+
+test "a planned house isn't promised a feature that the game will end before" {
+  // With five moves to go, a house on E6 can buy 20 goods, and an awning takes 24.
+  tab = resume_after(43)
+  tab.click("House")
+  expect notes_on(tab, "E6")
+    == ["A house here would score 6", "6 for reaching a kink, a stair and a pavilion"]
 }
