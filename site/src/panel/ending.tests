@@ -2,9 +2,7 @@ import json
 import test_tabs { css, open_tab, wait }
 import ../player { click_plots, headline, make_moves, moves_left, resume }
 import ../rules/game { Game }
-import ../rules/grid
 import ../rules/helpers { all_but_the_last_move, random_game }
-import ../rules/moves { Move }
 import ../rules/record
 
 with test_tabs
@@ -62,11 +60,7 @@ test "between friends, the town with more points takes the honors" {
 }
 
 test "friends who only build houses end level, as strangers" {
-  var played = Game(1, :friend)
-  while grid.all_plots.first_where(it => played.house_refusal(it) is none) is some(plot) {
-    played.play(Move { plot, work: :house })
-  }
-
+  played = helpers.finished_with_houses(Game(1, :friend))
   tab = open_tab("/?game={record.write(played)}")
   expect headline(tab) == "Strangers, waving"
   expect tab.texts(css(".ending li")) == [

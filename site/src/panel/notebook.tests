@@ -88,14 +88,29 @@ test "an aim that nothing could meet comes with a warning" {
   expect tab.is_visible("The arrows show how Hexley could meet it.") != is_cut_off
 }
 
-fn resume_after(count: Int) -> BrowserTab {
-  resume(all_but_the_last_move.words().list()[..count].join(" "))
-}
+fn first_moves(count: Int) -> Text { all_but_the_last_move.words().list()[..count].join(" ") }
 
 test "a planned house isn't promised a feature that the game will end before" {
   // With five moves to go, a house on E6 can buy 20 goods, and an awning takes 24.
-  tab = resume_after(43)
+  tab = resume(first_moves(43))
   tab.click("House")
   expect notes_on(tab, "E6")
     == ["A house here would score 6", "6 for reaching a kink, a stair and a pavilion"]
+}
+
+test "a house is promised its first feature just if it has one by the end" {
+  set_time_limit(120s)
+
+  // These plots buy 4, 2 and 1 goods a move, and each is tried as time runs out for it.
+  (name, last_chance) = each(("E6", 42), ("H9", 36), ("J6", 24))
+  count = last_chance + each(0, 1)
+  tab = resume(first_moves(count))
+  tab.press_in(plot(name), "h")
+  is_promised = tab.has_text(css(".inspection"), "Trade will mix")
+  tab.press("enter")
+  expect tab.has_text(css(".inspection"), "Trade will mix") == is_promised
+
+  ended = helpers.finished_with_houses(helpers.game_after("{first_moves(count)} h{name}"))
+  expect ended.houses.any(it => it.plot.name() == name and it.borrowed() > 0) == is_promised
+  expect is_promised == (count == last_chance)
 }

@@ -43,6 +43,15 @@ pub fn game_after(words: Str, company: Company = :alone) -> Game {
   played
 }
 
+pub fn finished_with_houses(start: Game) -> Game {
+  var played = copy start
+  while grid.all_plots.first_where(it => played.house_refusal(it) is none) is some(plot) {
+    played.play(Move { plot, work: :house })
+  }
+
+  played
+}
+
 // Every move that's allowed on a plot.
 pub fn moves_on(played: Game, plot: Plot) -> List<Move> {
   var choices: List<Move> = [Move { plot, work: :house }, Move { plot, work: :street }]
