@@ -15,11 +15,11 @@ pub view Inspection(plot: Plot) {
 
 view HouseNotes(standing: Standing) {
   house = standing.house
-  subject = if play.current.is_free(house.plot) {
-    "A house here would score"
-  } else {
-    "This house scores"
-  }
+  is_planned = play.current.is_free(house.plot)
+  subject = if is_planned { "A house here would score" } else { "This house scores" }
+
+  // A planned house is described as it would be after the move that builds it.
+  moves_to_go = play.current.moves_to_go() - (if is_planned { 1 } else { 0 })
 
   <h3>"{subject} {standing.points()}"</h3>
   if standing.route is none {
@@ -35,7 +35,7 @@ view HouseNotes(standing: Standing) {
         </li>
       }
     </ul>
-    if standing.moves_to_next_feature() is some(moves) and moves <= play.current.moves_to_go() {
+    if standing.moves_to_next_feature() is some(moves) and moves <= moves_to_go {
       <p>"Trade will mix its style further in {moves.with_noun("move", "moves")}."</p>
     }
   }
