@@ -1,4 +1,8 @@
 import test_tabs { css, open_tab }
+import ../rules/game { Game }
+import ../rules/grid { Bank }
+import ../rules/helpers { games_by_street, moves_on, random_game }
+import ../rules/record
 
 with test_tabs
 
@@ -6,4 +10,50 @@ test "on a river that has room for only two joints, the third isn't suggested" {
   tab = open_tab("/?game=406.alone.sD2.bE20.sH3.sG3.bF3-23.sD3.sD4.bE40.bF413")
   expect tab.texts(css(".tally")) == ["1 built", "1 built", "none built"]
   expect tab.texts(css(".advice")) == ["Put houses beside streets that lead to a bridge."]
+}
+
+fn games_with_a_new_half(start: Game, bank: Bank) -> List<Game> {
+  var games = List<Game>()
+  for (from, played) in games_by_street(start).filter(it => it.0.bank == bank) {
+    for quay in from.neighbors().filter(plot => plot.is_quay()) {
+      games += moves_on(played, quay)
+        .filter(it => it.work != :house)
+        .filter_map(it => played.after(it))
+    }
+  }
+
+  games
+}
+
+// A slow model, which finds the joints that the next bridge could have by making the moves.
+fn next_joints_by_playing(start: Game) -> List<Joint> {
+  var joints = List<Joint>()
+  for bank in Bank.all {
+    for first in games_with_a_new_half(start, bank) {
+      is_waiting = first.river.waiting().size > start.river.waiting().size
+      for last in if is_waiting { games_with_a_new_half(first, bank.opposite()) } else { [first] } {
+        if last.river.bridge_of(first.river.halves[start.river.halves.size]) is some(bridge) {
+          joints.push(bridge.joint)
+        }
+      }
+    }
+  }
+
+  joints
+}
+
+test "the advice names just the missing joints that the next bridge could have" {
+  set_time_limit(120s)
+  whole = random_game(each(1, 2, 3, 4, 63, 166, 497, 507, 999), :alone, 1)
+
+  // There's advice as each bridge is finished, when other halves may be waiting, and near the end.
+  joins = whole.river.bridges.filter_map(
+    bridge => whole.moves.find_last_where(it => it.plot == bridge.half_on(it.plot.bank).quay)
+  )
+  played = record.rewound(whole, each(joins + [44]) + 1)
+  built = played.river.bridges.map(bridge => bridge.joint)
+  possible = next_joints_by_playing(played)
+  tab = open_tab("/?game={record.write(played)}")
+  expect Joint.all.filter(kind => tab.has_text(css(".advice"), kind.name))
+    == Joint.all.filter(kind => possible.has(kind) and not built.has(kind))
 }

@@ -59,6 +59,23 @@ pub fn moves_on(played: Game, plot: Plot) -> List<Move> {
   choices.filter(choice => played.refusal(choice) is none)
 }
 
+// For each plot that a street can get to, the game in which one has got there soonest.
+pub fn games_by_street(start: Game) -> List<(Plot, Game)> {
+  var games = start.streets.map(street => (street, copy start))
+  var next = 0
+  while next < games.size {
+    (street, played) = copy games[next]
+    for plot in street.neighbors() {
+      if games.any(it => it.0 == plot) { continue }
+      if played.after(Move { plot, work: :street }) is some(later) { games.push((plot, later)) }
+    }
+
+    next += 1
+  }
+
+  games
+}
+
 // A whole game by a player who mostly heads for the water, so that the river gets crowded.
 pub fn random_game(number: RiverNumber, company: Company, seed: u16) -> Game {
   var played = Game(number, company), rng = random.new(seed)

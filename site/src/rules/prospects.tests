@@ -1,4 +1,4 @@
-import ./helpers { at, game_after, random_game }
+import ./helpers { at, game_after, games_by_street, random_game }
 import ./moves { Move }
 import ./record
 import ./land
@@ -31,23 +31,6 @@ test "a town gets no hint that it hasn't the moves to follow" {
   expect hints(played) == ["G4 F5 kink pavilion"]
   played.play(Move { plot: spare[21], work: :house })
   expect hints(played).is_empty()
-}
-
-// For each plot that a street can get to, the game in which one has got there soonest.
-fn games_by_street(start: Game) -> List<(Plot, Game)> {
-  var games = start.streets.map(street => (street, copy start))
-  var next = 0
-  while next < games.size {
-    (street, played) = copy games[next]
-    for plot in street.neighbors() {
-      if games.any(it => it.0 == plot) { continue }
-      if played.after(Move { plot, work: :street }) is some(later) { games.push((plot, later)) }
-    }
-
-    next += 1
-  }
-
-  games
 }
 
 // A slow model, which finds the ways to meet these halves by making the moves.
