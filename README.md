@@ -36,8 +36,8 @@ map, the arrow keys move and swing, Enter builds, and S and H choose streets and
 ## An open question
 
 On rivers 63, 158, 166, 406, 497 and 507, each joint can be built, but the groves leave no way to
-build all three in one game, and the notebook still suggests the one that's missing. Felling a grove
-on each would mend that and break no save. Should they change? For now, they keep their land.
+build all three in one game. Felling a grove on each would mend that and break no save. Should they
+change? For now, they keep their land.
 
 ## Where the brief was silent
 
@@ -48,6 +48,7 @@ on each would mend that and break no save. Should they change? For now, they kee
 - Streets on neighboring plots always connect. A route is across once it reaches the far quay.
 - Each move, a house buys 4 goods if it's beside a bridge's quay, and one fewer for each further
   street on its shortest route, down to 1. It borrows a feature for every 24, up to three.
+- The notebook only suggests a joint if there's room for it, and the moves to build it.
 - A save or a link is a river's number and a list of moves, so a river's land must stay as it is.
   Rivers 509, 664 and 967 each lost one grove, so that a kink can be built. That only freed a plot,
   and their old saves still open.

@@ -1,6 +1,7 @@
 // The notebook's usual page: what the last move did in the river, and what's worth doing next.
 import ../play
 import ../rules/joint { Half, Joint }
+import ../rules/prospects
 import ../rules/trade { points_per_joint }
 import ../words
 import ./preview { Measurements }
@@ -45,13 +46,14 @@ pub view Advice() {
 
 view Growing() {
   missing = Joint.all.filter(kind => not play.current.river.bridges.any(it => it.joint == kind))
+  possible = prospects.next_joints(play.current).filter(kind => missing.has(kind))
 
   <p class="advice">
     "Put houses beside streets that lead to a bridge. "
     if missing.is_empty() {
       "Link the streets, so that every house reaches all three joints."
-    } else {
-      "Building {words.joints(missing, "or")} adds {points_per_joint} points to each house that can walk to it."
+    } else if not possible.is_empty() {
+      "Building {words.joints(possible, "or")} adds {points_per_joint} points to each house that can walk to it."
     }
   </p>
 }

@@ -19,6 +19,27 @@ pub fn if_built(played: Game, half: Half) -> List<Prospect> {
   search(played, water, half.bank().opposite(), [half])
 }
 
+// The joints that one more bridge could have, with the room and the moves that are left.
+pub fn next_joints(played: Game) -> List<Joint> {
+  halves = Bank.all.flat_map(bank => halves_within_reach(played, bank))
+  var bridges = halves.filter_map(half => bridge_made(played.river, half))
+  for first in halves.filter(half => played.river.preview(half) == :waits) {
+    // Hexley has the last turn, so between friends it can always go second, but not always first.
+    if played.company == :friend and first.bank() == :east { continue }
+    var water = copy played.river
+    water.add(first)
+    bridges += halves.filter_map(half => bridge_made(water, half)).filter(it => it.has(first))
+  }
+
+  Joint.all.filter(kind => bridges.any(bridge => bridge.joint == kind))
+}
+
+fn halves_within_reach(played: Game, bank: Bank) -> List<Half> {
+  reachable = within_reach(played, bank)
+  quays = grid.plots_of(bank).filter(plot => plot.is_quay() and played.is_free(plot))
+  quays.flat_map(quay => survey.aims(quay, reachable, played.land))
+}
+
 fn search(played: Game, water: River, bank: Bank, wanted: [Half]) -> List<Prospect> {
   var found = List<Prospect>()
   reachable = within_reach(played, bank)

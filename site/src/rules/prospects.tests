@@ -86,3 +86,8 @@ test "no hint needs a street to run along the shore" {
   expect hints(game_after("sH5 sG4 bF513")) == ["D5 E5 kink pavilion"]
   expect hints(game_after("sH5 sG4 bF513 hC5 hD4")).is_empty()
 }
+
+test "the next bridge can have any joint at first, and none once a town's quays are full" {
+  expect next_joints(game_after("", company: each(game.Company.all))) == Joint.all
+  expect next_joints(game_after("hE1 hE2 hE3 hE4 hE5 hE6 hE7 hE8 hE9")).is_empty()
+}
