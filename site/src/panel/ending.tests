@@ -1,6 +1,6 @@
 import json
 import test_tabs { css, open_tab, wait }
-import ../player { click_plots, headline, make_moves, moves_left, resume }
+import ../player { click_plots, headline, make_moves, moves_left, plot, resume }
 import ../rules/game { Game }
 import ../rules/helpers { all_but_the_last_move, random_game }
 import ../rules/record
@@ -69,4 +69,11 @@ test "friends who only build houses end level, as strangers" {
     "0 in a mixture of styles",
   ]
   expect tab.texts(css(".honors")) == ["The towns are level, which pleases neither surveyor."]
+}
+
+test "the time-lapse doesn't describe a house that it has yet to build" {
+  tab = resume("{all_but_the_last_move} hJ9")
+  tab.click("Watch them grow")
+  tab.focus(plot("E4"))
+  expect tab.count(css(".house[data-plot=E4]")) == 0 and tab.count(css(".inspection")) == 0
 }
