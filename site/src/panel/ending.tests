@@ -1,5 +1,5 @@
 import json
-import test_tabs { css, open_tab, wait }
+import test_tabs { BrowserTab, css, open_tab, wait }
 import ../player { click_plots, headline, make_moves, moves_left, plot, resume }
 import ../rules/game { Game }
 import ../rules/helpers { all_but_the_last_move, random_game }
@@ -76,4 +76,29 @@ test "the time-lapse doesn't describe a house that it has yet to build" {
   tab.click("Watch them grow")
   tab.focus(plot("E4"))
   expect tab.count(css(".house[data-plot=E4]")) == 0 and tab.count(css(".inspection")) == 0
+}
+
+test "at any time in the time-lapse, a note on a plot agrees with the map" {
+  set_time_limit(120s)
+  tab = resume("{all_but_the_last_move} hJ9")
+  tab.set_frame_rate(2)
+  tab.click("Watch them grow")
+  for _ in 0..5 {
+    for name in ["A5", "H7", "E2", "E6"] {
+      tab.focus(plot(name))
+      for note in tab.texts(css(".inspection h3")) { expect note.starts_with(drawn_on(tab, name)) }
+    }
+
+    wait(4s)
+  }
+
+  expect tab.texts(css(".inspection h3")) == ["A fishing pier"]
+}
+
+fn drawn_on(tab: BrowserTab, name: Str) -> Text {
+  if tab.count(css(".bridge[data-plot={name}]")) == 1 { return "A bridge" }
+  if tab.count(css(".waiting[data-plot={name}]")) == 1 { return "Half a bridge" }
+  if tab.count(css(".pier[data-plot={name}]")) == 1 { return "A fishing pier" }
+  if tab.count(css(".house[data-plot={name}]")) == 0 { return "Nothing" }
+  "This house scores {tab.texts(css(".house[data-plot={name}] .points")).first() else "0"}"
 }
