@@ -1,5 +1,6 @@
 // The surveyor's notebook, which says what has just happened and what to do next.
 import ../play
+import ../timelapse
 import ../words
 import ./advice { Advice }
 import ./ending { Ending }
@@ -26,6 +27,6 @@ pub view Notebook() {
         <Advice/>
       }
     </div>
-    if play.aim is none and play.cursor is some(plot) { <Inspection plot={plot}/> }
+    if play.aim is none and not timelapse.is_running and play.cursor is some(plot) { <Inspection plot={plot}/> }
   </section>
 }
