@@ -1,5 +1,5 @@
 import test_tabs { BrowserTab, css, open_blank_tab, open_tab, wait }
-import ../player { click_plots, moves_left, plot }
+import ../player { click_plots, moves_left, plot, resume }
 
 with test_tabs
 
@@ -48,4 +48,12 @@ test "on a phone, the whole map and the Build button are on one screen" {
   }
 
   expect not tab.bounding_box("Zoom in").overlaps(tab.bounding_box(plot("H9")))
+}
+
+test "a double click on a buoy builds, and doesn't zoom" {
+  tab = resume("sC5 sD5")
+  usual = plot_width(tab)
+  click_plots(tab, "E5")
+  tab.double_click("Aim 12° downstream")
+  expect tab.count(css(".waiting")) == 1 and plot_width(tab) == usual
 }
