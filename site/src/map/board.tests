@@ -28,10 +28,17 @@ test "a real mouse builds on a zoomed map, but not by dragging it" {
   expect tab.attribute(css(".waiting .boards"), "d") == "M-135 348L-17 323"
 }
 
-test "a double click on a plot doesn't zoom" {
-  tab = open_tab("/")
+test "two quick presses on any control of the map don't zoom, by mouse or by finger" {
+  tab = resume("sC5 sD5")
   usual = plot_width(tab)
-  tab.double_click(plot("C5"))
+  target = each(plot("D4"), plot("A5"), plot("E5"), "Aim straight across", "Aim 12° upstream")
+  if target.starts_with("Aim") { click_plots(tab, "E5") }
+  if each(true, false) {
+    tab.double_click(target)
+  } else {
+    for _ in 0..2 { tab.tap(target) }
+  }
+
   expect plot_width(tab) == usual
 }
 
