@@ -8,20 +8,38 @@ import ./picture { Picture }
 import ./plots { Plots }
 import ./traffic { RouteLine }
 
+// A pointer that goes further than this many pixels is dragging the map.
+const most_slip = 12.0
+
+// Where a pointer went down, and how the map was zoomed then.
+data Press { x: F64, y: F64, zoom: Zoom }
+
+fn Press.is_dragged(self, to: PointerEvent) -> Bool { (to.x - @x).hypot(to.y - @y) > most_slip }
+
 pub view Board() {
   var zoom = Zoom.new()
 
-  // Two quick clicks would zoom in, but here they're meant for building, so the zoom is put back.
-  var zoom_at_press = Zoom.new()
+  // Letting go of a second quick press would zoom in, but here presses are meant for building, so
+  // the zoom is put back. That press may give no click, if the first has changed what's under it.
+  var press: Press? = none
 
-  <div class="board">
+  // A second finger makes it a pinch.
+  fn hold(event: PointerEvent) {
+    @press = if @press is none { Press { x: event.x, y: event.y, zoom: @zoom } } else { none }
+  }
+
+  fn let_go(event: PointerEvent) {
+    if @press.take() is some(press) and not press.is_dragged(event) { @zoom = press.zoom }
+  }
+
+  <div
+    class="board"
+    on.pointerdown={hold(event)}
+    on.pointerup={let_go(event)}
+    on.pointercancel={@press = none}
+  >
     <Zoomable label="The two towns" fills={true} most={3.0} zoom={edit @zoom}>
-      <svg
-        viewBox="-455 -12 900 700"
-        role="presentation"
-        on.pointerdown={@zoom_at_press = @zoom}
-        on.click={if event.click_count > 1 { @zoom = @zoom_at_press }}
-      >
+      <svg viewBox="-455 -12 900 700" role="presentation">
         <Picture shown={timelapse.shown}/>
         <Hints found={play.hints}/>
         if play.inspected is some(standing) and not timelapse.is_running {

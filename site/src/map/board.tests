@@ -36,7 +36,8 @@ test "two quick presses on any control of the map don't zoom, by mouse or by fin
   if each(true, false) {
     tab.double_click(target)
   } else {
-    for _ in 0..2 { tab.tap(target) }
+    tab.tap(target)
+    tab.tap(if tab.count(css(".pennant")) == 1 { css(".pennant") } else { target })
   }
 
   expect plot_width(tab) == usual
@@ -63,4 +64,23 @@ test "a double click on a buoy builds, and doesn't zoom" {
   click_plots(tab, "E5")
   tab.double_click("Aim 12° downstream")
   expect tab.count(css(".waiting")) == 1 and plot_width(tab) == usual
+}
+
+test "a pinch and a drag aren't put back" {
+  tab = open_tab("/")
+  usual = plot_width(tab)
+  map = css(".board svg[role=presentation]")
+  tab.finger_down(map, -40.0, 300.0)
+  tab.finger_down(map, 40.0, 300.0, finger: 2)
+  tab.finger_move(map, 120.0, 300.0, finger: 2)
+  for finger in 1..=2 { tab.finger_up(finger: finger) }
+  expect plot_width(tab) > 1.5 * usual
+
+  before = tab.bounding_box(plot("E5"))
+  tab.point_at(plot("E5"), 20.0, 20.0)
+  tab.pointer_down()
+  tab.point_at(plot("E5"), 90.0, 20.0)
+  tab.pointer_up()
+  wait(1s)
+  expect tab.bounding_box(plot("E5")).x > before.x + 50.0
 }
