@@ -84,3 +84,17 @@ test "a pinch and a drag aren't put back" {
   wait(1s)
   expect tab.bounding_box(plot("E5")).x > before.x + 50.0
 }
+
+fn is_in_sight(tab: BrowserTab, target: Str) -> Bool {
+  wait(1s)
+  (box, frame) = (tab.bounding_box(target), tab.bounding_box(css(".board")))
+  0.0 < box.x + box.width / 2.0 - frame.x < frame.width
+    and 0.0 < box.y + box.height / 2.0 - frame.y < frame.height
+}
+
+test "on a zoomed map, the keyboard can see the plot that it would build on" {
+  tab = open_tab("/")
+  tab.press_in("Zoom in", "enter")
+  tab.press("shift+tab")
+  expect tab.is_focused(plot("C5")) and is_in_sight(tab, plot("C5"))
+}
