@@ -98,3 +98,20 @@ test "on a zoomed map, the keyboard can see the plot that it would build on" {
   tab.press("shift+tab")
   expect tab.is_focused(plot("C5")) and is_in_sight(tab, plot("C5"))
 }
+
+test "the focus stays in sight and is what the notebook describes, in a window of any shape" {
+  set_time_limit(120s)
+  tab = open_tab("/")
+  (width, height) = each((1280, 800), (1900, 600), (900, 1400))
+  tab.resize(width, height)
+  for _ in 0..2 { tab.press_in("Zoom in", "enter") }
+  tab.press("shift+tab")
+  expect is_in_sight(tab, css(":focus"))
+
+  // The mouse is left lying on the map, while the focus goes round its corners.
+  tab.hover(plot("D5"))
+  for (key, count) in [("up", 1), ("left", 2), ("up", 3), ("right", 9), ("down", 8), ("left", 9)] {
+    for _ in 0..count { tab.press(key) }
+    expect is_in_sight(tab, css(":focus")) and tab.is_focused(css(".target.current"))
+  }
+}
