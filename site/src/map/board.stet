@@ -1,4 +1,5 @@
 // The map, with the layers that the player works on.
+import page
 import extra/zoomable { Zoom, Zoomable }
 import ../play
 import ../timelapse
@@ -32,6 +33,18 @@ pub view Board() {
     if @press.take() is some(press) and not press.is_dragged(event) { @zoom = press.zoom }
   }
 
+  // A zoomed map follows the keyboard's focus. It stays still for a click.
+  fn follow_focus() {
+    if @zoom.scale == 1.0 { return }
+    focused = page.rect(".target:focus-visible") else return
+    whole = page.rect("#map") else panic("a plot is on the map")
+    @zoom = Zoom.new(
+      scale: @zoom.scale,
+      x: (focused.x + focused.width / 2.0 - whole.x) / whole.width,
+      y: (focused.y + focused.height / 2.0 - whole.y) / whole.height,
+    )
+  }
+
   <div
     class="board"
     on.pointerdown={hold(event)}
@@ -39,7 +52,7 @@ pub view Board() {
     on.pointercancel={@press = none}
   >
     <Zoomable label="The two towns" fills={true} most={3.0} zoom={edit @zoom}>
-      <svg viewBox="-455 -12 900 700" role="presentation">
+      <svg id="map" viewBox="-455 -12 900 700" role="presentation" on.focusin={follow_focus()}>
         <Picture shown={timelapse.shown}/>
         <Hints found={play.hints}/>
         if play.inspected is some(standing) and not timelapse.is_running {

@@ -19,10 +19,13 @@ pub view Plots() {
   planned = if play.aim is some(half) { some(half.quay) } else { play.cursor }
 
   if planned is some(plot) and play.open_plots.has(plot) { <Ghost plot={plot}/> }
-  <g on.pointerleave={if not event.touch { play.point_at(none) }}>
+  <g on.pointerleave={if not (event.touch or is_keyboard_pointing()) { play.point_at(none) }}>
     for plot in grid.all_plots key plot.name() { <Target plot={plot}/> }
   </g>
 }
+
+// The map slides under a resting mouse as it follows the focus, which mustn't take the cursor away.
+fn is_keyboard_pointing() -> Bool { not Window.find(".current:focus-visible", "id").is_empty() }
 
 view Target(plot: Plot) {
   <path
@@ -33,7 +36,7 @@ view Target(plot: Plot) {
     d={shapes.outline(plot)}
     role="button"
     aria-label="{plot.name()}, {words.contents(play.current, plot)}"
-    on.pointerenter={play.point_at(plot)}
+    on.pointermove={play.point_at(plot)}
     on.click={play.choose(plot)}
     tabindex={if plot == @tab_stop { 0 } else { -1 }}
     on.focus={

@@ -27,6 +27,8 @@ pub view Notebook() {
         <Advice/>
       }
     </div>
-    if play.aim is none and not timelapse.is_running and play.cursor is some(plot) { <Inspection plot={plot}/> }
+    if play.aim is none and not timelapse.is_running and play.cursor is some(plot) {
+      <Inspection plot={plot}/>
+    }
   </section>
 }
