@@ -81,11 +81,11 @@ test "a tab that has slept through another's moves doesn't erase them" {
 
 type Change = street | house | half_bridge | undo | new_game | link
 
-// Does all but the last click of a change to the game "sC5 sD5", and returns what's left to click.
+// Does all but the last step of a change to the game "sC5 sD5", and returns what's left to press.
 fn prepare(tab: BrowserTab, change: Change) -> Text {
   match change {
     :house => tab.click("House")
-    :half_bridge => click_plots(tab, "E5")
+    :half_bridge => tab.press_in(player.plot("E5"), "enter")
     :new_game => tab.click("New game")
     :link => tab.visit("/?game=2.alone")
     :street | :undo => {}
@@ -102,11 +102,11 @@ fn prepare(tab: BrowserTab, change: Change) -> Text {
 
 test "a change is saved just if the game that it replaces is the one on the screen" {
   tab = resume("sC5 sD5")
-  last_click = prepare(tab, each(Change.all))
+  last_control = prepare(tab, each(Change.all))
   seen = `"1.alone.sC5.sD5"`
   newest = each(seen, `"1.alone.sC5.sD5.sH5.sG4.bF513"`, `"1.alone"`, `"664.friend.sC5"`)
   tab.store(:unsent, "game", newest, is_heard: false)
-  tab.click(last_click)
+  tab.press_in(last_control, "enter")
   expect (tab.stored(:unsent, "game") != newest) == (newest == seen)
   expect tab.has_text(css("main"), "changed in another tab") == (newest != seen)
 }
