@@ -58,6 +58,8 @@ fn do_cross(a: (Point, Point), b: (Point, Point)) -> Bool {
 
 fn tip_of(half: Half) -> Point { Point { x: geometry.tip_x(half.bank()), y: F64(half.tip) } }
 
+fn deck_of(half: Half) -> (Point, Point) { (geometry.center(half.quay), tip_of(half)) }
+
 test "any game can be finished, and no two lines cross on its map" (
   number: RiverNumber,
   company: Company,
@@ -72,7 +74,23 @@ test "any game can be finished, and no two lines cross on its map" (
   expect Set.of(used).size == used.size
   expect played.standings().all(standing => (standing.points() > 0) == (standing.route is not none))
 
-  decks = played.river.halves.map(half => (geometry.center(half.quay), tip_of(half)))
+  decks = played.river.halves.map(deck_of)
   lines = decks + played.river.bridges.map(bridge => (tip_of(bridge.west), tip_of(bridge.east)))
   expect not lines.any(a => lines.any(b => do_cross(a, b)))
+}
+
+// The proofs only compare how far downstream the ends are, and Hexley's quays aren't in a line.
+test "no two halves that the river has room for cross on the map" {
+  halves = grid.all_plots.flat_map(quay => survey.aims(quay, grid.all_plots, Land(1)))
+  var crossings = 0
+  for first in halves {
+    var water = River()
+    water.add(first)
+    for second in halves.filter(half => do_cross(deck_of(first), deck_of(half))) {
+      expect water.preview(second) == :blocked
+      crossings += 1
+    }
+  }
+
+  expect crossings > 0
 }
