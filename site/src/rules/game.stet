@@ -48,6 +48,7 @@ pub type Game {
 
 pub fn Game.new(number: RiverNumber, company: Company) -> Game {
   claim result.streets == result.land.wells and result.river.halves.is_empty()
+  claim result.houses.map(house => house.plot) == result.land.first_houses
   claim every house in result.houses { house.goods == 0 }
 
   ground = Land(number)

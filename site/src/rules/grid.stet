@@ -50,6 +50,11 @@ pub fn plot_named(name: Str) -> Plot? { all_plots.first_where(plot => plot.name(
 
 // Whether two plots share an edge.
 pub fn Plot.touches(self, other: Plot) -> Bool {
+  // Nobody walks on the water, or skips a plot.
+  claim if result {
+    @bank == other.bank and (@column - other.column).abs() <= 1 and (@row - other.row).abs() <= 1
+  }
+
   if @bank != other.bank { return false }
   down = other.row - @row
   if @column == other.column { return down.abs() == 1 }

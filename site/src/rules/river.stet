@@ -36,8 +36,8 @@ pub type River {
     }
   }
   claim every bridge in @bridges {
-    bridge.west.bank() == :west
-      and bridge.east.bank() == :east
+    bridge.west.quay.bank == :west
+      and bridge.east.quay.bank == :east
       and @halves.has(bridge.west)
       and @halves.has(bridge.east)
   }
@@ -87,7 +87,17 @@ pub fn River.is_waiting(self, half: Half) -> Bool {
   not @piers.has(half) and not @bridges.any(bridge => bridge.has(half))
 }
 
-pub fn River.waiting(self) -> List<Half> { @halves.filter(half => @is_waiting(half)) }
+pub fn River.waiting(self) -> List<Half> {
+  // The map draws these, the piers and the bridges, so it shows each half in just one way.
+  claim every half: Half {
+    result.has(half)
+      == (@halves.has(half)
+        and not @piers.has(half)
+        and every bridge in @bridges { not bridge.has(half) })
+  }
+
+  @halves.filter(half => @is_waiting(half))
+}
 
 pub fn River.half_at(self, quay: Plot) -> Half? { @halves.first_where(half => half.quay == quay) }
 
