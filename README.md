@@ -33,18 +33,22 @@ New game offers 999 rivers. Friends take a town each, and three moves a turn, at
 sending each other Copy link. The game is saved in the browser, and any move can be undone. On the
 map, the arrow keys move and swing, Enter builds, and S and H choose streets and houses.
 
-## An open question
+## Open questions
 
-On rivers 63, 158, 166, 406, 497 and 507, each joint can be built, but the groves leave no way to
-build all three in one game. Felling a grove on each would mend that and break no save. Should they
-change? For now, they keep their land.
+- On rivers 63, 158, 166, 406, 497 and 507, each joint can be built, but the groves leave no way to
+  build all three in one game. Felling D4 on 63 and 497, and D5 on the others, would mend that and
+  break no save. Should they change? For now, they keep their land.
+- The browser keeps one game, and there's no Redo. So Undo, New game and opening another game's link
+  are final, and New game only warns if the game is unfinished. Should earlier games be kept?
+- Friends are trusted. Either can play the other's turn or undo it, and a link doesn't show who made
+  each move. Should a browser be tied to one town?
 
 ## Where the brief was silent
 
 - A new half that could join several takes the one with the smallest gap, and the older in a tie.
 - A half that faces nothing waits, and becomes a pier if it's still waiting when the game ends.
-- An aim isn't offered if it would cross a half from its own bank, come within 3 m of one, or leave
-  the map. A pier keeps the whole of its lane.
+- An aim isn't offered if it would cross a half from its own bank, end within 3 m of that one's tip,
+  or leave the map. A pier keeps the whole of its lane.
 - Streets on neighboring plots always connect. A route is across once it reaches the far quay.
 - Each move, a house buys 4 goods if it's beside a bridge's quay, and one fewer for each further
   street on its shortest route, down to 1. It borrows a feature for every 24, up to three.
@@ -76,34 +80,40 @@ These hold for every game, of calls that return. The claims are in site/src/rule
 - **A house scores if it has a route across, and only then:** an unbroken chain of the game's own
   streets, however long, from beside it to a finished bridge. It gets 2 for each kind of joint that
   it can walk to, and 1 for each feature. The total and each town's share are the sums of those
-  (game.stet, in the terms of routes.stet and trade.stet).
+  (game.stet, in the terms of routes.stet and trade.stet). Only a bridge crosses the water
+  (grid.stet).
 - **Each move, every house trades at the rate for its shortest route,** and one with no route buys
   nothing. A move adds at most one feature to a house, and never takes one away (game.stet).
 
-The proofs start from the land, from which plots touch, and from each street's three aims and where
-their ends lie. They stop at the page, and don't show that a call never panics.
+The proofs start from the land, from which of a bank's plots touch, and from each street's three aims
+and where their ends lie. They stop at the page, and don't show that a call never panics.
 
 ## What's only tested
 
-- Those starting points. Plots touch just when their drawings share an edge, and random games check
-  that no two lines cross in the map's own coordinates.
+- Those starting points. Plots touch just when their drawings share an edge. In the map's own
+  coordinates, no two halves that are allowed together cross, and nor do a random game's joints.
 - That a player can build each joint on all 999 rivers, by making the moves, and all three together
   on all but the six above. That random games can be finished.
 - That saves keep their meaning. Tests pin every river's land, every aim, and four whole games.
-- That the hints are just the ways that can be played, in random games.
+- That the hints and the suggested joints are just those that can be played, in random games.
 - Saving, Undo and links. It's proved that a replay holds just the moves that it was given
-  (record.stet), but writing and reading the text is only tested.
+  (record.stet), but writing and reading the text is only tested. So is the rule that a tab doesn't
+  save over a game that it hasn't shown. The test of a crash only imitates one.
 - All that the page shows and does, including that the preview on the screen is what gets built.
 
 ## What's checked as it runs
 
 A saved game or a link is played again through the rules whenever it's opened, and is turned away if
-any move is refused. Undo replays too, and panics if a move that was allowed is now refused.
+any move is refused. The player is told, and such a save is kept under the key "game.unread". Undo
+replays too, and panics if a move that was allowed is now refused.
 
 ## The code
 
 In site/src, rules/ has no vars or views, play.stet has the game's state, map/ draws the SVG, and
 panel/ draws what's beside it. The longer proofs are in rules/lemmas.
+
+The game is saved in the area `:unsent`, which outlasts a crash. Earlier versions used `:local`, which
+is still read but never written, so rolling back to one shows the game as that version left it.
 
 The page uses Stet's look, icons, dialog, toasts, shortcuts and extra/zoomable. It leaves out
 extra/undo, since replaying the saved moves gives an Undo that outlasts a reload. It leaves out
