@@ -96,6 +96,7 @@ pub fn find_all(streets: [Plot], bridges: [Bridge]) -> List<Route> {
 
   var next = 0
   while next < routes.size {
+    invariant every found in routes { is_continuous(found, streets, bridges) }
     invariant starts_from(bridges, routes) and is_shortest_first(routes)
     invariant every done in 0..next { goes_on_from(routes[done], routes, streets) }
     invariant if next < routes.size {
@@ -104,6 +105,7 @@ pub fn find_all(streets: [Plot], bridges: [Bridge]) -> List<Route> {
 
     route = routes[next]
     for street in streets {
+      invariant every found in routes { is_continuous(found, streets, bridges) }
       invariant every found in routes { found.steps.size <= route.steps.size + 1 }
 
       if route.end().touches(street) and not reaches(routes, street) {
