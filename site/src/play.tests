@@ -132,3 +132,13 @@ test "whatever is saved either opens, or is reported and kept" {
   expect not tab.has_text(css("main"), "can't be opened")
   expect tab.stored_keys(:unsent).any(key => tab.stored(:unsent, key) == text) != opens
 }
+
+test "an earlier version's save that can't be opened is reported and kept too" {
+  tab = open_tab("/")
+  tab.store(:local, "game", `"1.alone.sD5"`)
+  tab.reload()
+  expect tab.has_text(css("main"), "can't be opened")
+  click_plots(tab, "C5")
+  expect moves_left(tab) == ["23 moves left", "24 moves left"]
+  expect tab.stored(:local, "game") == `"1.alone.sD5"`
+}
