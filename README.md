@@ -38,10 +38,15 @@ map, the arrow keys move and swing, Enter builds, and S and H choose streets and
 - On rivers 63, 158, 166, 406, 497 and 507, each joint can be built, but the groves leave no way to
   build all three in one game. Felling D4 on 63 and 497, and D5 on the others, would mend that and
   break no save. Should they change? For now, they keep their land.
-- The browser keeps one game, and there's no Redo. So Undo, New game and opening another game's link
-  are final, and New game only warns if the game is unfinished. Should earlier games be kept?
-- Friends are trusted. Either can play the other's turn or undo it, and a link doesn't show who made
-  each move. Should a browser be tied to one town?
+
+## Keeping and sharing a game
+
+- The browser keeps one game, with no Redo. So Undo, New game and opening another game's link are
+  final. A copied link is the way to keep another game.
+- Friends are trusted, and no browser is tied to a town. Either can play the other's turn or undo it,
+  and a link doesn't show who made each move.
+- A link that's opened first thing after a crash may give way to the recovered game, and then has to
+  be opened again.
 
 ## Where the brief was silent
 
