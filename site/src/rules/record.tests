@@ -70,3 +70,41 @@ test "games that the first version saved still open, and end as they did" {
       + ".hC5.hJ1.sH7.sG1.hA3.sB9.sB4.hI4.sH1.hI1.sA4.hA6.sB3.sI6.hH8.hI7"
   ) == "E2-F4 pavilion, E1-F2 pavilion; 6 piers; 15 to 21"
 }
+
+test "games that were saved before their river lost a grove still open, and end as they did" {
+  expect ending_of(
+    "63.alone.hE1.sC5.sD2.sH2.hI7.sG2.bF325.sD5.bE20.bE512.sH5.sH9.sD6.sH3.sH7"
+      + ".sG8.sC3.bF2-23.bF925.bF8-35.sG3.bF413.bE60.sD7.bE7-12.sJ6.sC6.sC1.sH6.hE8.sG1.sD1"
+      + ".hA3.sG7.bF7-47.sB7.hJ1.sD8.sD9.bE9-12.sH4.sB4.sC4.sG5.sC8.sC7.sI6.hF5"
+  ) == "E6-F8 pavilion, E5-F7 pavilion; 7 piers; 13 to 14"
+
+  expect ending_of(
+    "158.friend.hE2.sB7.sC2.sG7.bF813.sH4.sC5.sD2.hE5.bF7-23.sG6.sG5.sC6.hC9.hA9"
+      + ".sG3.bF5-23.bF6-35.hB3.sC3.sD1.bF3-35.sH1.sH6.bE112.sD6.bE6-12.sI1.sH3.hG8.sD7.bE7-12"
+      + ".sC8.sG2.sG1.bF2-23.sC1.sC7.sC4.sG4.hI4.bF4-23.sD4.bE412.hE9.hF9.hJ7.sH7"
+  ) == "E4-F6 stair; 9 piers; 14 to 12"
+
+  expect ending_of(
+    "166.alone.sD8.sH7.bE80.sH9.sD7.sG1.bF213.hI4.sC2.bE70.sC1.sG9.sG7.bF825.bF7-35"
+      + ".sD6.bE60.sD2.sC3.sD3.bE212.sD1.bE30.bE112.sG6.bF6-47.sC5.sG8.bF913.hA3.hF3.sG2"
+      + ".sC4.sC9.sH3.sH6.hI6.sG3.sH1.sG4.sB4.sB9.sC7.sH5.bF4-23.hI9.hE5.sC6"
+  ) == "E8-F8 stair, E2-F2 stair; 8 piers; 11 to 22"
+
+  expect ending_of(
+    "406.friend.sC1.sC5.sD1.hH8.sI6.sH3.bE112.sD2.bE212.sH7.sG7.bF7-35.sC6.hC9.hA9"
+      + ".sG3.bF813.bF425.sC4.sD4.sD3.bF3-35.sH2.sH5.bE40.bE312.sB4.sG1.sG5.hJ7.sD6.bE60"
+      + ".sC8.sJ3.sH1.hI4.sB1.sB7.sD7.hH4.sH9.sG9.bE7-12.sD8.bE812.sJ6.sH6.sI3"
+  ) == "E1-F3 stair, E4-F4 pavilion; 7 piers; 18 to 14"
+
+  expect ending_of(
+    "497.alone.sH6.sH5.sC6.sG2.bF313.bF2-23.sD6.sG3.sH7.bE60.hI7.bF437.hH4.sG6.bF725"
+      + ".sC4.hB4.hE4.sG8.bF913.hH1.hF1.sG1.sC2.sG7.sH9.bF813.hI4.sD5.bE50.hD1.sG4"
+      + ".bF537.sB6.hI9.sC8.sD7.bE70.sB3.sC7.sA3.sD8.bE80.sD9.bE90.sC3.sD3.bE3-12"
+  ) == "E5-F4 pavilion, E6-F5 pavilion, E7-F7 stair; 7 piers; 24 to 42"
+
+  expect ending_of(
+    "507.friend.sD2.sC1.bE2-12.sH4.sH2.sG3.sC3.hA9.sC4.bF3-35.sG2.bF413.sB7.sD1.bE10"
+      + ".hF7.sH1.bF2-23.sD3.sB9.bE3-12.sG5.bF613.sI9.sC9.sD4.bE4-12.sG4.hJ6.sG6.hD9.sC8"
+      + ".sD8.bF513.sH3.hI1.bE8-12.sC7.sC5.sH8.sG8.bF925.sD7.bE7-12.sB6.bF8-23.sH7.sG9"
+  ) == "E1-F2 stair, E4-F4 pavilion; 9 piers; 21 to 25"
+}
