@@ -1,5 +1,5 @@
 import test_tabs { BrowserTab, css, open_tab }
-import ./player { make_moves, moves_left, resume }
+import ./player { make_moves, moves_left, plot, resume }
 
 with test_tabs
 
@@ -50,6 +50,20 @@ test "a broken link says so, and leaves the game alone" {
 test "a link to a river that once had no place for a kink can hold one" {
   tab = open_tab("/?game=664.alone.sC5.sD5.bE512.sG7.bF7-35")
   expect tab.texts(css(".tally")) == ["1 built", "none built", "none built"]
+}
+
+test "a link to a river that once had no room for all three joints can hold them" {
+  tab = open_tab(
+    "/?game=63.alone.sC3.sC4.sD4.bE40.sH5.sG5.bF5-23.sB6.sC6.sD6.bE612.sG8.bF8-35.sC5.sD5.bE512.bF613"
+  )
+  expect tab.texts(css(".total")) == ["24"]
+  for (west, east, kind) in [
+    ("E4", "F5", "kink"), ("E6", "F8", "stair"), ("E5", "F6", "pavilion"),
+  ] {
+    expect tab.count(css(".bridge[data-plot={west}] .joint.{kind}")) == 1
+    tab.focus(plot(east))
+    expect tab.texts(css(".inspection h3")) == ["A bridge with a {kind}"]
+  }
 }
 
 test "a link asks first if it's an older copy of this game, or the same moves on another river" {
