@@ -87,8 +87,7 @@ test "a player can build each joint on every river" {
   expect missing == []
 }
 
-// The six have to keep their land, since saves and links depend on it. README.md has more.
-test "one game can have all three joints, on all but six rivers" {
+test "one game can have all three joints, on every river" {
   set_time_limit(120s)
   var cramped = List<RiverNumber>()
   for number in 1..=land.river_count {
@@ -96,5 +95,5 @@ test "one game can have all three joints, on all but six rivers" {
     if joints_built(start, plans_for_all_three(start)) != Joint.all { cramped.push(number) }
   }
 
-  expect cramped == [63, 158, 166, 406, 497, 507]
+  expect cramped == []
 }
