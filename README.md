@@ -33,12 +33,6 @@ New game offers 999 rivers. Friends take a town each, and three moves a turn, at
 sending each other Copy link. The game is saved in the browser, and any move can be undone. On the
 map, the arrow keys move and swing, Enter builds, and S and H choose streets and houses.
 
-## Open questions
-
-- On rivers 63, 158, 166, 406, 497 and 507, each joint can be built, but the groves leave no way to
-  build all three in one game. Felling D4 on 63 and 497, and D5 on the others, would mend that and
-  break no save. Should they change? For now, they keep their land.
-
 ## Keeping and sharing a game
 
 - The browser keeps one game, with no Redo. So Undo, New game and opening another game's link are
@@ -59,8 +53,8 @@ map, the arrow keys move and swing, Enter builds, and S and H choose streets and
   street on its shortest route, down to 1. It borrows a feature for every 24, up to three.
 - The notebook only suggests a joint if there's room for it, and the moves to build it.
 - A save or a link is a river's number and a list of moves, so a river's land must stay as it is.
-  Rivers 509, 664 and 967 each lost one grove, so that a kink can be built. That only freed a plot,
-  and their old saves still open.
+  Rivers 63, 158, 166, 406, 497, 507, 509, 664 and 967 each have one grove fewer than the rest, so
+  that every river has room for all three joints. Games saved before those were felled still open.
 
 ## What's proved
 
@@ -98,8 +92,8 @@ and where their ends lie. They stop at the page, and don't show that a call neve
 - Those starting points. Plots touch just when their drawings share an edge. In the map's own
   coordinates, no two halves that are allowed together cross, and nor do a random game's joints.
 - That a player can build each joint on all 999 rivers, by making the moves, and all three together
-  on all but the six above. That random games can be finished.
-- That saves keep their meaning. Tests pin every river's land, every aim, and four whole games.
+  in one game. That random games can be finished.
+- That saves keep their meaning. Tests pin every river's land, every aim, and ten whole games.
 - That the hints and the suggested joints are just those that can be played, in random games.
 - Saving, Undo and links. It's proved that a replay holds just the moves that it was given
   (record.stet), but writing and reading the text is only tested. So is the rule that a tab doesn't

@@ -6,8 +6,22 @@ import ../rules/record
 
 with test_tabs
 
-test "on a river that has room for only two joints, the third isn't suggested" {
-  tab = open_tab("/?game=406.alone.sD2.bE20.sH3.sG3.bF3-23.sD3.sD4.bE40.bF413")
+// After these moves, the only way to a pavilion is through D5.
+const two_joints = "406.alone.sD2.bE20.sH3.sG3.bF3-23.sD3.sD4.bE40.bF413"
+
+test "the third joint is suggested where there's room for it, and can be built" {
+  tab = open_tab("/?game={two_joints}")
+  expect tab.texts(css(".tally")) == ["1 built", "1 built", "none built"]
+  expect tab.texts(css(".total")) == ["8"]
+  expect tab.has_text(css(".advice"), "Building a pavilion adds 2 points")
+
+  tab.visit("/?game={two_joints}.sD5.bE50.sH8.sG7.bF7-47")
+  expect tab.texts(css(".tally")) == ["1 built", "1 built", "1 built"]
+  expect tab.texts(css(".total")) == ["18"]
+}
+
+test "in a game that has room for only two joints, the third isn't suggested" {
+  tab = open_tab("/?game={two_joints}.hD5")
   expect tab.texts(css(".tally")) == ["1 built", "1 built", "none built"]
   expect tab.texts(css(".advice")) == ["Put houses beside streets that lead to a bridge."]
 }

@@ -38,12 +38,13 @@ pub fn Land.new(number: RiverNumber) -> Land {
   land
 }
 
-// On these rivers, the groves as planted keep the streets from every place for a kink. One is
+// On these rivers, the groves as planted leave no room for all three joints in one game. One is
 // felled and not moved, since a saved game may have built on any plot that it could move to.
 table felled_grove(number: RiverNumber) -> Str? {
-  509        => "G4"
-  664 or 967 => "D5"
-  else       => none
+  63 or 497                              => "D4"
+  158 or 166 or 406 or 507 or 664 or 967 => "D5"
+  509                                    => "G4"
+  else                                   => none
 }
 
 pub fn Land.terrace(self, plot: Plot) -> Terrace {

@@ -1,6 +1,6 @@
 import ./helpers { fingerprint }
 
-const rivers_with_a_felled_grove: List<RiverNumber> = [509, 664, 967]
+const rivers_with_a_felled_grove: List<RiverNumber> = [63, 158, 166, 406, 497, 507, 509, 664, 967]
 
 test "a river's number decides its land" (number: RiverNumber) {
   expect Land(number) == Land(number)
@@ -34,12 +34,25 @@ fn without_groves(land: Land) -> Text {
   "{heights}, {names(land.wells)}, {names(land.first_houses)}"
 }
 
+// What stands for a river's groves in the fingerprints, if it has lost one. Rivers that lost theirs
+// after the fingerprints were taken keep it here, so that the answers never have to change.
+table groves_as_fingerprinted(number: RiverNumber) -> Str? {
+  63                => "A6 D3 D4 B1 B3 G4 H1 I9 G9 G6"
+  158               => "D3 D8 D5 D9 A4 J1 J5 J2 J4 I9"
+  166               => "A4 D5 D4 D9 B7 I3 J9 J2 G5 J8"
+  406               => "D9 D5 A1 A7 A3 G8 G6 G4 G2 J4"
+  497               => "C1 D4 C9 A1 D2 I3 J8 J7 G5 G9"
+  507               => "D6 A6 D5 A7 C6 J4 J5 J1 G7 G1"
+  509 or 664 or 967 => ""
+  else              => none
+}
+
 // All of these rivers' land, apart from the groves that the next test writes out.
 fn fingerprint_of_rivers(first: RiverNumber, last: RiverNumber) -> Text {
   var described = ""
   for number in first..=last {
     land = Land(number)
-    groves = if rivers_with_a_felled_grove.has(number) { "" } else { names(land.groves) }
+    groves = groves_as_fingerprinted(number) else names(land.groves)
     described.add("{without_groves(land)}, {groves}\n")
   }
 
@@ -64,6 +77,12 @@ test fingerprint_of_rivers {
 fn groves_of(number: RiverNumber) -> Text { names(Land(number).groves) }
 
 test groves_of {
+  63  => "A6 D3 B1 B3 G4 H1 I9 G9 G6"
+  158 => "D3 D8 D9 A4 J1 J5 J2 J4 I9"
+  166 => "A4 D4 D9 B7 I3 J9 J2 G5 J8"
+  406 => "D9 A1 A7 A3 G8 G6 G4 G2 J4"
+  497 => "C1 C9 A1 D2 I3 J8 J7 G5 G9"
+  507 => "D6 A6 A7 C6 J4 J5 J1 G7 G1"
   509 => "A9 D8 A7 D3 D9 G3 J9 G6 J1"
   664 => "C4 A3 D6 D3 G5 J2 J9 H4 G4"
   967 => "D4 D7 B7 C6 G7 J6 G9 J4 G3"
