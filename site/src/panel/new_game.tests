@@ -1,5 +1,6 @@
 import test_tabs { css, open_tab }
-import ../player { click_plots, make_moves, moves_left }
+import ../player { click_plots, make_moves, moves_left, resume }
+import ../rules/helpers { all_but_the_last_move }
 
 with test_tabs
 
@@ -35,4 +36,16 @@ test "there's no starting on a river that doesn't exist, and backing out keeps t
   expect tab.is_disabled("Start")
   tab.click("Keep this game")
   expect moves_left(tab) == ["23 moves left", "24 moves left"]
+}
+
+const finished_warning = "This will replace your finished game. To keep it, copy its link first."
+
+test "a finished game gets a warning, and backing out keeps all its moves" {
+  tab = resume("{all_but_the_last_move} hJ9")
+  saved = tab.stored(:unsent, "game")
+  tab.click("New game")
+  expect tab.is_visible(finished_warning)
+  tab.click("Keep this game")
+  expect moves_left(tab) == ["0 moves left", "0 moves left"]
+  expect tab.stored(:unsent, "game") == saved
 }
