@@ -1,6 +1,8 @@
 import test_tabs { css, open_tab }
 import ../player { click_plots, make_moves, moves_left, resume }
-import ../rules/helpers { all_but_the_last_move }
+import ../rules/game { Company }
+import ../rules/helpers { all_but_the_last_move, random_game }
+import ../rules/record
 
 with test_tabs
 
@@ -48,4 +50,21 @@ test "a finished game gets a warning, and backing out keeps all its moves" {
   tab.click("Keep this game")
   expect moves_left(tab) == ["0 moves left", "0 moves left"]
   expect tab.stored(:unsent, "game") == saved
+}
+
+test "at any stage, New game and another game's link both warn just if there are moves to lose" {
+  set_time_limit(120s)
+  count = each(0, 1, 24, 47, 48)
+  played = record.rewound(random_game(2, each(Company.all), 1), count)
+  tab = open_tab("/?game={record.write(played)}")
+  tab.click("New game")
+  expect tab.texts(css("dialog .warning")) == match count {
+    0 => []
+    48 => [finished_warning]
+    else => ["This will replace the game that you're playing."]
+  }
+
+  tab.click("Keep this game")
+  tab.visit("/?game=3.alone")
+  expect tab.is_visible("It will replace the game that you have here.") == (count > 0)
 }
