@@ -36,7 +36,8 @@ map, the arrow keys move and swing, Enter builds, and S and H choose streets and
 ## Keeping and sharing a game
 
 - The browser keeps one game, with no Redo. So Undo, New game and opening another game's link are
-  final. A copied link is the way to keep another game.
+  final. A copied link is the way to keep another game. New game warns first if any move has been
+  made, even in a finished game.
 - Friends are trusted, and no browser is tied to a town. Either can play the other's turn or undo it,
   and a link doesn't show who made each move.
 - A link that's opened first thing after a crash may give way to the recovered game, and then has to

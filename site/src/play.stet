@@ -57,7 +57,6 @@ pub live hints = if @aim is some(half) {
   prospects.for_waiting_halves(@current)
 }
 
-pub live is_under_way = not @current.moves.is_empty() and not @current.is_over()
 pub live standings = @current.standings()
 pub live open_plots = grid.all_plots.filter(plot => refusal_at(plot) is none)
 

@@ -37,7 +37,11 @@ pub view NewGame(on.close) {
       <small>
         "There are {land.river_count} rivers, and you're on number {play.current.land.number}."
       </small>
-      if play.is_under_way {
+      if play.current.is_over() {
+        <p class="alert warning">
+          "This will replace your finished game. To keep it, copy its link first."
+        </p>
+      } else if not play.current.moves.is_empty() {
         <p class="alert warning">"This will replace the game that you're playing."</p>
       }
       <footer>
