@@ -1,7 +1,8 @@
 import test_tabs { css, open_tab }
+import ../player { resume }
 import ../rules/game { Game }
 import ../rules/grid { Bank }
-import ../rules/helpers { games_by_street, moves_on, random_game }
+import ../rules/helpers { all_linked, games_by_street, moves_on, random_game }
 import ../rules/record
 
 with test_tabs
@@ -70,4 +71,15 @@ test "the advice names just the missing joints that the next bridge could have" 
   tab = open_tab("/?game={record.write(played)}")
   expect Joint.all.filter(kind => tab.has_text(css(".advice"), kind.name))
     == Joint.all.filter(kind => possible.has(kind) and not built.has(kind))
+}
+
+const linking = "Link the streets, so that every house reaches all three joints."
+
+test "the advice to link the streets goes once they're linked, and comes back with Undo" {
+  tab = resume(all_linked)
+  expect tab.texts(css(".house .points")) == List.filled(6, "6")
+  expect not tab.has_text(css(".notebook"), "Link the streets")
+  tab.click("Undo")
+  expect tab.count(css(".house[data-plot=J2] .points")) == 0
+  expect tab.has_text(css(".advice"), linking)
 }
