@@ -2,7 +2,7 @@ import test_tabs { css, open_tab }
 import ../player { resume }
 import ../rules/game { Game }
 import ../rules/grid { Bank }
-import ../rules/helpers { all_linked, games_by_street, moves_on, random_game }
+import ../rules/helpers { all_linked, games_by_street, moves_on, random_game, to_a_stair }
 import ../rules/record
 
 with test_tabs
@@ -82,4 +82,30 @@ test "the advice to link the streets goes once they're linked, and comes back wi
   tab.click("Undo")
   expect tab.count(css(".house[data-plot=J2] .points")) == 0
   expect tab.has_text(css(".advice"), linking)
+}
+
+// Every house reaches two of the three joints, until G4 links the upstream streets to the rest.
+const two_networks =
+  "sC5 sD5 bE50 sG7 sG6 bF6-23 sH5 sH6 {to_a_stair} sC8 sD8 bE8-12 bF813 sD1 bE10 sG2 bF2-23"
+
+test "linking is advised just while all three joints are built and a house gets under 6 for them" {
+  set_time_limit(120s)
+  whole = helpers.game_after(
+    each(
+      "{all_linked} hE4 hA1 sB1 hJ9",
+      "{all_linked} hJ1 sI1 hF9 sG7 sG8",
+      "{two_networks} sG4 hF5",
+    )
+  )
+  played = record.rewound(whole, each(whole.moves.size - 7..=whole.moves.size))
+  tab = open_tab("/?game={record.write(played)}")
+  has_all_three = not tab.texts(css(".tally")).has("none built")
+  is_any_short = played.houses.any(house => {
+    points = tab.texts(css(".house[data-plot={house.plot.name()}] .points"))
+    points != ["{6 + house.borrowed()}"]
+  })
+
+  is_about_houses = tab.count(css(".advice")) == 1
+  expect tab.has_text(css(".notebook"), linking)
+    == (is_about_houses and has_all_three and is_any_short)
 }
