@@ -52,7 +52,8 @@ map, the arrow keys move and swing, Enter builds, and S and H choose streets and
 - Streets on neighboring plots always connect. A route is across once it reaches the far quay.
 - Each move, a house buys 4 goods if it's beside a bridge's quay, and one fewer for each further
   street on its shortest route, down to 1. It borrows a feature for every 24, up to three.
-- The notebook only suggests a joint if there's room for it, and the moves to build it.
+- The notebook only suggests a joint if there's room for it, and the moves to build it. Once all
+  three are built, it suggests linking the streets only while some house can't walk to all three.
 - A save or a link is a river's number and a list of moves, so a river's land must stay as it is.
   Rivers 63, 158, 166, 406, 497, 507, 509, 664 and 967 each have one grove fewer than the rest, so
   that every river has room for all three joints. Games saved before those were felled still open.

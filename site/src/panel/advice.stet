@@ -50,7 +50,7 @@ view Growing() {
 
   <p class="advice">
     "Put houses beside streets that lead to a bridge. "
-    if missing.is_empty() {
+    if missing.is_empty() and play.standings.any(it => it.joints != Joint.all) {
       "Link the streets, so that every house reaches all three joints."
     } else if not possible.is_empty() {
       "Building {words.joints(possible, "or")} adds {points_per_joint} points to each house that can walk to it."
