@@ -46,6 +46,8 @@ map, the arrow keys move and swing, Enter builds, and S and H choose streets and
 ## Where the brief was silent
 
 - A new half that could join several takes the one with the smallest gap, and the older in a tie.
+- Aiming starts on a quay's middle aim, or the downstream of the middle two. If that one doesn't join
+  and another does, it starts on the joining aim that's the fewest swings away, upstream in a tie.
 - A half that faces nothing waits, and becomes a pier if it's still waiting when the game ends.
 - An aim isn't offered if it would cross a half from its own bank, end within 3 m of that one's tip,
   or leave the map. A pier keeps the whole of its lane.
@@ -74,6 +76,8 @@ These hold for every game, of calls that return. The claims are in site/src/rule
   on the straight lines between. All halves keep 3 m from their own bank's, at both ends (river.stet).
 - **The gap, angle and rise decide the joint,** just as in the table, and a closer fit never turns a
   joint into a miss (joint.stet).
+- **Aiming starts on an aim that joins, if any does,** and on just the one that's described above.
+  That's proved of any list of aims (river.stet). That the page passes the quay's own is only tested.
 - **A move builds just the half that was aimed, and the bridge that its preview gave.** It changes no
   other bridge (game.stet).
 - **Until the last move, only a hopeless miss makes piers,** and just the two that were previewed.

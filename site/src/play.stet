@@ -102,7 +102,7 @@ pub fn choose(plot: Plot) {
 
 fn start_aiming(quay: Plot) {
   choices = @current.aims(quay)
-  @aim = choices.get(choices.size / 2)
+  @aim = choices.get(@current.river.first_aim(choices))
 }
 
 pub fn stop_aiming() { @aim = none }

@@ -1,5 +1,5 @@
 import test_tabs { css, open_blank_tab, open_tab }
-import ../player { click_plots, headline, make_moves, measurements, moves_left, plot }
+import ../player { click_plots, headline, make_moves, measurements, moves_left, plot, resume }
 
 with test_tabs
 
@@ -39,6 +39,7 @@ test "a hopeless miss is announced, and leaves two piers and no points" {
   tab = open_tab("/")
   make_moves(tab, "sC5 sD5 bE5-12 sH5 sG4")
   click_plots(tab, "F5")
+  tab.click("Swing downstream")
   expect headline(tab) == "A hopeless miss"
   expect measurements(tab) == ["5.2 m", "13°", "0.3 m"]
   tab.click("Build")
@@ -47,6 +48,22 @@ test "a hopeless miss is announced, and leaves two piers and no points" {
 
   // A pier stops well short of where its tip was, at (-17, 323), so it can't pass for a bridge.
   expect tab.attribute(css(".pier[data-plot=E5] .boards"), "d") == "M-135 348L-50 330"
+}
+
+test "aiming starts on an aim that joins, so two presses of Enter build a bridge" {
+  tab = resume("sC5 sD5 bE5-12 sH5 sG4")
+  tab.press_in(plot("F5"), "enter")
+  expect tab.has_text(css(".bearing"), "It heads 13° downstream")
+  expect headline(tab) == "Joins with a pavilion"
+  expect measurements(tab) == ["2.5 m", "1°", "0.3 m"]
+  tab.press("enter")
+  expect tab.count(css(".bridge .pavilion")) == 1 and tab.count(css(".pier")) == 0
+}
+
+test "aiming starts in the middle if that joins, though its neighbor would join too" {
+  tab = resume("sC5 sD5 bE50 sH5 sG4")
+  tab.press_in(plot("F5"), "enter")
+  expect tab.has_text(css(".bearing"), "It heads 25° downstream")
 }
 
 test "an aim that's given up builds nothing" {

@@ -169,6 +169,33 @@ fn first_choice(half: Half, oldest_first: [Half]) -> Half? {
 
 fn rank(misfit: Misfit) -> (Bool, Int) { (joint_for(misfit) is none, misfit.gap) }
 
+// The place where aiming starts, among a quay's aims from upstream to downstream. It's the middle
+// one, or if that doesn't join, the nearest to it that does.
+pub fn River.first_aim(self, aims: [Half]) -> Int {
+  spec start = aims.size / 2
+  spec can_join = any aim in aims { @preview(aim) is :joins(_) }
+
+  // Building without a swing never spoils a bridge that a swing would have made.
+  claim if can_join {
+    0 <= result < aims.size and @preview(aims[result]) is :joins(_)
+  }
+
+  claim if not can_join { result == start }
+
+  // Any other aim that joins is more swings away, or as many and further downstream.
+  claim every place, rival in aims {
+    if @preview(rival) is :joins(_) {
+      (result - start).abs() < (place - start).abs()
+        or ((result - start).abs() == (place - start).abs() and result <= place)
+    }
+  }
+
+  middle = aims.size / 2
+  places = List.filled_by(aims.size, place => place)
+  joining = places.filter(place => @preview(aims[place]) is :joins(_))
+  joining.min_by(place => ((place - middle).abs(), place)) else middle
+}
+
 pub fn River.add(edit self, half: Half) {
   claim follows(old self, half, self)
   claim if has_only_hopeless_piers(old self) { has_only_hopeless_piers(self) }

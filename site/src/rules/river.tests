@@ -51,3 +51,31 @@ test "of two partners that are equally near, the older one is joined" {
   (older, newer) = (half(:west, 168, 140), half(:west, 100, 100))
   expect river_of([older, newer, half(:east, 100, 120)]).waiting() == [newer]
 }
+
+// The aims are written from upstream, as "j" for one that joins, "m" for a miss and "w" for a wait.
+fn first_of(outcomes: Str) -> Int {
+  river = river_of([half(:west, 100, 100)])
+  aims = List.filled_by(outcomes.size, place => {
+    gap = match outcomes[place] {
+      'j' => 30
+      'm' => 50
+      else => 70
+    }
+
+    half(:east, 100, 100 + gap - place)
+  })
+
+  river.first_aim(aims)
+}
+
+test first_of {
+  "m"      => 0
+  "wmw"    => 1
+  "jjj"    => 1
+  "jw"     => 0
+  "jmj"    => 0
+  "mwj"    => 2
+  "wwwmww" => 3
+  "jmmwmj" => 5
+  "mjmwmj" => 1
+}
