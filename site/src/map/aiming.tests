@@ -1,5 +1,7 @@
-import test_tabs { css, open_blank_tab, open_tab }
+import test_tabs { BrowserTab, css, open_blank_tab, open_tab }
 import ../player { click_plots, headline, make_moves, measurements, moves_left, plot, resume }
+import ../rules/helpers
+import ../rules/joint { Joint }
 
 with test_tabs
 
@@ -109,4 +111,69 @@ test "the list of joints strikes out the limits that an aim breaks, and counts w
   expect tab.texts(css(".called-for h3")) == ["Pavilion"]
   tab.click("Build")
   expect tab.texts(css(".tally")) == ["none built", "none built", "1 built"]
+}
+
+// The moves so far, a quay, and what comes of each of its aims, from upstream.
+data Position { moves: Text, quay: Text, outcomes: List<Text> }
+
+// Each outcome is here, next to a different one, and each joint is aimed from both banks.
+const positions: List<Position> = [
+  Position {
+    moves: "sC5 sD5 bE5-12 sH5 sG4",
+    quay: "F5",
+    outcomes: ["pavilion", "misses", "waits"],
+  },
+  Position { moves: "sC5 sD5 bE50 sH5 sG4", quay: "F5", outcomes: ["kink", "pavilion", "waits"] },
+  Position { moves: "sC2 sD2 bE20 sH3 sG3", quay: "F3", outcomes: ["waits", "misses", "stair"] },
+  Position {
+    moves: "sH5 sG4 bF513 sC5 sD5",
+    quay: "E5",
+    outcomes: ["pavilion", "kink", "pavilion"],
+  },
+  Position { moves: "sH3 sG3 bF3-23 sC2 sD2", quay: "E2", outcomes: ["misses", "stair", "misses"] },
+]
+
+fn aim_at(position: Position, place: Int) -> BrowserTab {
+  tab = resume(position.moves)
+  tab.press_in(plot(position.quay), "enter")
+  for _ in 1..position.outcomes.size { tab.press("up") }
+  for _ in 0..place { tab.press("down") }
+  tab
+}
+
+table drawing_of(outcome: Str) -> Str {
+  "kink"     => "M-6 3h4l4-6h4"
+  "stair"    => "M-6 5V1h4v-3.5h4V-6h3"
+  "pavilion" => "M-6-1 0-6 6-1ZM-3.5-1v6M3.5-1v6"
+  "waits"    => "M-3 6V-6l8 3-8 3.5"
+  else       => "M-4-4l8 8M4-4l-8 8"
+}
+
+fn outcome_built(tab: BrowserTab) -> Text {
+  if tab.count(css(".pier")) == 2 { return "misses" }
+  if tab.count(css(".waiting")) == 2 { return "waits" }
+  (tab.attribute(css(".bridge .joint"), "class") else "").replace("joint ", "")
+}
+
+test "each buoy's sign shows what building its own aim gives, whichever aim is chosen" {
+  set_time_limit(120s)
+  position = each(positions)
+  chosen = each(0..3)
+  tab = aim_at(position, chosen)
+  aims = helpers.game_after(position.moves).aims(helpers.at(position.quay))
+  expect tab.count(css(".buoy")) == position.outcomes.size
+  for place, outcome in position.outcomes {
+    sign = ".buoy[aria-label='Aim {words.bearing(aims[place].heading)}'] .sign"
+
+    // The chosen aim's joint is drawn in place of its sign.
+    if place == chosen and Joint.from_name(outcome) is not none {
+      expect tab.count(css(sign)) == 0 and tab.count(css(".planned .joint.{outcome}")) == 1
+    } else {
+      expect tab.attribute(css(sign), "class") == "sign {outcome}"
+      expect tab.attribute(css("{sign} path"), "d") == drawing_of(outcome)
+    }
+  }
+
+  tab.press("enter")
+  expect outcome_built(tab) == position.outcomes[chosen]
 }
