@@ -36,7 +36,8 @@ pub const all_but_the_last_move = "{to_a_kink} hE4 hF4 hF6 hD4 hC4 {to_a_stair} 
   + " {to_a_pavilion} sG5 sG6 hE7 hE9 hF7 hF9 hG8 hH6 hH7 hH2 hC3 hC7 hC9 hI3 hI4 hB4 hB3 hI6 sD6 bE60"
 
 // This builds a kink at E5, a stair at E2 and a pavilion at E6, and links all six wells to them.
-pub const all_linked = "{to_a_kink} sC2 sD2 bE212 bF4-35 sD6 bE6-12 sG5 bF613 sB6 sB7 sH6 sH7 sI4 sI3"
+pub const all_linked =
+  "{to_a_kink} sC2 sD2 bE212 bF4-35 sD6 bE6-12 sG5 bF613 sB6 sB7 sH6 sH7 sI4 sI3"
 
 pub fn move(word: Str) -> Move { moves.parse(word) else panic("that isn't a move") }
 
