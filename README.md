@@ -104,7 +104,9 @@ and where their ends lie. They stop at the page, and don't show that a call neve
 - Saving, Undo and links. It's proved that a replay holds just the moves that it was given
   (record.stet), but writing and reading the text is only tested. So is the rule that a tab doesn't
   save over a game that it hasn't shown. The test of a crash only imitates one.
-- All that the page shows and does, including that the preview on the screen is what gets built.
+- All that the page shows and does. For every joint and outcome, that includes that each buoy's sign
+  is what its own aim builds, and that a joint is drawn as its own kind. On a phone 390 pixels wide,
+  each quay's height is at least 9 pixels high, and inside its plot.
 
 ## What's checked as it runs
 

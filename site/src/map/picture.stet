@@ -1,7 +1,7 @@
 // The whole map, in layers from the water up.
 import ../rules/game { Game }
 import ../rules/geometry
-import ../rules/grid { Bank }
+import ../rules/grid { Bank, Plot }
 import ./bridges
 import ./houses
 import ./shapes
@@ -20,9 +20,7 @@ pub view Picture(shown: Game) {
     <text class="town east" x="290" y="-2" transform="rotate(5)">{Bank.east.town}</text>
     for quay in grid.all_plots.filter(plot => plot.is_quay() and shown.is_free(plot))
         key quay.name() {
-      <text class="height" y="24" transform={shapes.on_plot(quay)}>
-        {geometry.meters(@ground.height(quay))}
-      </text>
+      <Height quay={quay} decimeters={@ground.height(quay)}/>
     }
     <streets.Streets streets={shown.streets} wells={@ground.wells}/>
     <bridges.Crossings water={shown.river}/>
@@ -30,4 +28,13 @@ pub view Picture(shown: Game) {
     <terrain.Groves ground={@ground}/>
     <houses.Houses standings={@standings}/>
   </g>
+}
+
+// The figure grows on a small screen. The unit doesn't, since a hexagon hasn't the room.
+view Height(quay: Plot, decimeters: Int) {
+  figure = geometry.meters(decimeters).replace(" m", "")
+
+  <text class="height" y="24" transform={shapes.on_plot(quay)}>
+    <tspan class="figure">{figure}</tspan>" m"
+  </text>
 }
