@@ -33,6 +33,36 @@ New game offers 999 rivers. Friends take a town each, and three moves a turn, at
 sending each other Copy link. The game is saved in the browser, and any move can be undone. On the
 map, the arrow keys move and swing, Enter builds, and S and H choose streets and houses.
 
+## Commissions
+
+New game has a "With commissions" box, which is ticked whenever it opens. The town councils then set
+three tasks. River n gets bridge commission n mod 3, pier commission (n div 3) mod 3, and house
+commission (n div 9) mod 3. Rivers 38, 282, 497, 515, 542, 576 and 851 are cramped, so they get river
+19's. On every river, one game can meet all three.
+
+| Kind | Name | What it takes |
+|-|-|-|
+| Bridge 0 | Matching pair | 2 bridges with the same joint |
+| Bridge 1 | Ring road | 2 bridges whose quays are linked on each bank, by that bank's own streets |
+| Bridge 2 | Edge of town | 1 bridge from either town's first or last quay |
+| Pier 0 | Anglers' club | 3 piers whose quays have a route across |
+| Pier 1 | Fish market | 5 houses that score, each touching some pier's quay |
+| Pier 2 | Still water | 2 towns that each have a pier's quay somewhere between two bridges' quays |
+| House 0 | Old town | 6 starting houses that have each borrowed a feature |
+| House 1 | Back lanes | 8 houses that score, in the columns furthest from the water |
+| House 2 | Cosmopolitans | 14 houses that have borrowed all three features |
+
+- Progress is that count, up to its goal, and nothing counts twice. The first two count the largest
+  such group, and in a tie the one with the oldest bridge.
+- They're judged after each move's trade. A waiting half counts as a pier once the last move has made
+  it one.
+- One that's met adds 40 points, 20 to each town's share, whoever moved. The six titles then start at
+  0, 1, 110, 200, 280 and 330, in place of 0, 1, 90, 160, 220 and 260.
+- Point at one, focus it or tap it to mark what counts toward it. The notebook says which a move would
+  newly meet, and making that move announces them. Reloading, Undo and links announce nothing.
+- Such a game is saved and linked with a `c` after its river, as in `1c.alone.sC5`, which is a different
+  game from `1.alone.sC5`. A first visit's game has no commissions.
+
 ## Keeping and sharing a game
 
 - The browser keeps one game, with no Redo. So Undo, New game and opening another game's link are
@@ -56,6 +86,10 @@ map, the arrow keys move and swing, Enter builds, and S and H choose streets and
   street on its shortest route, down to 1. It borrows a feature for every 24, up to three.
 - The notebook only suggests a joint if there's room for it, and the moves to build it. Once all
   three are built, it suggests linking the streets only while some house can't walk to all three.
+- A commission marks all that fits its words, even past its goal. Fish market marks the houses. Still
+  water marks every pier that lies between two bridges, though a town counts only once.
+- A bridge is as old as the move that joined it.
+- Pointing at a quay for a street foretells no commission, since that depends on the aim.
 - A save or a link is a river's number and a list of moves, so a river's land must stay as it is.
   Rivers 63, 158, 166, 406, 497, 507, 509, 664 and 967 each have one grove fewer than the rest, so
   that every river has room for all three joints. Games saved before those were felled still open.
