@@ -78,3 +78,19 @@ test "a link asks first if it would turn a game between friends into one played 
   tab.visit("/?game=1.alone.sC5.sH5")
   expect tab.stored(:unsent, "game") == `"1.friend.sC5"` and tab.is_visible("Keep mine")
 }
+
+test "a link asks first if it would add commissions to the game, or take them away" {
+  (ours, theirs) = each(("1", "1c"), ("1c", "1"))
+  tab = open_tab("/?game={ours}.alone.sC5")
+  tab.visit("/?game={theirs}.alone.sC5.sD5")
+  expect tab.stored(:unsent, "game") == "\"{ours}.alone.sC5\""
+  tab.click("Open it")
+  expect link_from(tab) == "/?game={theirs}.alone.sC5.sD5"
+}
+
+test "a link whose c is misplaced is refused" {
+  tab = resume("sC5")
+  tab.visit("/?game={each("1cc", "c1", "1C", "1000c")}.alone.sC5.sD5")
+  expect tab.is_visible("That link doesn't hold a game that can be played.")
+  expect tab.stored(:unsent, "game") == `"1.alone.sC5"`
+}

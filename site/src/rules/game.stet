@@ -1,4 +1,5 @@
 // A game: the moves that are allowed, and what each one does.
+import ./commissions { Commission }
 import ./grid { Bank, Plot }
 import ./joint { Half, Heading }
 import ./land { Land, RiverNumber }
@@ -26,6 +27,7 @@ pub type Refusal =
 pub type Game {
   pub readonly land: Land,
   pub readonly company: Company,
+  pub readonly has_commissions: Bool,
   pub readonly streets: List<Plot>,
   pub readonly houses: List<House>,
   pub readonly river: River = River(),
@@ -46,14 +48,18 @@ pub type Game {
   // Until the last move, nobody loses a half to the anglers except by a hopeless miss.
   claim if @moves.size < 48 { river.has_only_hopeless_piers(@river) }
 
-pub fn Game.new(number: RiverNumber, company: Company) -> Game {
+pub fn Game.new(number: RiverNumber, company: Company, has_commissions: Bool = false) -> Game {
   claim result.streets == result.land.wells and result.river.halves.is_empty()
   claim result.houses.map(house => house.plot) == result.land.first_houses
   claim every house in result.houses { house.goods == 0 }
 
   ground = Land(number)
   houses = ground.first_houses.map(plot => House { plot })
-  Game { land: ground, company, streets: ground.wells, houses }
+  Game { land: ground, company, has_commissions, streets: ground.wells, houses }
+}
+
+pub fn Game.commissions(self) -> List<Commission> {
+  if @has_commissions { commissions.of_river(@land.number) } else { [] }
 }
 
 pub fn Game.moves_left(self, bank: Bank) -> Int {
@@ -155,6 +161,7 @@ pub fn Game.play(edit self, move: Move) {
   claim fails == (old @refusal(move) is not none)
   claim if fails { identical(self, old self) } else { @moves == old @moves + [move] }
   claim identical(@land, old @land) and @company == old @company
+  claim @has_commissions == old @has_commissions
   claim if succeeds {
     @river.halves == old @river.halves + new_halves(old self, move)
   }
@@ -242,6 +249,7 @@ pub fn Game.after(self, move: Move) -> Game? {
 pub fn Game.continues(self, earlier: Game) -> Bool {
   @land.number == earlier.land.number
     and @company == earlier.company
+    and @has_commissions == earlier.has_commissions
     and @moves.size >= earlier.moves.size
     and @moves[..earlier.moves.size] == earlier.moves
 }

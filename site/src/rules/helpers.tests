@@ -81,8 +81,8 @@ pub fn games_by_street(start: Game) -> List<(Plot, Game)> {
 }
 
 // A whole game by a player who mostly heads for the water, so that the river gets crowded.
-pub fn random_game(number: RiverNumber, company: Company, seed: u16) -> Game {
-  var played = Game(number, company), rng = random.new(seed)
+pub fn random_game(number: RiverNumber, company: Company, seed: u16, has_commissions: Bool = false) -> Game {
+  var played = Game(number, company, has_commissions: has_commissions), rng = random.new(seed)
   while not played.is_over() {
     choices = grid.all_plots.flat_map(plot => moves_on(played, plot))
     weights =

@@ -1,7 +1,13 @@
+import ./commissions { Commission }
 import ./helpers { game_after, random_game, to_a_kink }
 
 test "a whole game reads back as it was" {
-  played = random_game(each(2, 77, 999), each(Company.alone, Company.friend), 1)
+  played = random_game(
+    each(2, 77, 999),
+    each(Company.alone, Company.friend),
+    1,
+    has_commissions: each(false, true),
+  )
   expect parse(write(played)) == played
 }
 
@@ -19,13 +25,19 @@ test "text that's garbled, or that breaks a rule, isn't a game" {
   ) is none
 }
 
+test "a game has commissions just if its river is followed by one small c" {
+  expect parse("1c.alone.sC5")?.commissions() == [Commission.ring_road, :anglers_club, :old_town]
+  expect parse(each("1.alone.sC5", "01.alone", "+1.alone"))?.commissions() == []
+  expect parse(each("1cc", "c1", "1C", "1000c", "0c", "c", "1 c") + ".alone.sC5") is none
+}
+
 test "rewinding takes back trade too" {
   expect rewound(game_after("{to_a_kink} hE4 hD4"), 7) == game_after("{to_a_kink} hE4")
 }
 
 test "one game continues another just if Undo leads back to it" {
   var games = List<Game>()
-  for start in ["1.alone", "1.friend", "664.alone", "664.friend"] {
+  for start in ["1.alone", "1c.alone", "1.friend", "1c.friend", "664.alone", "664.friend"] {
     for made in ["", ".sC5", ".hC5", ".sC5.sD5", ".sC5.sD5.bE50", ".sC5.sD5.bE512"] {
       games.push(parse(start + made) else panic("these moves are allowed"))
     }
