@@ -6,6 +6,7 @@ import ./grid { Bank, Plot }
 import ./joint { Decimeters, Half, Joint }
 import ./land { RiverNumber }
 import ./moves { Move }
+import ./record
 import ./river { Bridge }
 
 pub fn at(name: Str) -> Plot { grid.plot_named(name) else panic("there's no such plot") }
@@ -38,6 +39,25 @@ pub const all_but_the_last_move = "{to_a_kink} hE4 hF4 hF6 hD4 hC4 {to_a_stair} 
 // This builds a kink at E5, a stair at E2 and a pavilion at E6, and links all six wells to them.
 pub const all_linked =
   "{to_a_kink} sC2 sD2 bE212 bF4-35 sD6 bE6-12 sG5 bF613 sB6 sB7 sH6 sH7 sI4 sI3"
+
+// Three whole games, each of which meets its three commissions. They go by the titles that they earn.
+pub const one_city = "1c.alone.hI7.hD1.hH9.sG7.bF813.sC8.sD8.bE8-12.sH5.hC7.sG4.hF9"
+  + ".hE7.sC5.sD5.bE50.bF513.sH3.hG8.hH7.sC2.sD2.bE20.sG3.bF3-23.hE1.hE3.hF2.hE4.hE6"
+  + ".hE9.hD4.hD6.hC3.hH2.hC4.hG2.hI1.hH6.hI3.sB3.sG5.bF613.sB4.sG6.bF713.bF4-35.hC9"
+
+pub const good_neighbors = "14c.friend.hA1.sB4.hE7.hF1.sI1.sH8.sC5.sC6.sC7.hF4.sG4.sG3"
+  + ".hA3.sC4.sC3.hF5.sG5.sG6.sB3.sB1.hA4.bF6-35.sG7.hI4.hB6.sD7.sC8.sG2.bF325.hF7"
+  + ".sC9.sC2.sD2.sH1.hF9.hI7.sD1.bE10.sD6.bF2-23.hG1.hJ9.bE20.hC1.hE3.bF825.hJ1.hH3"
+
+pub const trading_partners = "24c.friend.sB9.sC2.sD5.sG7.bF7-35.hH7.bE50.sD6.bE60.hH9.bF825.sG1"
+  + ".sC3.sD3.bE3-12.bF237.hF1.hF3.hD2.hE2.hE4.sH6.sG5.bF5-23.hD4.hE7.hB7.hF6.hG2.hF9"
+  + ".sD7.sD8.bE80.hG8.hH1.hH3.sC8.hE9.hD9.hI1.hI7.hF4.hB3.hC4.hC6.hG4.hH5.hI4"
+
+pub fn game_from(written: Str) -> Game { record.parse(written) else panic("that isn't a game") }
+
+pub fn first_moves(written: Str, count: Int) -> Game {
+  game_from(written.split('.').list()[..count + 2].join("."))
+}
 
 pub fn move(word: Str) -> Move { moves.parse(word) else panic("that isn't a move") }
 

@@ -176,6 +176,11 @@ pub fn joints_in_reach(house: Plot, streets: [Plot], bridges: [Bridge]) -> List<
   )
 }
 
+// Whether one bank's own streets lead from one plot to the other.
+pub fn are_linked(from: Plot, to: Plot, streets: [Plot]) -> Bool {
+  from == to or plots_in_reach(from, streets, []).has(to)
+}
+
 fn plots_in_reach(house: Plot, streets: [Plot], bridges: [Bridge]) -> Set<Plot> {
   claim every goal: Plot {
     result.has(goal) == any count: Size { is_steps_away(goal, count, house, streets, bridges) }
