@@ -7,10 +7,11 @@ import ../timelapse
 
 pub view Ending() {
   (score, water) = (play.current.score(), play.current.river)
+  has_commissions = play.current.has_commissions
 
   <div class="ending">
     <small>"River {play.current.land.number} is finished. The towns are now…"</small>
-    <h2>{ranks.earned(score).title}</h2>
+    <h2>{ranks.earned(score, has_commissions).title}</h2>
     <ul>
       <li>
         "{water.bridges.size.with_noun("bridge", "bridges")} and {water.piers.size.with_noun("fishing pier", "fishing piers")}"
@@ -21,8 +22,10 @@ pub view Ending() {
       <li>"{play.current.houses.count(house => house.borrowed() > 0)} in a mixture of styles"</li>
     </ul>
     if play.current.company == :friend { <p class="honors">{honors()}</p> }
-    if ranks.next_above(score) is some(rank) {
-      <p class="next-rank">"Score {rank.least_score} to make them “{rank.title}”."</p>
+    if ranks.next_above(score, has_commissions) is some(rank) {
+      <p class="next-rank">
+        "Score {rank.least_score(has_commissions)} to make them “{rank.title}”."
+      </p>
     }
     <button on.click={if timelapse.is_running { timelapse.stop() } else { timelapse.start() }}>
       <Icon name={if timelapse.is_running { icons.skip_forward } else { icons.play }}/>

@@ -102,3 +102,22 @@ fn drawn_on(tab: BrowserTab, name: Str) -> Text {
   if tab.count(css(".house[data-plot={name}]")) == 0 { return "Nothing" }
   "This house scores {tab.texts(css(".house[data-plot={name}] .points")).first() else "0"}"
 }
+
+fn results_of(written: Str) -> List<Text> {
+  tab = open_tab("/?game={written}", browser: written.cut('.').0)
+  tab.texts(css(".total")) + tab.texts(css(".share, .ending h2, .honors, .next-rank"))
+}
+
+test "a game with commissions needs more points for its title" {
+  expect results_of(helpers.one_city) == ["360", "189 points", "171 points", "One city"]
+  expect results_of(helpers.one_city.replace("1c.", "1."))
+    == ["240", "129 points", "111 points", "Twin towns", "Score 260 to make them “One city”."]
+  expect results_of(helpers.good_neighbors) == [
+    "171",
+    "80 points",
+    "91 points",
+    "Good neighbors",
+    "Hexley takes the honors by 11 points.",
+    "Score 200 to make them “Trading partners”.",
+  ]
+}

@@ -1,6 +1,9 @@
 // The tasks that the town councils set, and which of them each river gets.
 import ./land { RiverNumber }
 
+// A commission that's met pays half of this to each town.
+pub const reward = 40
+
 pub table Commission | title: Str      | goal: Int | counted: Str {
   matching_pair      | "Matching pair" | 2         | "bridges with the same joint"
   ring_road          | "Ring road"     | 2         | "bridges whose quays are linked on each bank, by that bank's own streets"

@@ -4,6 +4,7 @@ import ./grid { Bank, Plot }
 import ./joint { Half, Heading }
 import ./land { Land, RiverNumber }
 import ./moves { Move }
+import ./progress
 import ./river { Bridge, River }
 import ./routes
 import ./survey
@@ -276,16 +277,32 @@ pub fn Game.standings(self) -> List<Standing> {
   trade.standings(@houses, @streets, @river.bridges)
 }
 
-pub fn Game.score(self) -> Int {
-  claim result == @houses.sum(house => @points_due(house))
+// The commissions that are met. They're judged afresh each time, so Undo has nothing to take back.
+pub fn Game.met(self) -> List<Commission> {
+  @commissions().filter(commission => progress.toward(commission, self).is_met())
+}
 
-  @standings().sum(standing => standing.points())
+// The commissions that a move would meet, and that aren't met yet.
+pub fn Game.newly_met_by(self, move: Move) -> List<Commission> {
+  if not @has_commissions { return [] }
+  later = @after(move) else return []
+  already = @met()
+  later.met().filter(commission => not already.has(commission))
+}
+
+pub fn Game.score(self) -> Int {
+  claim result == @houses.sum(house => @points_due(house)) + 40 * @met().size
+
+  @standings().sum(standing => standing.points()) + commissions.reward * @met().size
 }
 
 pub fn Game.score_of(self, bank: Bank) -> Int {
-  claim result == @houses.sum(house => if house.plot.bank == bank { @points_due(house) } else { 0 })
+  claim result
+    == @houses.sum(house => if house.plot.bank == bank { @points_due(house) } else { 0 })
+      + 20 * @met().size
 
   @standings().filter(it => it.house.plot.bank == bank).sum(standing => standing.points())
+    + commissions.reward / 2 * @met().size
 }
 
 // Piers and waiting halves are worth nothing, however many houses stand beside them.

@@ -1,5 +1,7 @@
 import ./geometry { Point }
-import ./helpers { at, game_after, move, random_game, to_a_kink, to_a_pavilion, to_a_stair }
+import ./helpers {
+  at, first_moves, game_after, game_from, move, random_game, to_a_kink, to_a_pavilion, to_a_stair,
+}
 import ./joint { Joint }
 
 test "nothing scores until the first bridge is finished" {
@@ -93,4 +95,68 @@ test "no two halves that the river has room for cross on the map" {
   }
 
   expect crossings > 0
+}
+
+fn shares(played: Game) -> (Int, Int, Int) {
+  (played.score(), played.score_of(:west), played.score_of(:east))
+}
+
+test "a commission pays 20 to each town, whoever meets it" {
+  before = game_from("1c.alone.sC5.sD5.bE50.sH5.sG4.bF513.sD6.bE6-12.sG5")
+  expect shares(before) == (4, 2, 2)
+  expect before.newly_met_by(move("bF613")) == [Commission.ring_road]
+  expect before.newly_met_by(move(each("bF625", "bF637", "hF6", "sF6", "hC5"))) == []
+  expect before.after(move("bF613")).map(shares) == (48, 24, 24)
+}
+
+// Each move that meets a commission, by its number.
+fn milestones(written: Str) -> List<Text> {
+  var found = List<Text>()
+  for count, next in game_from(written).moves {
+    for commission in first_moves(written, count).newly_met_by(next) {
+      found.push("{count + 1}: {commission.title}")
+    }
+  }
+
+  found
+}
+
+test "three whole games meet their commissions at the right moves, for the right scores" {
+  expect milestones(helpers.one_city) == ["44: Ring road", "48: Anglers' club", "48: Old town"]
+  expect first_moves(helpers.one_city, 47).score() == 269
+  expect shares(game_from(helpers.one_city)) == (360, 189, 171)
+
+  expect milestones(helpers.good_neighbors)
+    == ["40: Edge of town", "42: Back lanes", "48: Fish market"]
+  expect shares(game_from(helpers.good_neighbors)) == (171, 80, 91)
+
+  expect milestones(helpers.trading_partners)
+    == ["16: Matching pair", "48: Still water", "48: Cosmopolitans"]
+  expect [16, 47, 48].map(count => first_moves(helpers.trading_partners, count).score())
+    == [53, 179, 261]
+}
+
+test "without its c, a game that would meet three commissions scores only its houses" {
+  played = game_from(helpers.one_city.replace("1c.", "1."))
+  expect played.met() == [] and shares(played) == (240, 129, 111)
+}
+
+test "commissions change nothing but the score, and each pays once, as previewed" (
+  number: RiverNumber,
+  company: Company,
+  seed: u16,
+) {
+  set_time_limit(120s)
+  var plain = Game(number, company), played = Game(number, company, has_commissions: true)
+  var paid = List<Commission>()
+  for next in random_game(number, company, seed).moves {
+    expect plain.newly_met_by(next) == []
+    paid += played.newly_met_by(next)
+    plain.play(next)
+    played.play(next)
+    expect played.river == plain.river and played.houses == plain.houses
+    expect Set.of(paid).size == paid.size
+    (total, west, east) = shares(plain)
+    expect shares(played) == (total + 40 * paid.size, west + 20 * paid.size, east + 20 * paid.size)
+  }
 }
