@@ -131,9 +131,9 @@ pub fn undo() {
   if not @current.moves.is_empty() { switch_to(record.rewound(@current, @current.moves.size - 1)) }
 }
 
-pub fn start(number: RiverNumber, company: Company) {
+pub fn start(number: RiverNumber, company: Company, has_commissions: Bool) {
   @tool = :street
-  switch_to(Game(number, company))
+  switch_to(Game(number, company, has_commissions: has_commissions))
 }
 
 // A tab that was asleep may be showing an old game. It then catches up, and changes nothing.

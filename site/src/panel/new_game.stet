@@ -1,7 +1,8 @@
-// Choosing a river, and who's playing.
+// Choosing a river, who's playing, and whether there are commissions.
 import icons { Icon }
 import widgets/dialog
 import ../play
+import ../rules/commissions
 import ../rules/game { Company }
 import ../rules/land { RiverNumber }
 
@@ -10,9 +11,10 @@ fn any_river() -> RiverNumber { 1 + Random.below(land.river_count) }
 pub view NewGame(on.close) {
   var number: RiverNumber? = any_river()
   var company = play.current.company
+  var has_commissions = true
 
   fn start() {
-    play.start(@number else return, @company)
+    play.start(@number else return, @company, @has_commissions)
     on.close()
   }
 
@@ -37,6 +39,15 @@ pub view NewGame(on.close) {
       <small>
         "There are {land.river_count} rivers, and you're on number {play.current.land.number}."
       </small>
+      <label><input type="checkbox" checked={edit @has_commissions}/>"With commissions"</label>
+      if @has_commissions and @number is some(number) {
+        <dl class="offered">
+          for commission in commissions.of_river(number) {
+            <dt>{commission.title}</dt>
+            <dd>{commission.description()}</dd>
+          }
+        </dl>
+      }
       if play.current.is_over() {
         <p class="alert warning">
           "This will replace your finished game. To keep it, copy its link first."

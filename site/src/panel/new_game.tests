@@ -26,7 +26,7 @@ test "a new game has the river that was asked for, and drops a half-made aim" {
   expect tab.is_visible("This will replace the game that you're playing.")
   tab.type("River number", "42")
   tab.click("Start")
-  expect tab.stored(:unsent, "game") == `"42.alone"`
+  expect tab.stored(:unsent, "game") == `"42c.alone"`
   expect tab.count(css(".buoy")) == 0
 }
 
@@ -67,4 +67,45 @@ test "at any stage, New game and another game's link both warn just if there are
   tab.click("Keep this game")
   tab.visit("/?game=3.alone")
   expect tab.is_visible("It will replace the game that you have here.") == (count > 0)
+}
+
+test "the dialog shows the commissions of the river that's typed in, while its box is ticked" {
+  tab = open_tab("/")
+  tab.click("New game")
+  for (number, titles) in [
+    ("1", "Ring road, Anglers' club, Old town"),
+    ("14", "Edge of town, Fish market, Back lanes"),
+    ("24", "Matching pair, Still water, Cosmopolitans"),
+    ("1000", ""),
+    ("999", "Matching pair, Anglers' club, Old town"),
+    ("38", "Ring road, Anglers' club, Cosmopolitans"),
+  ] {
+    tab.type("River number", number)
+    expect tab.texts(css(".offered dt")).join(", ") == titles
+  }
+
+  expect tab.texts(css(".offered dd")) == [
+    "2 bridges whose quays are linked on each bank, by that bank's own streets",
+    "3 piers whose quays have a route across",
+    "14 houses that have borrowed all three features",
+  ]
+
+  tab.click("With commissions")
+  expect tab.count(css(".offered")) == 0
+}
+
+test "the box decides whether a game has commissions, and is ticked whenever the dialog opens" {
+  (players, company) = each(("Alone", "alone"), ("With a friend", "friend"))
+  is_wanted = each(true, false)
+  tab = open_tab("/")
+  tab.click("New game")
+  tab.click(players)
+  tab.type("River number", "14")
+  if not is_wanted { tab.click("With commissions") }
+  tab.click("Start")
+  tab.click("Copy link")
+  expect tab.copied()?.cut('=').1 == "{if is_wanted { "14c" } else { "14" }}.{company}"
+
+  tab.click("New game")
+  expect tab.is_checked("With commissions")
 }
