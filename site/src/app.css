@@ -14,6 +14,9 @@ main {
   color: var(--ink);
 }
 
+/* The commissions go over the map, which has height to spare where the side panel has none. */
+.scene { grid-area: board; position: sticky; top: 0; display: flex; flex-direction: column; height: 100dvh }
+
 header { grid-area: header; padding-top: 0.9rem }
 h1 { margin: 0; font-size: 1.7rem; text-align: center }
 h1 em { color: var(--east-text) }
@@ -32,6 +35,19 @@ h1 em { color: var(--east-text) }
     row-gap: 0.6rem;
   }
 
+  main.commissioned {
+    grid-template-areas:
+      ".     header      ."
+      ".     scores      ."
+      "board board       board"
+      ".     tools       ."
+      ".     notebook    ."
+      ".     commissions ."
+      ".     joints      ."
+      ".     menu        .";
+  }
+
+  .scene { display: contents }
   header { padding-top: 0.5rem }
   h1 { font-size: 1.35rem }
 }

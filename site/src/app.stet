@@ -3,21 +3,26 @@ import widgets/dialog
 import widgets/toasts
 import ./keys
 import ./map/board { Board }
+import ./panel/commissions { Commissions }
 import ./panel/joints { Joints }
 import ./panel/menu { Menu }
 import ./panel/notebook { Notebook }
 import ./panel/scores { Scores }
 import ./panel/tools { Tools }
+import ./play
 import ./sharing
 
 task open_shared_game { sharing.open_link() }
 
 view Page() {
-  <main class="light" on.keydown={keys.on_page(event)}>
+  <main class="light" class.commissioned={play.current.has_commissions} on.keydown={keys.on_page(event)}>
     <header><h1>"Two Grids, " <em>"One River"</em></h1></header>
     <Scores/>
     <Tools/>
-    <Board/>
+    <div class="scene">
+      if play.current.has_commissions { <Commissions/> }
+      <Board/>
+    </div>
     <Notebook/>
     <Joints/>
     <Menu/>

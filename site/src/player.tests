@@ -28,6 +28,7 @@ pub fn make_moves(tab: BrowserTab, written: Str) {
 
 pub fn headline(tab: BrowserTab) -> Text { tab.texts(css(".notebook h2")).join("") }
 pub fn measurements(tab: BrowserTab) -> List<Text> { tab.texts(css(".measurements dd")) }
+pub fn progress_of(tab: BrowserTab) -> List<Text> { tab.texts(css(".commission .count")) }
 
 // Opens a game on river 1 in which these moves have been made.
 pub fn resume(written: Str) -> BrowserTab {
@@ -35,4 +36,9 @@ pub fn resume(written: Str) -> BrowserTab {
   tab.store(:unsent, "game", json.encode(record.write(helpers.game_after(written))))
   tab.reload()
   tab
+}
+
+// Opens a link to the first `count` moves of a game.
+pub fn open_game(written: Str, count: Int) -> BrowserTab {
+  open_tab("/?game={record.write(helpers.first_moves(written, count))}")
 }

@@ -1,8 +1,7 @@
 .board {
   grid-area: board;
-  position: sticky;
-  top: 0;
-  height: 100dvh;
+  flex: 1;
+  min-height: 0;
   overflow: hidden;
   border-right: 1px solid var(--rule);
   background: #e9e4c6;
@@ -18,5 +17,5 @@ svg {
 }
 
 @media (max-width: 56rem) {
-  .board { position: static; height: min(78vw + 3rem, 85dvh); border-right: none }
+  .board { height: min(78vw + 3rem, 85dvh); border-right: none }
 }

@@ -102,7 +102,7 @@ fn shares(played: Game) -> (Int, Int, Int) {
 }
 
 test "a commission pays 20 to each town, whoever meets it" {
-  before = game_from("1c.alone.sC5.sD5.bE50.sH5.sG4.bF513.sD6.bE6-12.sG5")
+  before = game_from(helpers.near_a_ring)
   expect shares(before) == (4, 2, 2)
   expect before.newly_met_by(move("bF613")) == [Commission.ring_road]
   expect before.newly_met_by(move(each("bF625", "bF637", "hF6", "sF6", "hC5"))) == []

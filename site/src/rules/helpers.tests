@@ -40,6 +40,9 @@ pub const all_but_the_last_move = "{to_a_kink} hE4 hF4 hF6 hD4 hC4 {to_a_stair} 
 pub const all_linked =
   "{to_a_kink} sC2 sD2 bE212 bF4-35 sD6 bE6-12 sG5 bF613 sB6 sB7 sH6 sH7 sI4 sI3"
 
+// A half from F6, at 13° downstream, would now meet Ring road.
+pub const near_a_ring = "1c.alone.sC5.sD5.bE50.sH5.sG4.bF513.sD6.bE6-12.sG5"
+
 // Three whole games, each of which meets its three commissions. They go by the titles that they earn.
 pub const one_city = "1c.alone.hI7.hD1.hH9.sG7.bF813.sC8.sD8.bE8-12.sH5.hC7.sG4.hF9"
   + ".hE7.sC5.sD5.bE50.bF513.sH3.hG8.hH7.sC2.sD2.bE20.sG3.bF3-23.hE1.hE3.hF2.hE4.hE6"

@@ -1,0 +1,107 @@
+import test_tabs { BrowserTab, css, open_blank_tab, open_tab, wait }
+import ../player { click_plots, make_moves, open_game, progress_of }
+import ../rules/helpers { good_neighbors, near_a_ring, trading_partners }
+
+with test_tabs
+
+fn total(tab: BrowserTab) -> Text { tab.texts(css(".total")).join("") }
+
+test "each commission is listed with what it takes, and never by a plot's name" {
+  tab = open_tab("/?game=14c.alone")
+  expect tab.texts(css(".commission .title")) == ["Edge of town", "Fish market", "Back lanes"]
+  expect tab.texts(css(".commission .description")) == [
+    "1 bridge from either town's first or last quay",
+    "5 houses that score, each touching some pier's quay",
+    "8 houses that score, in the columns furthest from the water",
+  ]
+  expect progress_of(tab) == ["0 of 1", "0 of 5", "0 of 8"]
+}
+
+test "a game without the c shows no commissions, and nor does a first visit" {
+  expect open_tab(each("/", "/?game=14.alone")).count(css(".commissions")) == 0
+}
+
+test "a reload keeps progress and points, and Undo takes them back" {
+  tab = open_tab("/?game={near_a_ring}.bF613")
+  tab.reload()
+  expect progress_of(tab) == ["Met", "0 of 3", "0 of 6"] and total(tab) == "48"
+  expect tab.texts(css(".share")) == ["24 points", "24 points"]
+  tab.click("Undo")
+  expect progress_of(tab) == ["1 of 2", "0 of 3", "0 of 6"] and total(tab) == "4"
+}
+
+test "piers count for the anglers as routes reach them" {
+  set_time_limit(120s)
+  tab = open_tab("/?game=1c.alone.sC5.sD5.bE5-12.sH5.sG4.bF525")
+  expect tab.count(css(".pier")) == 2 and progress_of(tab)[1] == "0 of 3" and total(tab) == "0"
+  make_moves(tab, "sC2 sD2 bE212 bF4-35")
+  expect progress_of(tab)[1] == "1 of 3"
+  make_moves(tab, "sB3 sB4")
+  expect progress_of(tab)[1] == "2 of 3" and total(tab) == "6"
+}
+
+test "friends' progress is shown as it stands, up to each goal" {
+  (count, expected) = each(
+    (39, "0 of 1, 0 of 5, 0 of 8"),
+    (40, "Met, 0 of 5, 7 of 8"),
+    (42, "Met, 0 of 5, Met"),
+    (47, "Met, 0 of 5, Met"),
+    (48, "Met, Met, Met"),
+  )
+  expect progress_of(open_game(good_neighbors, count)).join(", ") == expected
+}
+
+test "the time-lapse shows progress and points as they stood at each move" {
+  set_time_limit(120s)
+  tab = open_game(trading_partners, 48)
+  tab.set_frame_rate(2)
+  tab.click("Watch them grow")
+  expect progress_of(tab) == ["0 of 2", "0 of 2", "0 of 14"] and total(tab) == "0"
+
+  // Each move is on show for 300 ms.
+  wait(300ms * 15 + 150ms)
+  expect progress_of(tab)[0] == "1 of 2"
+  wait(300ms)
+  expect progress_of(tab)[0] == "Met" and total(tab) == "53"
+  wait(300ms * 31)
+  expect progress_of(tab) == ["Met", "0 of 2", "12 of 14"] and total(tab) == "179"
+  wait(300ms)
+  expect progress_of(tab) == ["Met", "Met", "Met"] and total(tab) == "261"
+  expect player.headline(tab) == "Trading partners"
+}
+
+test "at 1280 by 800, all that an aim needs is in view, alone or with a friend" {
+  tab = open_blank_tab()
+  tab.resize(1280, 800)
+  tab.visit(
+    "/?game={each(near_a_ring, near_a_ring.replace("alone", "friend").replace("sG5", "sD4.sG5"))}"
+  )
+  click_plots(tab, "F6")
+  tab.hover(each("Aim 13° downstream", "Aim 25° downstream"))
+  boxes = tab.bounding_boxes(css(".total, .commission, .measurements, .controls .primary, .limits"))
+  expect boxes.size == 9
+  for i, box in boxes {
+    expect box.x >= 0.0
+      and box.y >= 0.0
+      and box.x + box.width <= 1280.0
+      and box.y + box.height <= 800.0
+    expect not boxes[..i].any(other => other.overlaps(box))
+      and not box.overlaps(tab.bounding_box(css(".board")))
+  }
+}
+
+test "on a phone, commissions don't move or shrink the map or the tools, or scroll sideways" {
+  tab = open_blank_tab()
+  tab.resize(390, 800)
+  tab.visit("/")
+  usual = tab.bounding_boxes(css(".board, #map, .tools"))
+  (board, tools) = (tab.bounding_box(css(".board")), tab.bounding_box(css(".tools")))
+  expect board.width == 390.0 and board.height > 352.0
+  expect 0.0 < tools.y - (board.y + board.height) < 10.0
+
+  tab.visit("/?game={near_a_ring}")
+  click_plots(tab, "F6")
+  expect tab.count(css(".commission")) == 3
+  expect tab.bounding_boxes(css(".board, #map, .tools")) == usual
+  expect not tab.overflows_horizontally(css("html"))
+}
