@@ -11,6 +11,7 @@
   --water: #7fbfcc;
   --paving: #fbf4e2;
   --gold: #f7c948;
+  --marked: #7a2a8c;
   --west: #c4503a;
   --west-text: #a53b28;
   --east: #1f8f93;

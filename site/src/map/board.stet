@@ -1,6 +1,7 @@
 // The map, with the layers that the player works on.
 import page
 import extra/zoomable { Zoom, Zoomable }
+import ../marking
 import ../play
 import ../timelapse
 import ./aiming { Aiming }
@@ -53,7 +54,7 @@ pub view Board() {
   >
     <Zoomable label="The two towns" fills={true} most={3.0} zoom={edit @zoom}>
       <svg id="map" viewBox="-455 -12 900 700" role="presentation" on.focusin={follow_focus()}>
-        <Picture shown={timelapse.shown}/>
+        <Picture shown={timelapse.shown} marked={marking.marked}/>
         <Hints found={play.hints}/>
         if play.inspected is some(standing) and not timelapse.is_running {
           <RouteLine standing={standing}/>

@@ -5,12 +5,12 @@ import ../rules/river { Bridge, River }
 import ./shapes
 
 // A pier keeps this share of its half bridge.
-const pier_share = 0.72
+pub const pier_share = 0.72
 
 pub fn root_of(half: Half) -> Point { geometry.center(half.quay) }
 pub fn tip_of(half: Half) -> Point { Point { x: geometry.tip_x(half.bank()), y: F64(half.tip) } }
 
-fn along(half: Half, share: F64) -> Point { root_of(half).toward(tip_of(half), share) }
+pub fn along(half: Half, share: F64) -> Point { root_of(half).toward(tip_of(half), share) }
 
 pub view Crossings(water: River) {
   for half in water.waiting() key half.quay.name() {

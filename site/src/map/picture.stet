@@ -1,15 +1,18 @@
 // The whole map, in layers from the water up.
+import ../rules/commissions { Commission }
 import ../rules/game { Game }
 import ../rules/geometry
 import ../rules/grid { Bank, Plot }
+import ../rules/progress
 import ./bridges
 import ./houses
+import ./marks { Marks }
 import ./shapes
 import ./streets
 import ./terrain
 import ./traffic
 
-pub view Picture(shown: Game) {
+pub view Picture(shown: Game, marked: Commission?) {
   live ground = shown.land
   live standings = shown.standings()
 
@@ -22,6 +25,7 @@ pub view Picture(shown: Game) {
         key quay.name() {
       <Height quay={quay} decimeters={@ground.height(quay)}/>
     }
+    if marked is some(commission) { <Marks found={progress.toward(commission, shown)}/> }
     <streets.Streets streets={shown.streets} wells={@ground.wells}/>
     <bridges.Crossings water={shown.river}/>
     <traffic.Traders standings={@standings}/>

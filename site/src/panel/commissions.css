@@ -10,13 +10,15 @@
   list-style: none;
 }
 
+li { display: grid; margin: 0 }
+
 .commission {
-  display: grid;
-  grid-template-columns: 1fr auto;
+  display: flex;
+  flex-wrap: wrap;
+  justify-content: space-between;
   gap: 0.1rem 0.4rem;
   align-content: start;
   align-items: baseline;
-  margin: 0;
   padding: 0.35rem 0.6rem;
   border: 1px solid var(--rule);
   border-radius: 0.6rem;
@@ -26,8 +28,9 @@
 
 .title { font: 700 1rem / 1.25 var(--font-heading) }
 .count { font-weight: 700; white-space: nowrap }
-.description { grid-column: span 2; font-size: 0.75rem }
+.description { flex-basis: 100%; font-size: 0.75rem }
 .met { background: #f8e9b4 }
+.marked { border-color: var(--marked); box-shadow: 0 0 0 1px var(--marked) }
 .met .count { color: var(--east-text) }
 
 @media (max-width: 56rem) {

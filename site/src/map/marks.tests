@@ -1,0 +1,91 @@
+import test_tabs { BrowserTab, css, open_blank_tab, open_tab, wait }
+import ../player { open_game, plot }
+import ../rules/helpers { one_city, trading_partners }
+
+with test_tabs
+
+// E2 and F4 are joined, and of the piers at E5 and F5, only F5's has a route across.
+const one_angler = "1c.alone.sC5.sD5.bE5-12.sH5.sG4.bF525.sC2.sD2.bE212.bF4-35"
+
+fn entry(commission: Str) -> Text { css(".commission[data-commission={commission}]") }
+
+// The plots whose marks are drawn. A bridge goes by its western quay.
+fn marked(tab: BrowserTab) -> Text {
+  names = grid.all_plots.map(it => it.name()).sorted()
+  found = names.filter(name => tab.count(css(".mark[data-plot={name}]")) > 0)
+  expect found.size == tab.count(css(".mark"))
+  found.join(" ")
+}
+
+test "pointing at a commission marks just what counts, until the pointer leaves" {
+  tab = open_tab("/?game={one_angler}")
+  expect marked(tab) == ""
+  tab.hover(entry("anglers_club"))
+  expect marked(tab) == "F5"
+  tab.hover(entry("ring_road"))
+  expect marked(tab) == "E2"
+  tab.hover("Undo")
+  expect marked(tab) == ""
+}
+
+test "the keyboard marks a commission, wherever the mouse is resting or goes" {
+  tab = open_tab("/?game={one_angler}")
+  tab.hover(entry("ring_road"))
+  tab.focus(entry("anglers_club"))
+  expect marked(tab) == "F5"
+  tab.hover("Undo")
+  expect marked(tab) == "F5"
+  tab.press("ctrl+z")
+  expect marked(tab) == ""
+}
+
+test "a tap marks a commission until something else is tapped" {
+  tab = open_blank_tab()
+  tab.add_touch_screen()
+  tab.resize(390, 800)
+  tab.visit("/?game={one_angler}")
+  tab.tap(entry("anglers_club"))
+  expect marked(tab) == "F5"
+  tab.tap(plot("A2"))
+  expect marked(tab) == ""
+}
+
+test "a mark lies on the bridge, the pier or the house that it's for" {
+  tab = open_game(one_city, 48)
+  for (commission, name, thing) in [
+    ("ring_road", "E5", ".bridge[data-plot=E5] .boards"),
+    ("anglers_club", "F7", ".pier[data-plot=F7] .boards"),
+    ("old_town", "A5", ".house[data-plot=A5] .body .walls"),
+  ] {
+    tab.hover(entry(commission))
+    mark = tab.bounding_box(css(".mark[data-plot={name}] .halo"))
+
+    // A box leaves out the width of a line, so a level deck's has no height.
+    for box in tab.bounding_boxes(css(thing)) {
+      expect mark.x - 15.0 < box.x + box.width / 2.0 < mark.x + mark.width + 15.0
+      expect mark.y - 15.0 < box.y + box.height / 2.0 < mark.y + mark.height + 15.0
+    }
+  }
+}
+
+test "the marks follow the time-lapse" {
+  set_time_limit(120s)
+  tab = open_game(trading_partners, 48)
+  tab.set_frame_rate(2)
+  tab.click("Watch them grow")
+  tab.hover(entry("matching_pair"))
+  expect marked(tab) == ""
+  wait(300ms * 15 + 150ms)
+  expect tab.count(css(".mark")) == 1
+  wait(300ms)
+  expect tab.count(css(".mark")) == 2
+}
+
+test "a commission's marks go with it when another tab changes the game" {
+  tab = open_tab("/?game={one_angler}")
+  tab.focus(entry("anglers_club"))
+  expect marked(tab) == "F5"
+  tab.store(:unsent, "game", "\"{one_angler.replace("1c", "1")}\"")
+  wait(1s)
+  expect tab.count(css(".commission")) == 0 and marked(tab) == ""
+}
