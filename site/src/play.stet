@@ -2,6 +2,7 @@
 import json
 import storage
 import widgets/toasts
+import ./rules/commissions { Commission }
 import ./rules/game { Company, Game, Refusal }
 import ./rules/grid { Plot }
 import ./rules/joint { Half }
@@ -63,6 +64,13 @@ pub live open_plots = grid.all_plots.filter(plot => refusal_at(plot) is none)
 // How the house under the cursor is doing, or how one would do if it were built there.
 pub live inspected = if @aim is none and @cursor is some(plot) { standing_at(plot) } else { none }
 
+// The commissions that the aimed half, or else a street or house under the cursor, would meet.
+pub live within_a_move = if planned_move() is some(move) { @current.newly_met_by(move) } else { List<Commission>() }
+
+fn planned_move() -> Move? {
+  if @aim is some(half) { move_for(half) } else { move_at(try @cursor) }
+}
+
 fn standing_at(plot: Plot) -> Standing? {
   planned = if @tool == :house { @current.after(move_at(plot)) } else { none }
   (planned?.standings() else @standings).first_where(it => it.house.plot == plot)
@@ -75,6 +83,8 @@ fn refusal_at(plot: Plot) -> Refusal? {
 fn move_at(plot: Plot) -> Move {
   Move { plot, work: if @tool == :house { :house } else { :street } }
 }
+
+fn move_for(half: Half) -> Move { Move { plot: half.quay, work: :half_bridge(half.heading) } }
 
 pub fn pick_tool(picked: Tool) {
   put_down_tools()
@@ -119,25 +129,30 @@ pub fn swing(steps: Int) {
 }
 
 pub fn build_half() {
-  half = @aim else return
-  make(Move { plot: half.quay, work: :half_bridge(half.heading) })
+  if @aim is some(half) { make(move_for(half)) }
 }
 
 fn make(move: Move) {
-  if @current.after(move) is some(next) { switch_to(next) }
+  next = @current.after(move) else return
+  newly_met = @current.newly_met_by(move)
+  if not switch_to(next) { return }
+  for commission in newly_met {
+    toasts.show("{commission.title} is met: {commissions.reward} points!", kind: :success)
+  }
 }
 
 pub fn undo() {
-  if not @current.moves.is_empty() { switch_to(record.rewound(@current, @current.moves.size - 1)) }
+  if not @current.moves.is_empty() { _ = switch_to(record.rewound(@current, @current.moves.size - 1)) }
 }
 
 pub fn start(number: RiverNumber, company: Company, has_commissions: Bool) {
   @tool = :street
-  switch_to(Game(number, company, has_commissions: has_commissions))
+  _ = switch_to(Game(number, company, has_commissions: has_commissions))
 }
 
-// A tab that was asleep may be showing an old game. It then catches up, and changes nothing.
-pub fn switch_to(next: Game) {
+// A tab that was asleep may be showing an old game. It then catches up, changes nothing, and
+// returns false.
+pub fn switch_to(next: Game) -> Bool {
   put_down_tools()
   seen = copy @saved.value
   written = record.write(next)
@@ -150,6 +165,8 @@ pub fn switch_to(next: Game) {
   if not was_up_to_date {
     toasts.show("The game has changed in another tab. Have a look, and try again.")
   }
+
+  was_up_to_date
 }
 
 // An aim or an excuse was about the game as it stood, so it goes when the game changes.

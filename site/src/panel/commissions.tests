@@ -1,6 +1,6 @@
 import test_tabs { BrowserTab, css, open_blank_tab, open_tab, wait }
-import ../player { click_plots, make_moves, open_game, progress_of }
-import ../rules/helpers { good_neighbors, near_a_ring, trading_partners }
+import ../player { click_plots, make_moves, open_game, plot, progress_of }
+import ../rules/helpers { good_neighbors, near_a_ring, one_city, trading_partners }
 
 with test_tabs
 
@@ -28,6 +28,87 @@ test "a reload keeps progress and points, and Undo takes them back" {
   expect tab.texts(css(".share")) == ["24 points", "24 points"]
   tab.click("Undo")
   expect progress_of(tab) == ["1 of 2", "0 of 3", "0 of 6"] and total(tab) == "4"
+}
+
+fn promises(tab: BrowserTab) -> List<Text> { tab.texts(css(".notebook .meets")) }
+
+// The toasts, oldest first, without the buttons that dismiss them.
+fn announcements(tab: BrowserTab) -> List<Text> {
+  tab.texts(css(".toast")).reversed().map(it => it.replace(" ×", ""))
+}
+
+test "an aim that would meet a commission says so, and building it announces that once" {
+  set_time_limit(120s)
+  tab = open_tab("/?game={near_a_ring}")
+  tab.hover(plot("F6"))
+  expect promises(tab) == []
+  click_plots(tab, "F6")
+  tab.hover("Aim 25° downstream")
+  expect promises(tab) == []
+  tab.hover("Aim 13° downstream")
+  expect promises(tab) == ["Meets Ring road: 40 points"] and announcements(tab) == []
+
+  other = open_tab("/")
+  tab.click("Build")
+  expect announcements(tab) == ["Ring road is met: 40 points!"] and promises(tab) == []
+  expect total(tab) == "48" and total(other) == "48" and announcements(other) == []
+
+  // It isn't promised or announced again.
+  wait(6s)
+  tab.hover(plot("D4"))
+  expect promises(tab) == []
+  click_plots(tab, "D4")
+  expect announcements(tab) == []
+}
+
+test "a street that would meet a commission says so, and a house on the same plot doesn't" {
+  tab = open_game(one_city, 43)
+  tab.focus(plot("B4"))
+  expect promises(tab) == ["Meets Ring road: 40 points"]
+  tab.press("h")
+  expect promises(tab) == []
+}
+
+test "the last move can meet two commissions, by its trade and by the halves that it makes piers" {
+  tab = open_game(one_city, 47)
+  expect progress_of(tab) == ["Met", "0 of 3", "5 of 6"] and total(tab) == "269"
+  tab.click("House")
+  tab.hover(plot(each("C8", "F1")))
+  expect promises(tab) == []
+  tab.hover(plot("C9"))
+  expect promises(tab) == ["Meets Anglers' club: 40 points", "Meets Old town: 40 points"]
+  click_plots(tab, "C9")
+  expect announcements(tab) == ["Anglers' club is met: 40 points!", "Old town is met: 40 points!"]
+  expect total(tab) == "360" and player.headline(tab) == "One city"
+}
+
+test "a link, a reload and Undo announce nothing" {
+  tab = open_tab("/?game={near_a_ring}")
+  tab.visit("/?game={near_a_ring}.bF613.hA1")
+  expect total(tab) == "48" and announcements(tab) == []
+  tab.reload()
+  expect total(tab) == "48" and announcements(tab) == []
+  for left in ["48", "4"] {
+    tab.click("Undo")
+    expect total(tab) == left and announcements(tab) == []
+  }
+}
+
+test "a move that isn't made, because another tab has changed the game, announces no commission" {
+  tab = open_tab("/?game={near_a_ring}")
+  tab.press_in(plot("F6"), "enter")
+  expect promises(tab) == ["Meets Ring road: 40 points"]
+  tab.store(:unsent, "game", "\"{near_a_ring}.{each("hF6", "bF613")}\"", is_heard: false)
+  tab.press("enter")
+  expect announcements(tab) == ["The game has changed in another tab. Have a look, and try again."]
+}
+
+test "a game without commissions promises and announces none" {
+  tab = open_tab("/?game={near_a_ring.replace("1c", "1")}")
+  tab.press_in(plot("F6"), "enter")
+  expect player.headline(tab) == "Joins with a pavilion" and promises(tab) == []
+  tab.press("enter")
+  expect total(tab) == "8" and announcements(tab) == []
 }
 
 test "piers count for the anglers as routes reach them" {

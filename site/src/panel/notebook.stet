@@ -1,5 +1,6 @@
 // The surveyor's notebook, which says what has just happened and what to do next.
 import ../play
+import ../rules/commissions
 import ../timelapse
 import ../words
 import ./advice { Advice }
@@ -30,5 +31,10 @@ pub view Notebook() {
     if play.aim is none and not timelapse.is_running and play.cursor is some(plot) {
       <Inspection plot={plot}/>
     }
+    <div aria-live="polite">
+      for commission in play.within_a_move {
+        <p class="meets">"Meets {commission.title}: {commissions.reward} points"</p>
+      }
+    </div>
   </section>
 }
