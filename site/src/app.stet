@@ -15,7 +15,11 @@ import ./sharing
 task open_shared_game { sharing.open_link() }
 
 view Page() {
-  <main class="light" class.commissioned={play.current.has_commissions} on.keydown={keys.on_page(event)}>
+  <main
+    class="light"
+    class.commissioned={play.current.has_commissions}
+    on.keydown={keys.on_page(event)}
+  >
     <header><h1>"Two Grids, " <em>"One River"</em></h1></header>
     <Scores/>
     <Tools/>

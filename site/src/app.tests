@@ -1,5 +1,6 @@
 import test_tabs { css, open_tab }
 import ./player { click_plots, moves_left, plot }
+import ./rules/helpers
 
 with test_tabs
 
@@ -67,10 +68,19 @@ test "the rules open over the game, and its keys do nothing meanwhile" {
   click_plots(tab, "C5")
   tab.click("How to play")
   expect tab.is_visible("Two towns, 24 moves each")
+  expect tab.has_text(css(".help"), "Meet the commissions.")
+  expect tab.has_text(css(".help"), "Each pays 40 points once, half to each town")
   tab.press("ctrl+z")
   tab.click("Back to the river")
   expect not tab.is_visible("Two towns, 24 moves each")
   expect moves_left(tab) == ["23 moves left", "24 moves left"]
+}
+
+test "no run of random steps breaks a game with commissions" {
+  set_time_limit(120s)
+  tab = open_tab("/?game={helpers.near_a_ring}")
+  tab.set_frame_rate(2)
+  tab.run_random_steps(60)
 }
 
 test "no run of random steps breaks the page" {

@@ -1,4 +1,5 @@
 // What the page says about a game.
+import ./rules/commissions { Commission }
 import ./rules/game { Game, Refusal }
 import ./rules/geometry { meters }
 import ./rules/grid { Plot }
@@ -42,7 +43,15 @@ pub fn bearing(heading: Int) -> Text {
 
 // For example, "a kink, a stair or a pavilion".
 pub fn joints(kinds: [Joint], conjunction: Str) -> Text {
-  var names = kinds.map(kind => "a {kind.name}")
+  listed(kinds.map(kind => "a {kind.name}"), conjunction)
+}
+
+pub fn met(found: [Commission]) -> Text {
+  if found.is_empty() { return "No commission was met." }
+  "{listed(found.map(it => Text(it.title)), "and")} {if found.size == 1 { "was" } else { "were" }} met."
+}
+
+fn listed(take names: List<Text>, conjunction: Str) -> Text {
   last = names.pop() else return "nothing"
   if names.is_empty() { last } else { "{names.join(", ")} {conjunction} {last}" }
 }
@@ -52,3 +61,4 @@ pub fn measured(misfit: Misfit) -> Text {
 }
 
 expect joints(Joint.all, "or") == "a kink, a stair or a pavilion"
+expect met([:old_town]) == "Old town was met."

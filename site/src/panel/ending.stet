@@ -4,6 +4,7 @@ import ../play
 import ../rules/grid { Bank }
 import ../rules/ranks
 import ../timelapse
+import ../words
 
 pub view Ending() {
   (score, water) = (play.current.score(), play.current.river)
@@ -21,6 +22,9 @@ pub view Ending() {
       </li>
       <li>"{play.current.houses.count(house => house.borrowed() > 0)} in a mixture of styles"</li>
     </ul>
+    if has_commissions {
+      <p class="commissions-met">{words.met(play.current.met())}</p>
+    }
     if play.current.company == :friend { <p class="honors">{honors()}</p> }
     if ranks.next_above(score, has_commissions) is some(rank) {
       <p class="next-rank">

@@ -121,3 +121,16 @@ test "a game with commissions needs more points for its title" {
     "Score 200 to make them “Trading partners”.",
   ]
 }
+
+test "the ending says which commissions were met" {
+  (played, said) = each(
+    (helpers.game_from(helpers.one_city), "Ring road, Anglers' club and Old town were met."),
+    (
+      helpers.finished_with_houses(helpers.game_from("{helpers.near_a_ring}.bF613")),
+      "Ring road was met.",
+    ),
+    (helpers.finished_with_houses(helpers.game_from("1c.friend")), "No commission was met."),
+    (helpers.game_from(helpers.one_city.replace("1c.", "1.")), ""),
+  )
+  expect open_tab("/?game={record.write(played)}").texts(css(".commissions-met")).join("") == said
+}

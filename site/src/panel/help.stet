@@ -3,6 +3,7 @@ import widgets/dialog
 import widgets/shortcuts
 import ../keys
 import ../map/houses { Building }
+import ../rules/commissions
 import ../rules/game
 import ../rules/geometry { meters }
 import ../rules/grid { Bank }
@@ -32,6 +33,13 @@ pub view Help(on.close) {
         <strong>"Let them trade. "</strong>
         "As the moves go by, a house borrows the far bank's awning, wing and roof, for 1 more point each. "
         "The nearer it is to a bridge, the sooner."
+      </li>
+      <li>
+        <strong>"Meet the commissions. "</strong>
+        "If you start a game with them, the councils set three tasks, which differ from river to river. "
+        "Each pays {commissions.reward} points once, half to each town, after the move and the trade that meet it. "
+        "Point at one, or tap it, to see what counts so far. "
+        "A half that's still waiting only counts as a pier once the last move is made."
       </li>
     </ol>
     <Mixtures/>
