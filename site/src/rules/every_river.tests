@@ -1,11 +1,15 @@
-// Builds the joints on every river, by moves that the game itself has to allow.
-import ./game { Game }
+// Builds the joints and meets the commissions on every river, by moves that the game itself has to
+// allow.
+import ./game { Company, Game }
 import ./grid { Bank, Plot }
 import ./joint { Half, Joint, joint_for, measure }
 import ./land { RiverNumber }
 import ./moves { Move }
+import ./planner { Planner }
 import ./river { River }
+import ./stubborn
 import ./survey
+import ./helpers
 
 // A half bridge, and the streets that would lead to it from a well.
 data Plan { streets: List<Plot>, half: Half }
@@ -93,6 +97,41 @@ test "one game can have all three joints, on every river" {
   for number in 1..=land.river_count {
     start = Game(number, :alone)
     if joints_built(start, plans_for_all_three(start)) != Joint.all { cramped.push(number) }
+  }
+
+  expect cramped == []
+}
+
+fn meets_all_three(number: RiverNumber, company: Company, made: [Move]) -> Bool {
+  var played = Game(number, company, has_commissions: true)
+  for move in made { played.play(move) }
+  played.is_over() and played.met().size == 3
+}
+
+// Moves that friends could make in turn, and that meet all three commissions.
+fn winning_moves(number: RiverNumber) -> List<Move>? {
+  if stubborn.games.first_where(it => it.starts_with("{number}c.")) is some(written) {
+    made = helpers.game_from(written).moves
+    return if meets_all_three(number, :friend, made) { made } else { none }
+  }
+
+  drafts = Planner(Game(number, :friend, has_commissions: true))
+  for seed in 0..1000 {
+    made = drafts.propose(seed) else continue
+    if meets_all_three(number, :friend, made) { return made }
+  }
+
+  none
+}
+
+test "one game can meet all three commissions on every river, alone or with a friend" {
+  set_time_limit(240s)
+  first = 1 + 111 * each(0..9)
+  var cramped = List<RiverNumber>()
+  for number in first..first + 111 {
+    if not (winning_moves(number) is some(made) and meets_all_three(number, :alone, made)) {
+      cramped.push(number)
+    }
   }
 
   expect cramped == []
