@@ -65,7 +65,11 @@ pub live open_plots = grid.all_plots.filter(plot => refusal_at(plot) is none)
 pub live inspected = if @aim is none and @cursor is some(plot) { standing_at(plot) } else { none }
 
 // The commissions that the aimed half, or else a street or house under the cursor, would meet.
-pub live within_a_move = if planned_move() is some(move) { @current.newly_met_by(move) } else { List<Commission>() }
+pub live within_a_move = if planned_move() is some(move) {
+  @current.newly_met_by(move)
+} else {
+  List<Commission>()
+}
 
 fn planned_move() -> Move? {
   if @aim is some(half) { move_for(half) } else { move_at(try @cursor) }
@@ -142,7 +146,9 @@ fn make(move: Move) {
 }
 
 pub fn undo() {
-  if not @current.moves.is_empty() { _ = switch_to(record.rewound(@current, @current.moves.size - 1)) }
+  if not @current.moves.is_empty() {
+    _ = switch_to(record.rewound(@current, @current.moves.size - 1))
+  }
 }
 
 pub fn start(number: RiverNumber, company: Company, has_commissions: Bool) {

@@ -46,6 +46,14 @@ pub type Game {
     every earlier in 0..later { @river.halves[earlier].quay != @river.halves[later].quay }
   }
   claim every half in @river.halves { half.quay.is_quay() and survey.is_surveyed(half, @land) }
+  // No plot has two houses, so none counts twice toward a commission.
+  claim every later in 0..@houses.size {
+    every earlier in 0..later { @houses[earlier].plot != @houses[later].plot }
+  }
+  // Nothing is bought before there's a bridge to bring it over.
+  claim if @river.bridges.is_empty() {
+    every house in @houses { house.goods == 0 }
+  }
   // Until the last move, nobody loses a half to the anglers except by a hopeless miss.
   claim if @moves.size < 48 { river.has_only_hopeless_piers(@river) }
 
@@ -53,6 +61,7 @@ pub fn Game.new(number: RiverNumber, company: Company, has_commissions: Bool = f
   claim result.streets == result.land.wells and result.river.halves.is_empty()
   claim result.houses.map(house => house.plot) == result.land.first_houses
   claim every house in result.houses { house.goods == 0 }
+  claim result.has_commissions == has_commissions
 
   ground = Land(number)
   houses = ground.first_houses.map(plot => House { plot })
@@ -193,6 +202,9 @@ pub fn Game.play(edit self, move: Move) {
   // No house loses a feature, or gains two at once.
   claim every i, house in old @houses { 0 <= @houses[i].borrowed() - house.borrowed() <= 1 }
 
+  // Nothing that a commission counts is ever taken away.
+  claim progress.has_grown(old self, self)
+
   // Nobody builds over what's there, or after the end.
   claim if succeeds { old @is_free(move.plot) and not old @is_over() }
 
@@ -240,6 +252,9 @@ fn Game.build(edit self, move: Move) {
 pub fn Game.after(self, move: Move) -> Game? {
   claim (result is not none) == @allows(move)
   claim if result is some(later) { later.moves == @moves + [move] }
+  claim if result is some(later) {
+    progress.has_grown(self, later) and later.commissions() == @commissions()
+  }
 
   var next = self
   next.play(move) catch _ { return none }
@@ -279,19 +294,43 @@ pub fn Game.standings(self) -> List<Standing> {
 
 // The commissions that are met. They're judged afresh each time, so Undo has nothing to take back.
 pub fn Game.met(self) -> List<Commission> {
+  claim result == @commissions().filter(commission => progress.is_true_of(commission, self))
+
   @commissions().filter(commission => progress.toward(commission, self).is_met())
 }
 
 // The commissions that a move would meet, and that aren't met yet.
 pub fn Game.newly_met_by(self, move: Move) -> List<Commission> {
+  claim if not @has_commissions or not @allows(move) { result.is_empty() }
+  claim if @has_commissions and @after(move) is some(later) { result == newly_true(self, later) }
+
   if not @has_commissions { return [] }
   later = @after(move) else return []
-  already = @met()
-  later.met().filter(commission => not already.has(commission))
+  @commissions()
+    .filter(it => progress.toward(it, later).is_met() and not progress.toward(it, self).is_met())
+}
+
+spec fn newly_true(earlier: Game, later: Game) -> [Commission] {
+  earlier.commissions()
+    .filter(it => progress.is_true_of(it, later) and not progress.is_true_of(it, earlier))
+}
+
+spec fn Game.rewards_due(self) -> Int { @commissions().count(it => progress.is_true_of(it, self)) }
+
+// A move keeps all that was met, and adds just what was previewed. So no commission pays twice.
+pub proof fn a_commission_pays_once_as_previewed(played: Game, move: Move, later: Game) {
+  require played.after(move) == later
+  claim every commission: Commission {
+    if progress.is_true_of(commission, played) { progress.is_true_of(commission, later) }
+  } by {
+    progress.stays_true(commission, played, later)
+  }
+
+  claim later.rewards_due() == played.rewards_due() + newly_true(played, later).size
 }
 
 pub fn Game.score(self) -> Int {
-  claim result == @houses.sum(house => @points_due(house)) + 40 * @met().size
+  claim result == @houses.sum(house => @points_due(house)) + 40 * @rewards_due()
 
   @standings().sum(standing => standing.points()) + commissions.reward * @met().size
 }
@@ -299,7 +338,7 @@ pub fn Game.score(self) -> Int {
 pub fn Game.score_of(self, bank: Bank) -> Int {
   claim result
     == @houses.sum(house => if house.plot.bank == bank { @points_due(house) } else { 0 })
-      + 20 * @met().size
+      + 20 * @rewards_due()
 
   @standings().filter(it => it.house.plot.bank == bank).sum(standing => standing.points())
     + commissions.reward / 2 * @met().size
@@ -308,4 +347,12 @@ pub fn Game.score_of(self, bank: Bank) -> Int {
 // Piers and waiting halves are worth nothing, however many houses stand beside them.
 pub proof fn nothing_scores_without_a_bridge(played: Game) {
   claim if played.river.bridges.is_empty() { played.score() == 0 }
+
+  if played.river.bridges.is_empty() {
+    prove every commission: Commission { not progress.is_true_of(commission, played) } by {
+      progress.needs_a_bridge(commission, played)
+    }
+
+    prove played.rewards_due() == 0
+  }
 }

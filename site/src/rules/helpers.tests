@@ -43,7 +43,8 @@ pub const all_linked =
 // A half from F6, at 13° downstream, would now meet Ring road.
 pub const near_a_ring = "1c.alone.sC5.sD5.bE50.sH5.sG4.bF513.sD6.bE6-12.sG5"
 
-// Three whole games, each of which meets its three commissions. They go by the titles that they earn.
+// Three whole games, each of which meets its three commissions. They go by the titles that they
+// earn.
 pub const one_city = "1c.alone.hI7.hD1.hH9.sG7.bF813.sC8.sD8.bE8-12.sH5.hC7.sG4.hF9"
   + ".hE7.sC5.sD5.bE50.bF513.sH3.hG8.hH7.sC2.sD2.bE20.sG3.bF3-23.hE1.hE3.hF2.hE4.hE6"
   + ".hE9.hD4.hD6.hC3.hH2.hC4.hG2.hI1.hH6.hI3.sB3.sG5.bF613.sB4.sG6.bF713.bF4-35.hC9"
@@ -104,7 +105,12 @@ pub fn games_by_street(start: Game) -> List<(Plot, Game)> {
 }
 
 // A whole game by a player who mostly heads for the water, so that the river gets crowded.
-pub fn random_game(number: RiverNumber, company: Company, seed: u16, has_commissions: Bool = false) -> Game {
+pub fn random_game(
+  number: RiverNumber,
+  company: Company,
+  seed: u16,
+  has_commissions: Bool = false,
+) -> Game {
   var played = Game(number, company, has_commissions: has_commissions), rng = random.new(seed)
   while not played.is_over() {
     choices = grid.all_plots.flat_map(plot => moves_on(played, plot))

@@ -55,7 +55,12 @@ pub fn Planner.propose(self, seed: Int) -> List<Move>? {
   if for_houses == :old_town { try draft.serve(homes, 6, homes) }
 
   is_hurried = for_houses == :cosmopolitans
-  least = if for_bridges == :edge_of_town and for_piers != :still_water and not is_hurried { 1 } else { 2 }
+  least = if for_bridges == :edge_of_town and for_piers != :still_water and not is_hurried {
+    1
+  } else {
+    2
+  }
+
   for _ in 1..least + draft.rng.below(2) {
     next = try draft.pick(
       @crossings.filter(
@@ -66,7 +71,8 @@ pub fn Planner.propose(self, seed: Int) -> List<Move>? {
             or it.joint == first.joint)
       )
     )
-    is_linked = (for_bridges == :ring_road and draft.water.bridges.size == 1) or draft.rng.chance(0.1)
+    is_linked =
+      (for_bridges == :ring_road and draft.water.bridges.size == 1) or draft.rng.chance(0.1)
     try draft.bridge(next, is_linked: is_linked)
   }
 

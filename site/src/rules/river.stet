@@ -43,6 +43,10 @@ pub type River {
   }
   claim every bridge in @bridges { joint_for(bridge.misfit()) == bridge.joint }
   claim every pier in @piers { @halves.has(pier) }
+  // No half becomes a pier twice.
+  claim every later in 0..@piers.size {
+    every earlier in 0..later { @piers[earlier] != @piers[later] }
+  }
   claim every pier in @piers {
     every bridge in @bridges { not bridge.has(pier) }
   }

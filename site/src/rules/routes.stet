@@ -176,8 +176,15 @@ pub fn joints_in_reach(house: Plot, streets: [Plot], bridges: [Bridge]) -> List<
   )
 }
 
+// With no bridges to cross, a walk keeps to one bank's own streets.
+pub spec fn can_stroll(from: Plot, to: Plot, streets: [Plot]) -> Bool {
+  from == to or any count: Size { is_steps_away(to, count, from, streets, []) }
+}
+
 // Whether one bank's own streets lead from one plot to the other.
 pub fn are_linked(from: Plot, to: Plot, streets: [Plot]) -> Bool {
+  claim result == can_stroll(from, to, streets)
+
   from == to or plots_in_reach(from, streets, []).has(to)
 }
 

@@ -91,3 +91,52 @@ proof fn walks_back(route: Route, count: Int, house: Plot, streets: [Plot], brid
 
   if count > 0 { walks_back(route, count - 1, house, streets, bridges) }
 }
+
+// More streets and bridges never take away a route, or a link along a bank.
+pub proof fn no_way_is_lost(
+  streets: [Plot],
+  bridges: [Bridge],
+  more_streets: [Plot],
+  more_bridges: [Bridge],
+) {
+  require every street in streets { more_streets.has(street) }
+  require every bridge in bridges { more_bridges.has(bridge) }
+  claim every plot: Plot {
+    if has_route(plot, streets, bridges) { has_route(plot, more_streets, more_bridges) }
+  }
+
+  claim every from: Plot {
+    every to: Plot {
+      if can_stroll(from, to, streets) { can_stroll(from, to, more_streets) }
+    }
+  }
+
+  prove every from: Plot {
+    every to: Plot {
+      every count: Size {
+        if is_steps_away(to, count, from, streets, []) {
+          is_steps_away(to, count, from, more_streets, [])
+        }
+      }
+    }
+  } by {
+    no_step_is_lost(to, count, from, streets, more_streets)
+  }
+}
+
+proof fn no_step_is_lost(goal: Plot, count: Int, start: Plot, streets: [Plot], more: [Plot]) {
+  require every street in streets { more.has(street) }
+  claim if is_steps_away(goal, count, start, streets, []) {
+    is_steps_away(goal, count, start, more, [])
+  }
+
+  if count > 0 {
+    prove every from: Plot {
+      if is_steps_away(from, count - 1, start, streets, []) {
+        is_steps_away(from, count - 1, start, more, [])
+      }
+    } by {
+      no_step_is_lost(from, count - 1, start, streets, more)
+    }
+  }
+}
