@@ -71,5 +71,5 @@ pub proof fn stays_true(commission: Commission, earlier: Game, later: Game) {
 
 pub proof fn needs_a_bridge(commission: Commission, played: Game) {
   require played.river.bridges.is_empty()
-  claim not is_true_of(commission, played) by { cases commission }
+  claim not is_true_of(commission, played)
 }
