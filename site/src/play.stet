@@ -65,7 +65,7 @@ pub live open_plots = grid.all_plots.filter(plot => refusal_at(plot) is none)
 pub live inspected = if @aim is none and @cursor is some(plot) { standing_at(plot) } else { none }
 
 // The commissions that the aimed half, or else a street or house under the cursor, would meet.
-pub live within_a_move = if planned_move() is some(move) {
+pub live would_meet = if planned_move() is some(move) {
   @current.newly_met_by(move)
 } else {
   List<Commission>()

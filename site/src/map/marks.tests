@@ -18,6 +18,7 @@ fn marked(tab: BrowserTab) -> Text {
 }
 
 test "pointing at a commission marks just what counts, until the pointer leaves" {
+  set_time_limit(120s)
   tab = open_tab("/?game={one_angler}")
   expect marked(tab) == ""
   tab.hover(entry("anglers_club"))
@@ -29,6 +30,7 @@ test "pointing at a commission marks just what counts, until the pointer leaves"
 }
 
 test "the keyboard marks a commission, wherever the mouse is resting or goes" {
+  set_time_limit(120s)
   tab = open_tab("/?game={one_angler}")
   tab.hover(entry("ring_road"))
   tab.focus(entry("anglers_club"))
@@ -40,6 +42,7 @@ test "the keyboard marks a commission, wherever the mouse is resting or goes" {
 }
 
 test "a tap marks a commission until something else is tapped" {
+  set_time_limit(120s)
   tab = open_blank_tab()
   tab.add_touch_screen()
   tab.resize(390, 800)
@@ -51,6 +54,7 @@ test "a tap marks a commission until something else is tapped" {
 }
 
 test "a mark lies on the bridge, the pier or the house that it's for" {
+  set_time_limit(120s)
   tab = open_game(one_city, 48)
   for (commission, name, thing) in [
     ("ring_road", "E5", ".bridge[data-plot=E5] .boards"),

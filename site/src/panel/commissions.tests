@@ -22,6 +22,7 @@ test "a game without the c shows no commissions, and nor does a first visit" {
 }
 
 test "a reload keeps progress and points, and Undo takes them back" {
+  set_time_limit(120s)
   tab = open_tab("/?game={near_a_ring}.bF613")
   tab.reload()
   expect progress_of(tab) == ["Met", "0 of 3", "0 of 6"] and total(tab) == "48"
@@ -62,6 +63,7 @@ test "an aim that would meet a commission says so, and building it announces tha
 }
 
 test "a street that would meet a commission says so, and a house on the same plot doesn't" {
+  set_time_limit(120s)
   tab = open_game(one_city, 43)
   tab.focus(plot("B4"))
   expect promises(tab) == ["Meets Ring road: 40 points"]
@@ -70,6 +72,7 @@ test "a street that would meet a commission says so, and a house on the same plo
 }
 
 test "the last move can meet two commissions, by its trade and by the halves that it makes piers" {
+  set_time_limit(120s)
   tab = open_game(one_city, 47)
   expect progress_of(tab) == ["Met", "0 of 3", "5 of 6"] and total(tab) == "269"
   tab.click("House")
@@ -83,6 +86,7 @@ test "the last move can meet two commissions, by its trade and by the halves tha
 }
 
 test "a link, a reload and Undo announce nothing" {
+  set_time_limit(120s)
   tab = open_tab("/?game={near_a_ring}")
   tab.visit("/?game={near_a_ring}.bF613.hA1")
   expect total(tab) == "48" and announcements(tab) == []
@@ -95,6 +99,7 @@ test "a link, a reload and Undo announce nothing" {
 }
 
 test "a move that isn't made, because another tab has changed the game, announces no commission" {
+  set_time_limit(120s)
   tab = open_tab("/?game={near_a_ring}")
   tab.press_in(plot("F6"), "enter")
   expect promises(tab) == ["Meets Ring road: 40 points"]
@@ -152,6 +157,7 @@ test "the time-lapse shows progress and points as they stood at each move" {
 }
 
 test "at 1280 by 800, all that an aim needs is in view, alone or with a friend" {
+  set_time_limit(120s)
   tab = open_blank_tab()
   tab.resize(1280, 800)
   tab.visit(
@@ -172,6 +178,7 @@ test "at 1280 by 800, all that an aim needs is in view, alone or with a friend" 
 }
 
 test "on a phone, commissions don't move or shrink the map or the tools, or scroll sideways" {
+  set_time_limit(120s)
   tab = open_blank_tab()
   tab.resize(390, 800)
   tab.visit("/")

@@ -32,7 +32,7 @@ pub view Notebook() {
       <Inspection plot={plot}/>
     }
     <div aria-live="polite">
-      for commission in play.within_a_move {
+      for commission in play.would_meet {
         <p class="meets">"Meets {commission.title}: {commissions.reward} points"</p>
       }
     </div>
