@@ -88,8 +88,10 @@ commission (n div 9) mod 3. Rivers 38, 282, 497, 515, 542, 576 and 851 are cramp
   three are built, it suggests linking the streets only while some house can't walk to all three.
 - A commission marks all that fits its words, even past its goal. Fish market marks the houses. Still
   water marks every pier that lies between two bridges, though a town counts only once.
+- In a wide window the commissions are above the map, and in a narrow one they're under the notebook.
+  A commission that's tapped stays marked until the focus moves on.
 - A bridge is as old as the move that joined it.
-- Pointing at a quay for a street foretells no commission, since that depends on the aim.
+- A street on a quay only foretells a commission once it's being aimed, since the aim decides.
 - A save or a link is a river's number and a list of moves, so a river's land must stay as it is.
   Rivers 63, 158, 166, 406, 497, 507, 509, 664 and 967 each have one grove fewer than the rest, so
   that every river has room for all three joints. Games saved before those were felled still open.
@@ -118,11 +120,17 @@ These hold for every game, of calls that return. The claims are in site/src/rule
   The last move leaves no half waiting (game.stet).
 - **A house scores if it has a route across, and only then:** an unbroken chain of the game's own
   streets, however long, from beside it to a finished bridge. It gets 2 for each kind of joint that
-  it can walk to, and 1 for each feature. The total and each town's share are the sums of those
-  (game.stet, in the terms of routes.stet and trade.stet). Only a bridge crosses the water
-  (grid.stet).
+  it can walk to, and 1 for each feature. The total and each town's share are the sums of those,
+  plus any commissions (game.stet, in the terms of routes.stet and trade.stet). Only a bridge crosses
+  the water (grid.stet).
 - **Each move, every house trades at the rate for its shortest route,** and one with no route buys
   nothing. A move adds at most one feature to a house, and never takes one away (game.stet).
+- **A commission is met just when its words are true of the game** (progress.stet). Each of the game's
+  that's met adds 40 points, and 20 to each share. No plot has two houses, and no half is a pier twice,
+  so nothing counts twice (game.stet, river.stet).
+- **A commission pays once, and as previewed.** A river's three are all different (commissions.stet).
+  No move makes a met one unmet, and a move's preview lists just those that it newly meets. Nothing
+  scores without a bridge (game.stet). That the page previews the move that it plays is only tested.
 
 The proofs start from the land, from which of a bank's plots touch, and from each street's three aims
 and where their ends lie. They stop at the page, and don't show that a call never panics.
@@ -133,6 +141,10 @@ and where their ends lie. They stop at the page, and don't show that a call neve
   coordinates, no two halves that are allowed together cross, and nor do a random game's joints.
 - That a player can build each joint on all 999 rivers, by making the moves, and all three together
   in one game. That random games can be finished.
+- Which commissions each river gets, and the titles' scores. Progress short of a goal, and which
+  bridges, piers and houses are marked, are compared with a slow model.
+- That one game can meet all three commissions on each of the 999 rivers, alone and with a friend. A
+  planner proposes the moves, or on 35 rivers they're written out, and the rules then play them.
 - That saves keep their meaning. Tests pin every river's land, every aim, and ten whole games.
 - That the hints and the suggested joints are just those that can be played, in random games.
 - Saving, Undo and links. It's proved that a replay holds just the moves that it was given
@@ -151,10 +163,12 @@ replays too, and panics if a move that was allowed is now refused.
 ## The code
 
 In site/src, rules/ has no vars or views, play.stet has the game's state, map/ draws the SVG, and
-panel/ draws what's beside it. The longer proofs are in rules/lemmas.
+panel/ draws what's beside it. The longer proofs are in rules/lemmas. A commission's progress isn't
+stored, but worked out from the game as it stands.
 
 The game is saved in the area `:unsent`, which outlasts a crash. Earlier versions used `:local`, which
-is still read but never written, so rolling back to one shows the game as that version left it.
+is still read but never written, so rolling back to one shows the game as that version left it. A
+version from before commissions turns away a game that has them, and keeps a copy.
 
 The page uses Stet's look, icons, dialog, toasts, shortcuts and extra/zoomable. It leaves out
 extra/undo, since replaying the saved moves gives an Undo that outlasts a reload. It leaves out
