@@ -31,7 +31,23 @@ been tried in Chromium.
 
 New game offers 999 rivers. Friends take a town each, and three moves a turn, at one screen or by
 sending each other Copy link. The game is saved in the browser, and any move can be undone. On the
-map, the arrow keys move and swing, Enter builds, and S and H choose streets and houses.
+map, the arrow keys move and swing, Enter builds or clears, and S, H and C choose the tools.
+
+## Clearing a house
+
+The third tool, Clear, pulls down a house that a player built. Dots show which can go, and pointing at
+one says what it scores now, which is what clearing it gives up.
+
+- It takes one of that town's 24 moves, in its own turn, and the remaining houses then trade.
+- The house's points and features go with it. Its plot is empty again, and a new house there starts
+  with no goods.
+- Nothing else can be cleared, not even the six starting houses, and the notebook says why.
+- **A house can't be cleared if a commission that's met would no longer be.** The ticket for Clear
+  didn't ask for this, but a commission has to pay once, and just when its words are true. It's judged
+  after the move's trade, so the house can go if enough others count by then. Progress short of a
+  goal can fall. *For the owner: to free these houses too, one half of that rule has to give way.*
+- Saves and links write the move as `x` and the plot, as in `xE6`.
+- Arrows and suggested joints treat a standing house as in the way, though it could be cleared.
 
 ## Commissions
 
