@@ -14,6 +14,8 @@ pub table excuse(refusal: Refusal) -> Str {
   :no_street     => "A street has to grow from a well or another street. Try a plot with a dot."
   :no_approach   => "A street has to come to a quay from inland, and not along the shore."
   :bad_aim       => "There's no room for a bridge here. It would crowd another, or leave the map."
+  :no_house      => "There's no house here, and only a house can be cleared."
+  :first_house   => "The starting houses are here to stay. Only one that a player built can be cleared."
 }
 
 pub fn contents(played: Game, plot: Plot) -> Text {

@@ -24,6 +24,8 @@ pub type Refusal =
   | no_street
   | no_approach
   | bad_aim
+  | no_house
+  | first_house
 
 pub type Game {
   pub readonly land: Land,
@@ -91,13 +93,18 @@ pub fn Game.is_free(self, plot: Plot) -> Bool {
   not (@streets.has(plot) or @land.groves.has(plot) or @houses.any(house => house.plot == plot))
 }
 
+// Why a town has to sit this move out, if it has to.
+fn Game.turn_refusal(self, bank: Bank) -> Refusal? {
+  if @moves_left(bank) <= 0 { return :no_moves_left }
+  if @turn() == bank.opposite() { return :out_of_turn }
+  none
+}
+
 // Why a house can't go on this plot, if it can't.
 pub fn Game.house_refusal(self, plot: Plot) -> Refusal? {
   if @is_over() { return :game_over }
   if not @is_free(plot) { return :taken }
-  if @moves_left(plot.bank) <= 0 { return :no_moves_left }
-  if @turn() == plot.bank.opposite() { return :out_of_turn }
-  none
+  @turn_refusal(plot.bank)
 }
 
 // A street needs all that a house does, and another street to grow from.
@@ -107,6 +114,14 @@ pub fn Game.street_refusal(self, plot: Plot) -> Refusal? {
   if not plot.is_quay() { return none }
   if not survey.approaches(plot).any(from => @streets.has(from)) { return :no_approach }
   if @aims(plot).is_empty() { :bad_aim } else { none }
+}
+
+// Why there's no clearing this plot, if there isn't.
+pub fn Game.clearing_refusal(self, plot: Plot) -> Refusal? {
+  if @is_over() { return :game_over }
+  if not @houses.any(house => house.plot == plot) { return :no_house }
+  if @land.first_houses.has(plot) { return :first_house }
+  @turn_refusal(plot.bank)
 }
 
 // The half bridges that could start from this quay now, from upstream to downstream.
@@ -133,10 +148,11 @@ spec fn Game.allows(self, move: Move) -> Bool {
     and every house in @houses { house.plot != plot }
   has_a_move = @moves.size < 48 and @moves.count(made => made.plot.bank == plot.bank) < 24
   is_its_turn = @company == :alone or (plot.bank == :west) == (@moves.size % 6 < 3)
-  is_empty and has_a_move and is_its_turn and match move.work {
-    :house => true
-    :street => plot.column > 0 and any street in @streets { street.touches(plot) }
-    :half_bridge(heading) => any aim in @aims(plot) { aim.heading == heading }
+  has_a_move and is_its_turn and match move.work {
+    :house => is_empty
+    :street => is_empty and plot.column > 0 and any street in @streets { street.touches(plot) }
+    :half_bridge(heading) => is_empty and any aim in @aims(plot) { aim.heading == heading }
+    :clear => not @land.first_houses.has(plot) and any house in @houses { house.plot == plot }
   }
 }
 
@@ -144,6 +160,7 @@ pub fn Game.refusal(self, move: Move) -> Refusal? {
   claim (result is none) == @allows(move)
 
   if move.work == :house { return @house_refusal(move.plot) }
+  if move.work == :clear { return @clearing_refusal(move.plot) }
   if @street_refusal(move.plot) is some(refusal) { return refusal }
   is_aimed_well = if move.work == :street {
     not move.plot.is_quay()
@@ -190,23 +207,33 @@ pub fn Game.play(edit self, move: Move) {
     every half in @river.halves { not @river.is_waiting(half) }
   }
 
-  // A move adds its own street or house, and then each house trades over the streets as they stand.
+  // A move adds its own street or house, or clears its own plot. Then each house trades over the
+  // streets as they stand.
   claim if succeeds { @streets == old @streets + new_streets(move) }
-  claim if succeeds { @houses.size == old @houses.size + new_houses(move).size }
   claim if succeeds {
-    every i, house in old @houses + new_houses(move) {
+    @houses.size == kept_houses(old self, move).size + new_houses(move).size
+  }
+
+  claim if succeeds {
+    every i, house in kept_houses(old self, move) + new_houses(move) {
       trade.has_traded(house, @houses[i], @streets, @river.bridges)
     }
   }
 
-  // No house loses a feature, or gains two at once.
-  claim every i, house in old @houses { 0 <= @houses[i].borrowed() - house.borrowed() <= 1 }
+  // No house that's left standing loses a feature, or gains two at once.
+  claim if succeeds {
+    every i, house in kept_houses(old self, move) {
+      0 <= @houses[i].borrowed() - house.borrowed() <= 1
+    }
+  }
 
-  // Nothing that a commission counts is ever taken away.
-  claim progress.has_grown(old self, self)
+  // Only clearing takes away anything that a commission counts.
+  claim if move.work != :clear { progress.has_grown(old self, self) }
 
   // Nobody builds over what's there, or after the end.
-  claim if succeeds { old @is_free(move.plot) and not old @is_over() }
+  claim if succeeds {
+    old @is_free(move.plot) == (move.work != :clear) and not old @is_over()
+  }
 
   if @refusal(move) is some(refusal) { fail refusal }
   @build(move)
@@ -216,7 +243,15 @@ pub fn Game.play(edit self, move: Move) {
 }
 
 spec fn new_streets(move: Move) -> [Plot] {
-  if move.work == :house { [] } else { [move.plot] }
+  if move.work is :house | :clear { [] } else { [move.plot] }
+}
+
+spec fn kept_houses(game: Game, move: Move) -> [House] {
+  if move.work == :clear {
+    game.houses.filter(house => house.plot != move.plot)
+  } else {
+    game.houses
+  }
 }
 
 spec fn new_houses(move: Move) -> [House] {
@@ -241,10 +276,10 @@ fn Game.build(edit self, move: Move) {
   proved require @refusal(move) is none
 
   if @half_of(move) is some(half) { @river.add(half) }
-  if move.work == :house {
-    @houses.push(House { plot: move.plot })
-  } else {
-    @streets.push(move.plot)
+  match move.work {
+    :house => @houses.push(House { plot: move.plot })
+    :street | :half_bridge(_) => @streets.push(move.plot)
+    :clear => @houses.retain(house => house.plot != move.plot)
   }
 }
 
@@ -252,9 +287,8 @@ fn Game.build(edit self, move: Move) {
 pub fn Game.after(self, move: Move) -> Game? {
   claim (result is not none) == @allows(move)
   claim if result is some(later) { later.moves == @moves + [move] }
-  claim if result is some(later) {
-    progress.has_grown(self, later) and later.commissions() == @commissions()
-  }
+  claim if result is some(later) { later.commissions() == @commissions() }
+  claim if result is some(later) and move.work != :clear { progress.has_grown(self, later) }
 
   var next = self
   next.play(move) catch _ { return none }

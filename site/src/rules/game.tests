@@ -66,9 +66,10 @@ test "any game can be finished, and no two lines cross on its map" (
   number: RiverNumber,
   company: Company,
   seed: u16,
+  may_clear: Bool,
 ) {
   set_time_limit(120s)
-  played = random_game(number, company, seed)
+  played = random_game(number, company, seed, may_clear: may_clear)
   expect played.moves_left(:west) == 0 and played.moves_left(:east) == 0
   expect played.river.waiting().is_empty()
 
@@ -159,4 +160,62 @@ test "commissions change nothing but the score, and each pays once, as previewed
     (total, west, east) = shares(plain)
     expect shares(played) == (total + 40 * paid.size, west + 20 * paid.size, east + 20 * paid.size)
   }
+}
+
+fn house_on(played: Game, name: Str) -> House? {
+  played.houses.first_where(it => it.plot == at(name))
+}
+
+fn moves_left(played: Game) -> List<Int> { Bank.all.map(bank => played.moves_left(bank)) }
+
+test "clearing takes a house's points and one move, and the other houses then trade" {
+  before = game_from(helpers.seven_houses)
+  after = game_from("{helpers.seven_houses}.xE6")
+  expect shares(before) == (20, 12, 8) and moves_left(before) == [17, 18]
+  expect shares(after) == (18, 9, 9) and moves_left(after) == [16, 18]
+  expect house_on(before, "F4")?.borrowed() == 0 and house_on(after, "F4")?.borrowed() == 1
+  expect after.is_free(at("E6"))
+}
+
+test "a house on a cleared plot starts with no goods" {
+  played = game_from("{helpers.seven_houses}.xE6.hE6")
+
+  // It has had one move's trade.
+  expect house_on(played, "E6")?.goods == 4
+  expect shares(played) == (21, 11, 10) and moves_left(played) == [15, 18]
+}
+
+test "a cleared quay can take half a bridge" {
+  expect game_from(helpers.house_in_the_way).refusal(move("bE6-12")) == Refusal.taken
+  expect game_from("{helpers.house_in_the_way}.xE6").score() == 4
+  played = game_from("{helpers.house_in_the_way}.xE6.bE6-12.bF613")
+  expect played.river.bridges.map(bridge => bridge.joint) == [Joint.kink, :pavilion]
+  expect played.met() == [Commission.ring_road] and played.score() == 48
+  expect moves_left(played) == [17, 19]
+}
+
+test "clearing is refused for the right reason" {
+  played = game_from(helpers.seven_houses)
+  expect played.refusal(move(each("xA1", "xB5", "xC5", "xC6", "xE5"))) == Refusal.no_house
+  for plot in played.land.first_houses {
+    expect played.clearing_refusal(plot) == Refusal.first_house
+  }
+
+  expect game_from("1.friend.hC5.hC4.xC5").refusal(move("xC4")) == Refusal.out_of_turn
+  expect first_moves(helpers.one_city, 47).refusal(move("xH7")) == Refusal.no_moves_left
+  expect game_from(helpers.one_city).refusal(move("xE7")) == Refusal.game_over
+}
+
+test "a random game's houses are those that were built and not cleared since" (
+  number: RiverNumber,
+  company: Company,
+  seed: u16,
+) {
+  set_time_limit(120s)
+  played = random_game(number, company, seed, may_clear: true)
+  standing = grid.all_plots.filter(
+    plot => played.land.first_houses.has(plot)
+      or played.moves.last_where(it => it.plot == plot)?.work == :house
+  )
+  expect played.houses.map(it => it.plot.name()).sorted() == standing.map(it => it.name()).sorted()
 }

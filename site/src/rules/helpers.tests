@@ -40,6 +40,12 @@ pub const all_but_the_last_move = "{to_a_kink} hE4 hF4 hF6 hD4 hC4 {to_a_stair} 
 pub const all_linked =
   "{to_a_kink} sC2 sD2 bE212 bF4-35 sD6 bE6-12 sG5 bF613 sB6 sB7 sH6 sH7 sI4 sI3"
 
+// Seven houses have been built round a kink. E6 is the oldest, and alone has borrowed a feature.
+pub const seven_houses = "1.alone.sC5.sD5.bE50.sH5.sG4.bF513.hE6.hE4.hF4.hF6.hD4.hD6.hG5"
+
+// The house on E6 stands where Ring road needs a half bridge.
+pub const house_in_the_way = "1c.alone.sC5.sD5.bE50.sH5.sG4.bF513.hE6.sD6.sG5"
+
 // A half from F6, at 13° downstream, would now meet Ring road.
 pub const near_a_ring = "1c.alone.sC5.sD5.bE50.sH5.sG4.bF513.sD6.bE6-12.sG5"
 
@@ -80,7 +86,7 @@ pub fn finished_with_houses(start: Game) -> Game {
   played
 }
 
-// Every move that's allowed on a plot.
+// Every move that's allowed to build on a plot.
 pub fn moves_on(played: Game, plot: Plot) -> List<Move> {
   var choices: List<Move> = [Move { plot, work: :house }, Move { plot, work: :street }]
   choices += played.aims(plot).map(aim => Move { plot, work: :half_bridge(aim.heading) })
@@ -110,12 +116,22 @@ pub fn random_game(
   company: Company,
   seed: u16,
   has_commissions: Bool = false,
+  may_clear: Bool = false,
 ) -> Game {
   var played = Game(number, company, has_commissions: has_commissions), rng = random.new(seed)
   while not played.is_over() {
-    choices = grid.all_plots.flat_map(plot => moves_on(played, plot))
-    weights =
-      choices.map(it => if it.work == :house { 1.0 } else { F64(3.pow(4 - it.plot.column)) })
+    var choices = grid.all_plots.flat_map(plot => moves_on(played, plot))
+    if may_clear {
+      clearings = played.houses.map(house => Move { plot: house.plot, work: :clear })
+      choices += clearings.filter(choice => played.refusal(choice) is none)
+    }
+
+    weights = choices.map(it => match it.work {
+      :house => 1.0
+      :clear => 15.0
+      else => F64(3.pow(4 - it.plot.column))
+    })
+
     played.play(choices[rng.weighted(weights) else panic("there's no move to make")])
   }
 

@@ -1,9 +1,10 @@
-// A move, and how it's written: "hC4" is a house, "sD5" a street, and "bE5-12" half a bridge.
+// A move, and how it's written: "hC4" is a house, "sD5" a street, "bE5-12" half a bridge, and "xC4"
+// clears a house.
 import ./grid { Plot }
 import ./joint { Heading }
 
 // A street on a quay has to say which way its half bridge heads.
-pub type Work = house | street | half_bridge(Heading)
+pub type Work = house | street | half_bridge(Heading) | clear
 pub data Move { plot: Plot, work: Work }
 
 pub fn Move.written(self) -> Text {
@@ -11,6 +12,7 @@ pub fn Move.written(self) -> Text {
     :house => "h{@plot.name()}"
     :street => "s{@plot.name()}"
     :half_bridge(heading) => "b{@plot.name()}{heading}"
+    :clear => "x{@plot.name()}"
   }
 }
 
@@ -20,6 +22,7 @@ pub fn parse(word: Str) -> Move? {
   work: Work = match word.first_bytes(1) {
     "h" => :house
     "s" => :street
+    "x" => :clear
     else => :half_bridge(try Heading.of(try word[start.size..].to_int()))
   }
 

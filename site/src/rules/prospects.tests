@@ -17,6 +17,15 @@ test "a house on a quay or on its approach takes the hint away" {
   expect hints(game_after("sC5 sD5 bE50 hF4 hG6")) == ["G4 F5 kink pavilion"]
 }
 
+test "a house that could be cleared is in the way until it has been" {
+  expect hints(game_after("sC5 sD5 bE50 hG6")) == ["G4 F5 kink pavilion"]
+  expect hints(game_after("sC5 sD5 bE50 hG6 xG6")) == ["G4 F5 kink pavilion", "G6 F6 kink"]
+
+  full_quays = "hE1 hE2 hE3 hE4 hE5 hE6 hE7 hE8 hE9"
+  expect next_joints(game_after(full_quays)).is_empty()
+  expect next_joints(game_after("{full_quays} xE5")).has(:kink)
+}
+
 test "the hints before building are the ones that appear afterward" {
   before = game_after("sC5 sD5")
   expect if_built(before, before.aims(at("E5"))[1])

@@ -7,6 +7,7 @@ test "a whole game reads back as it was" {
     each(Company.alone, Company.friend),
     1,
     has_commissions: each(false, true),
+    may_clear: each(false, true),
   )
   expect parse(write(played)) == played
 }
@@ -21,6 +22,19 @@ test "text that's garbled, or that breaks a rule, isn't a game" {
       "1.friend.sH5",
       "1.alone.sC5.sD5.sE5",
       "1.alone.sC5.sD5.bE55",
+    )
+  ) is none
+}
+
+test "a record can only clear a house that a player built, once, and in turn" {
+  expect parse(each("1.alone.hC5.xC5.sC5", "1.friend.hC5.hC4.xC5")) is not none
+  expect parse(
+    each(
+      "1.alone.xA5",
+      "1.alone.sC5.xC5",
+      "1.alone.hC5.xC5.xC5",
+      "1.alone.hC5.xC50",
+      "1.friend.hC5.hC4.xC5.xC4",
     )
   ) is none
 }
