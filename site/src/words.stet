@@ -6,16 +6,17 @@ import ./rules/grid { Plot }
 import ./rules/joint { Joint, Misfit }
 import ./rules/river { Outcome }
 
-pub table excuse(refusal: Refusal) -> Str {
-  :game_over     => "The towns are finished."
-  :no_moves_left => "This town has used all its moves."
-  :out_of_turn   => "It's the other town's turn."
-  :taken         => "There's something there already."
-  :no_street     => "A street has to grow from a well or another street. Try a plot with a dot."
-  :no_approach   => "A street has to come to a quay from inland, and not along the shore."
-  :bad_aim       => "There's no room for a bridge here. It would crowd another, or leave the map."
-  :no_house      => "There's no house here, and only a house can be cleared."
-  :first_house   => "The starting houses are here to stay. Only one that a player built can be cleared."
+pub table excuse(refusal: Refusal) -> Text {
+  :game_over              => "The towns are finished."
+  :no_moves_left          => "This town has used all its moves."
+  :out_of_turn            => "It's the other town's turn."
+  :taken                  => "There's something there already."
+  :no_street              => "A street has to grow from a well or another street. Try a plot with a dot."
+  :no_approach            => "A street has to come to a quay from inland, and not along the shore."
+  :bad_aim                => "There's no room for a bridge here. It would crowd another, or leave the map."
+  :no_house               => "There's no house here, and only a house can be cleared."
+  :first_house            => "The starting houses are here to stay. Only one that a player built can be cleared."
+  :needed_for(commission) => "{commission.title} is met, and has to stay met. It needs this house."
 }
 
 pub fn contents(played: Game, plot: Plot) -> Text {

@@ -26,6 +26,7 @@ pub type Refusal =
   | bad_aim
   | no_house
   | first_house
+  | needed_for(Commission)
 
 pub type Game {
   pub readonly land: Land,
@@ -121,7 +122,18 @@ pub fn Game.clearing_refusal(self, plot: Plot) -> Refusal? {
   if @is_over() { return :game_over }
   if not @houses.any(house => house.plot == plot) { return :no_house }
   if @land.first_houses.has(plot) { return :first_house }
-  @turn_refusal(plot.bank)
+  if @turn_refusal(plot.bank) is some(refusal) { return refusal }
+
+  // A commission that was lost could be met again, and would then pay twice.
+  later = @if_cleared(plot)
+  :needed_for(try @met().first_where(it => not progress.toward(it, later).is_met()))
+}
+
+// The game after clearing a plot and trading, whatever that does to the commissions.
+fn Game.if_cleared(self, plot: Plot) -> Game {
+  var later = self
+  later.carry_out(Move { plot, work: :clear })
+  later
 }
 
 // The half bridges that could start from this quay now, from upstream to downstream.
@@ -152,7 +164,15 @@ spec fn Game.allows(self, move: Move) -> Bool {
     :house => is_empty
     :street => is_empty and plot.column > 0 and any street in @streets { street.touches(plot) }
     :half_bridge(heading) => is_empty and any aim in @aims(plot) { aim.heading == heading }
-    :clear => not @land.first_houses.has(plot) and any house in @houses { house.plot == plot }
+    :clear => not @land.first_houses.has(plot)
+      and (any house in @houses { house.plot == plot })
+      and keeps_commissions(self, @if_cleared(plot))
+  }
+}
+
+spec fn keeps_commissions(earlier: Game, later: Game) -> Bool {
+  every commission in earlier.commissions() {
+    if progress.is_true_of(commission, earlier) { progress.is_true_of(commission, later) }
   }
 }
 
@@ -236,10 +256,7 @@ pub fn Game.play(edit self, move: Move) {
   }
 
   if @refusal(move) is some(refusal) { fail refusal }
-  @build(move)
-  @moves.push(move)
-  @houses = trade.after_trading(@houses, @streets, @river.bridges)
-  if @is_over() { @river.stop_waiting() }
+  @carry_out(move)
 }
 
 spec fn new_streets(move: Move) -> [Plot] {
@@ -272,8 +289,8 @@ spec fn previewed_piers(game: Game, move: Move) -> [Half] {
   if game.river.preview(half) is :misses(other) { [other, half] } else { [] }
 }
 
-fn Game.build(edit self, move: Move) {
-  proved require @refusal(move) is none
+fn Game.carry_out(edit self, move: Move) {
+  proved require move.work == :clear or @allows(move)
 
   if @half_of(move) is some(half) { @river.add(half) }
   match move.work {
@@ -281,6 +298,10 @@ fn Game.build(edit self, move: Move) {
     :street | :half_bridge(_) => @streets.push(move.plot)
     :clear => @houses.retain(house => house.plot != move.plot)
   }
+
+  @moves.push(move)
+  @houses = trade.after_trading(@houses, @streets, @river.bridges)
+  if @is_over() { @river.stop_waiting() }
 }
 
 // The game as it would be after a move, or none if that's refused.

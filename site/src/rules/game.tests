@@ -3,6 +3,7 @@ import ./helpers {
   at, first_moves, game_after, game_from, move, random_game, to_a_kink, to_a_pavilion, to_a_stair,
 }
 import ./joint { Joint }
+import ./record
 
 test "nothing scores until the first bridge is finished" {
   expect game_after("sC5 sD5 bE50 sH5 sG4 hD4").score() == 0
@@ -142,15 +143,22 @@ test "without its c, a game that would meet three commissions scores only its ho
   expect played.met() == [] and shares(played) == (240, 129, 111)
 }
 
-test "commissions change nothing but the score, and each pays once, as previewed" (
+test "commissions change nothing that a move does but its score, and each pays once, as previewed" (
   number: RiverNumber,
   company: Company,
   seed: u16,
+  may_clear: Bool,
 ) {
   set_time_limit(120s)
   var plain = Game(number, company), played = Game(number, company, has_commissions: true)
   var paid = List<Commission>()
-  for next in random_game(number, company, seed).moves {
+  for next in random_game(
+    number,
+    company,
+    seed,
+    has_commissions: true,
+    may_clear: may_clear,
+  ).moves {
     expect plain.newly_met_by(next) == []
     paid += played.newly_met_by(next)
     plain.play(next)
@@ -218,4 +226,45 @@ test "a random game's houses are those that were built and not cleared since" (
       or played.moves.last_where(it => it.plot == plot)?.work == :house
   )
   expect played.houses.map(it => it.plot.name()).sorted() == standing.map(it => it.name()).sorted()
+}
+
+test "a house that a met commission needs can't be cleared, though it can without the c" {
+  (written, word, commission) = each(
+    (helpers.eight_in_back_lanes, "xJ8", Commission.back_lanes),
+    (helpers.five_by_piers, "xF6", Commission.fish_market),
+    (helpers.fourteen_cosmopolitans, "xD1", Commission.cosmopolitans),
+  )
+  expect game_from(written).refusal(move(word)) == Refusal.needed_for(commission)
+  expect record.parse("{written}.{word}") is none
+  expect record.parse("{written.replace("c.", ".")}.{word}") is not none
+}
+
+test "a commission's house can be cleared before it's met, or while there's one to spare" {
+  unmet = first_moves(helpers.eight_in_back_lanes, 23)
+  expect progress.toward(:back_lanes, unmet).count() == 7
+  expect unmet.after(move("xJ8")).map(it => progress.toward(:back_lanes, it).count()) == 6
+
+  played = game_from("{helpers.eight_in_back_lanes}.hA7.xJ8")
+  expect played.met().has(:back_lanes)
+  expect played.refusal(move("xA7")) == Refusal.needed_for(:back_lanes)
+}
+
+test "a commission's house can be cleared if another takes its place on that very move" {
+  // The move's trade gives another house its third feature.
+  by_trade =
+    "24c.alone.sD5.bE50.sD4.sG7.bF7-47.sG1.sD3.bE3-12.hD2.bF237.hH1.hH7.hC3.hD6.hE2.hG8.hF1"
+      + ".hG2.hE6.bE412.hE1.hF3.hF6.hF8.hC1.hB1.hA1.sH5.sG5.bF5-23.hC2.hB3.hA3.hI1.hJ2.hG3.hC4.hC6"
+      + ".hB6.hH3"
+
+  // The last move makes another pier.
+  by_a_pier =
+    "14c.alone.sB1.sC1.sD1.sG2.bF2-23.sG3.bE10.sB3.sB4.bF425.sG4.sG5.sB6.sC6.sD6.bF613.sI4"
+      + ".hF3.bE612.sB7.hE5.hF7.hF5.hJ5.hE7.hA4.hA1.hJ4.hF1.hG1.hA3.hE2.hD2.hH1.hI1.hJ1.hC2.hE3.hC3"
+      + ".hJ2.hH3.hJ3.hE4.hD4.hC4.hH4.hG6"
+
+  (written, name, commission) =
+    each((by_trade, "D2", Commission.cosmopolitans), (by_a_pier, "F7", Commission.fish_market))
+  counted = progress.toward(commission, game_from(written)).houses
+  expect counted.size == commission.goal and counted.any(house => house.plot == at(name))
+  expect game_from("{written}.x{name}").met().has(commission)
 }

@@ -63,6 +63,18 @@ pub const trading_partners = "24c.friend.sB9.sC2.sD5.sG7.bF7-35.hH7.bE50.sD6.bE6
   + ".sC3.sD3.bE3-12.bF237.hF1.hF3.hD2.hE2.hE4.sH6.sG5.bF5-23.hD4.hE7.hB7.hF6.hG2.hF9"
   + ".sD7.sD8.bE80.hG8.hH1.hH3.sC8.hE9.hD9.hI1.hI7.hF4.hB3.hC4.hC6.hG4.hH5.hI4"
 
+// Each of these has just enough houses for a commission: J8 is one of 8 in the back lanes, F6 one of 5
+// by a pier, and D1 one of 14 cosmopolitans.
+pub const eight_in_back_lanes = "15c.alone.sC2.sD2.sD3.sH3.sG2.bF325.bE312.sC8.sD8.sG7.bF813.bF7-35"
+  + ".bE8-12.sD7.bE7-12.sI3.sI7.hJ8.sB7.sB9.hA9.hJ7.hJ3.hJ4"
+
+pub const five_by_piers = "14c.alone.sC8.sC9.sD9.sH8.sG7.bF837.bE90.sB1.sC1.sG2.bF2-23.sG6.sD1"
+  + ".bE1-12.sC2.sG5.bF5-35.hF6.sC3.sC4.sD4.hG4.hF4.hJ9.bE4-12.sB9.sB4.hF1.hG1.hH1.hE5.hE3"
+
+pub const fourteen_cosmopolitans = "21c.alone.sD2.bE212.sC8.sH5.sG4.bF4-23.sD8.bE812.hD1.sG7.bF825"
+  + ".hG5.hD9.hE1.hE3.hH7.hF7.hF5.hE7.hE9.sC3.hF3.hG3.hG8.sC4.sC5.sD5.hF9.sG6.bF6-35.bE512.hE6"
+  + ".hE4.hF1.hG1.hH1.hC1.hB1.hA1.hI1.hF2"
+
 pub fn game_from(written: Str) -> Game { record.parse(written) else panic("that isn't a game") }
 
 pub fn first_moves(written: Str, count: Int) -> Game {

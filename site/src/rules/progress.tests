@@ -96,20 +96,25 @@ fn model_counts(commission: Commission, plot: Plot, played: Game, scoring: [Plot
   }
 }
 
-fn expect_agreement(played: Game) {
+// What counts toward a commission, how many that makes, and how many it takes.
+fn model_progress(commission: Commission, played: Game) -> (List<Plot>, Int, Int) {
   scoring = played.standings().filter(it => it.points() > 0).map(it => it.house.plot)
   built = played.river.halves.map(it => it.quay) + played.houses.map(it => it.plot)
-  for commission in Commission.all {
-    counted = grid.all_plots.filter(
-      plot => built.has(plot) and model_counts(commission, plot, played, scoring)
-    )
-    count = if commission == :still_water {
-      Set.of(counted.map(it => it.bank)).size
-    } else {
-      counted.size
-    }
+  counted = grid.all_plots.filter(
+    plot => built.has(plot) and model_counts(commission, plot, played, scoring)
+  )
+  count = if commission == :still_water {
+    Set.of(counted.map(it => it.bank)).size
+  } else {
+    counted.size
+  }
 
-    goal = [2, 2, 1, 3, 5, 2, 6, 8, 14][Int(commission)]
+  (counted, count, [2, 2, 1, 3, 5, 2, 6, 8, 14][Int(commission)])
+}
+
+fn expect_agreement(played: Game) {
+  for commission in Commission.all {
+    (counted, count, goal) = model_progress(commission, played)
     found = toward(commission, played)
     expect names(found).sorted() == counted.map(plot => plot.name()).sorted()
     expect found.count() == min(count, goal) and found.is_met() == (count >= goal)
@@ -126,8 +131,32 @@ test "each commission counts what a slow model does, in random games" (
   number: RiverNumber,
   company: Company,
   seed: u16,
+  may_clear: Bool,
 ) {
   set_time_limit(120s)
-  played = random_game(number, company, seed, has_commissions: true)
+  played = random_game(number, company, seed, has_commissions: true, may_clear: may_clear)
   for count in [24, 47, 48] { expect_agreement(record.rewound(played, count)) }
+}
+
+fn model_is_met(commission: Commission, played: Game) -> Bool {
+  (_, count, goal) = model_progress(commission, played)
+  count >= goal
+}
+
+test "commissions forbid a clearing just if the slow model would lose one that's met" {
+  set_time_limit(120s)
+  written = each(
+    helpers.eight_in_back_lanes, helpers.five_by_piers, helpers.fourteen_cosmopolitans,
+    helpers.good_neighbors, helpers.one_city,
+  )
+  last = game_from(written).moves.size
+  for count in last - 6..=last {
+    (played, plain) = (first_moves(written, count), first_moves(written.replace("c.", "."), count))
+    met = played.commissions().filter(it => model_is_met(it, played))
+    for plot in grid.all_plots {
+      clearing = helpers.move("x{plot.name()}")
+      is_allowed = plain.after(clearing) is some(later) and met.all(it => model_is_met(it, later))
+      expect (played.refusal(clearing) is none) == is_allowed
+    }
+  }
 }
