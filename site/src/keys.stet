@@ -3,11 +3,12 @@ import widgets/shortcuts { Command }
 import ./play
 import ./rules/grid { Plot }
 
-pub type Shortcut = street | house | undo | cancel
+pub type Shortcut = street | house | clear | undo | cancel
 
 pub const commands: List<Command<Shortcut>> = [
   Command { id: :street, label: "Lay streets", keys: "s" },
   Command { id: :house, label: "Build houses", keys: "h" },
+  Command { id: :clear, label: "Clear houses", keys: "c" },
   Command { id: :undo, label: "Undo a move", keys: "mod+z" },
   Command { id: :cancel, label: "Stop aiming", keys: "escape" },
 ]
@@ -22,6 +23,7 @@ pub fn on_page(event: KeyEvent) {
   match shortcut {
     :street => play.pick_tool(:street)
     :house => play.pick_tool(:house)
+    :clear => play.pick_tool(:clear)
     :undo => play.undo()
     :cancel => play.stop_aiming()
   }

@@ -1,5 +1,6 @@
 import test_tabs { BrowserTab, css, open_tab }
 import ./player { headline, moves_left, plot, resume }
+import ./rules/helpers
 
 with test_tabs
 
@@ -29,6 +30,20 @@ test "holding Enter doesn't skip the preview, and Escape gives it up" {
   tab.press("escape")
   expect tab.count(css(".buoy")) == 0
   expect moves_left(tab) == ["22 moves left", "24 moves left"]
+}
+
+test "C and then Enter clears the house that has the focus" {
+  tab = open_tab("/?game={helpers.seven_houses}")
+  tab.focus(plot("E6"))
+  press_all(tab, "c enter")
+  expect tab.stored(:unsent, "game") == "\"{helpers.seven_houses}.xE6\""
+  expect tab.is_focused(plot("E6"))
+}
+
+test "Ctrl+C is left to the browser, and doesn't choose Clear" {
+  tab = open_tab("/")
+  tab.press_in(plot("E6"), "ctrl+c")
+  expect tab.texts(css(".tool[aria-pressed=true]")) == ["Street"]
 }
 
 test "the focus stops at the edge of the map" {

@@ -7,7 +7,7 @@ import ./rules/game { Company, Game, Refusal }
 import ./rules/grid { Plot }
 import ./rules/joint { Half }
 import ./rules/land { RiverNumber }
-import ./rules/moves { Move }
+import ./rules/moves { Move, Work }
 import ./rules/prospects
 import ./rules/record
 import ./rules/trade { Standing }
@@ -15,6 +15,7 @@ import ./rules/trade { Standing }
 pub table Tool | label: Str {
   street       | "Street"
   house        | "House"
+  clear        | "Clear"
 }
 
 // Earlier versions kept the game here. It stands in until the next save.
@@ -64,7 +65,7 @@ pub live open_plots = grid.all_plots.filter(plot => refusal_at(plot) is none)
 // How the house under the cursor is doing, or how one would do if it were built there.
 pub live inspected = if @aim is none and @cursor is some(plot) { standing_at(plot) } else { none }
 
-// The commissions that the aimed half, or else a street or house under the cursor, would meet.
+// The commissions that the aimed half, or else the tool's move under the cursor, would meet.
 pub live would_meet = if planned_move() is some(move) {
   @current.newly_met_by(move)
 } else {
@@ -81,12 +82,20 @@ fn standing_at(plot: Plot) -> Standing? {
 }
 
 fn refusal_at(plot: Plot) -> Refusal? {
-  if @tool == :house { @current.house_refusal(plot) } else { @current.street_refusal(plot) }
+  match @tool {
+    :street => @current.street_refusal(plot)
+    :house => @current.house_refusal(plot)
+    :clear => @current.clearing_refusal(plot)
+  }
 }
 
-fn move_at(plot: Plot) -> Move {
-  Move { plot, work: if @tool == :house { :house } else { :street } }
+table work_of(used: Tool) -> Work {
+  :street => :street
+  :house  => :house
+  :clear  => :clear
 }
+
+fn move_at(plot: Plot) -> Move { Move { plot, work: work_of(@tool) } }
 
 fn move_for(half: Half) -> Move { Move { plot: half.quay, work: :half_bridge(half.heading) } }
 

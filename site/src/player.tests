@@ -17,7 +17,12 @@ pub fn moves_left(tab: BrowserTab) -> List<Text> { tab.texts(css(".moves")) }
 pub fn make_moves(tab: BrowserTab, written: Str) {
   for word in written.words() {
     next = helpers.move(word)
-    tab.click(if next.work == :house { "House" } else { "Street" })
+    tab.click(match next.work {
+      :house => "House"
+      :clear => "Clear"
+      else => "Street"
+    })
+
     tab.click(plot(next.plot.name()))
     if next.work is :half_bridge(heading) {
       tab.hover("Aim {words.bearing(heading)}")

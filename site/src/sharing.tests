@@ -46,6 +46,13 @@ test "a broken link says so, and leaves the game alone" {
   expect moves_left(tab) == ["23 moves left", "24 moves left"]
 }
 
+test "a link that clears what can't be cleared is refused" {
+  tab = resume("sC5")
+  tab.visit("/?game={each("1.alone.xA5", "1.alone.sC5.xC5", "1.friend.hC5.hC4.xC5.xC4")}")
+  expect tab.is_visible("That link doesn't hold a game that can be played.")
+  expect tab.stored(:unsent, "game") == `"1.alone.sC5"`
+}
+
 // The other tests of the land run as native code, and this one runs the page's own JavaScript.
 test "a link to a river that once had no place for a kink can hold one" {
   tab = open_tab("/?game=664.alone.sC5.sD5.bE512.sG7.bF7-35")

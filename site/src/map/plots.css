@@ -1,4 +1,6 @@
 .dot { fill: white; stroke: var(--ink); stroke-opacity: 0.55; stroke-width: 1.5 }
+/* A white dot would be lost among a house's windows. */
+.dot.clearing { fill: #d81e1e; stroke: white; stroke-opacity: 1; stroke-width: 2.5 }
 .ghostly { opacity: 0.65 }
 .lane { stroke: white; stroke-width: 15; stroke-linecap: round }
 

@@ -10,9 +10,9 @@ import ./shapes
 var tab_stop = Plot { bank: :west, column: 2, row: 4 }
 
 pub view Plots() {
-  if play.tool == :street and play.aim is none {
+  if play.tool != :house and play.aim is none {
     for plot in play.open_plots key plot.name() {
-      <circle class="dot" data-plot={plot.name()} r="5" transform={shapes.on_plot(plot)}/>
+      <circle class="dot" class.clearing={play.tool == :clear} data-plot={plot.name()} r={if play.tool == :clear { 8 } else { 5 }} transform={shapes.on_plot(plot)}/>
     }
   }
 
@@ -52,7 +52,7 @@ view Ghost(plot: Plot) {
   <g class="ghostly">
     if play.tool == :house {
       <g transform={shapes.on_plot(plot)}><houses.Building bank={plot.bank} borrowed={0}/></g>
-    } else {
+    } else if play.tool == :street {
       joined = play.current.streets.filter(street => street.touches(plot))
       <path class="lane" d={joined.map(street => shapes.through([street, plot])).join("")}/>
     }

@@ -21,7 +21,11 @@ view HouseNotes(standing: Standing) {
   // A planned house is described as it would be after the move that builds it.
   moves_to_go = play.current.moves_to_go() - (if is_planned { 1 } else { 0 })
 
-  <h3>"{subject} {standing.points()}"</h3>
+  if play.tool == :clear and play.open_plots.has(house.plot) {
+    <h3>"Clearing this house gives up {standing.points().with_noun("point", "points")}"</h3>
+  } else {
+    <h3>"{subject} {standing.points()}"</h3>
+  }
   if standing.route is none {
     <p>"It has no continuous route across the river."</p>
   } else {

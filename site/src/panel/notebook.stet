@@ -16,8 +16,8 @@ pub view Notebook() {
           "Your last game can't be opened, so this is another. The browser will keep a copy."
         </p>
       }
-      // A finger has to tap a house to look at it, which is no mistake.
-      if play.refused is some(refusal) and play.inspected is none {
+      // A finger has to tap a house to look at it, which is no mistake unless it's clearing.
+      if play.refused is some(refusal) and (play.inspected is none or play.tool == :clear) {
         <p class="excuse">{words.excuse(refusal)}</p>
       }
       if play.aim is some(half) {

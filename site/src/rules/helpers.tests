@@ -63,8 +63,8 @@ pub const trading_partners = "24c.friend.sB9.sC2.sD5.sG7.bF7-35.hH7.bE50.sD6.bE6
   + ".sC3.sD3.bE3-12.bF237.hF1.hF3.hD2.hE2.hE4.sH6.sG5.bF5-23.hD4.hE7.hB7.hF6.hG2.hF9"
   + ".sD7.sD8.bE80.hG8.hH1.hH3.sC8.hE9.hD9.hI1.hI7.hF4.hB3.hC4.hC6.hG4.hH5.hI4"
 
-// Each of these has just enough houses for a commission: J8 is one of 8 in the back lanes, F6 one of 5
-// by a pier, and D1 one of 14 cosmopolitans.
+// Each of these has just enough houses for a commission: J8 is one of 8 in the back lanes, F6 one
+// of 5 by a pier, and D1 one of 14 cosmopolitans.
 pub const eight_in_back_lanes = "15c.alone.sC2.sD2.sD3.sH3.sG2.bF325.bE312.sC8.sD8.sG7.bF813.bF7-35"
   + ".bE8-12.sD7.bE7-12.sI3.sI7.hJ8.sB7.sB9.hA9.hJ7.hJ3.hJ4"
 

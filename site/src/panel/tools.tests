@@ -1,0 +1,158 @@
+import test_tabs { BrowserTab, css, open_blank_tab, open_tab, wait }
+import ../player { click_plots, headline, make_moves, moves_left, open_game, plot, progress_of }
+import ../rules/grid
+import ../rules/helpers { house_in_the_way, one_city, seven_houses }
+
+with test_tabs
+
+fn clearing_in(written: Str) -> BrowserTab {
+  tab = open_tab("/?game={written}")
+  tab.click("Clear")
+  tab
+}
+
+// The total, and then each town's share.
+fn points(tab: BrowserTab) -> Text {
+  (tab.texts(css(".total")) + tab.texts(css(".share"))).join(" ").replace(" points", "")
+}
+
+fn dotted(tab: BrowserTab) -> Text {
+  names = grid.all_plots.map(it => it.name()).sorted()
+  names.filter(name => tab.count(css(".dot[data-plot={name}]")) > 0).join(" ")
+}
+
+fn has_house(tab: BrowserTab, name: Str) -> Bool { tab.count(css(".house[data-plot={name}]")) == 1 }
+fn note(tab: BrowserTab) -> Text { tab.texts(css(".inspection h3")).join("") }
+fn excuse(tab: BrowserTab) -> Text { tab.texts(css(".excuse")).join("") }
+
+test "Clear pulls down a built house, a reload keeps that, and Undo brings it back as it was" {
+  set_time_limit(120s)
+  tab = clearing_in(seven_houses)
+  expect points(tab) == "20 12 8" and dotted(tab) == "D4 D6 E4 E6 F4 F6 G5"
+  tab.hover(plot("E6"))
+  expect note(tab) == "Clearing this house gives up 3 points" and tab.count(css(".lane")) == 0
+  click_plots(tab, "E6")
+  expect dotted(tab) == "D4 D6 E4 F4 F6 G5" and excuse(tab) == ""
+
+  if each(false, true) { tab.reload() }
+  expect points(tab) == "18 9 9" and moves_left(tab) == ["16 moves left", "18 moves left"]
+  expect not has_house(tab, "E6") and tab.name_of(plot("E6")) == "E6, empty quay"
+  expect tab.count(css(".house[data-plot=F4] .awning.west")) == 1
+  tab.click("Copy link")
+  expect (tab.copied() else "").ends_with("?game={seven_houses}.xE6")
+
+  tab.click("Undo")
+  expect points(tab) == "20 12 8" and tab.texts(css(".house[data-plot=E6] .points")) == ["3"]
+  expect tab.count(css(".house[data-plot=E6] .awning.east")) == 1
+}
+
+test "a house that's built on a cleared plot has none of the old one's features" {
+  set_time_limit(120s)
+  tab = open_tab("/?game={seven_houses}")
+  make_moves(tab, "xE6 hE6")
+  expect tab.texts(css(".house[data-plot=E6] .points")) == ["2"]
+  expect tab.count(css(".house[data-plot=E6] .awning")) == 0
+  expect points(tab) == "21 11 10" and moves_left(tab) == ["15 moves left", "18 moves left"]
+}
+
+test "only Clear removes a house that's in the way, and a bridge can then start there" {
+  set_time_limit(120s)
+  tab = open_tab("/?game={house_in_the_way}")
+  for tool in ["Street", "House"] {
+    tab.click(tool)
+    click_plots(tab, "E6")
+    expect note(tab) == "This house scores 2" and excuse(tab) == "" and points(tab) == "6 4 2"
+  }
+
+  make_moves(tab, "xE6")
+  expect points(tab) == "4 2 2"
+  make_moves(tab, "bE6-12 bF613")
+  expect headline(tab) == "Joined with a pavilion!" and progress_of(tab)[0] == "Met"
+  expect points(tab) == "48 24 24" and moves_left(tab) == ["17 moves left", "19 moves left"]
+}
+
+test "the notebook says why a plot can't be cleared, and nothing changes" {
+  set_time_limit(120s)
+  tab = clearing_in(seven_houses)
+  click_plots(tab, "A5")
+  expect excuse(tab)
+    == "The starting houses are here to stay. Only one that a player built can be cleared."
+  expect note(tab) == "This house scores 2"
+  for name in ["B5", "C5", "E5", "C6", "A1"] {
+    click_plots(tab, name)
+    expect excuse(tab) == "There's no house here, and only a house can be cleared."
+  }
+
+  expect points(tab) == "20 12 8" and moves_left(tab) == ["17 moves left", "18 moves left"]
+}
+
+test "between friends, clearing is a move of the turn" {
+  set_time_limit(120s)
+  tab = clearing_in("1.friend.hC5.hC4")
+  tab.hover(plot("C5"))
+  expect note(tab) == "Clearing this house gives up 0 points"
+  click_plots(tab, "C5")
+  expect tab.texts(css(".turn")) == ["Hexley's turn: 3 moves"] and dotted(tab) == ""
+  click_plots(tab, "C4")
+  expect excuse(tab) == "It's the other town's turn." and has_house(tab, "C4")
+  expect moves_left(tab) == ["21 moves left", "24 moves left"]
+}
+
+test "clearing can be the last move, and the time-lapse shows the house come and go" {
+  set_time_limit(120s)
+  tab = open_game(one_city.replace("1c.", "1."), 47)
+  tab.set_frame_rate(2)
+  tab.click("Clear")
+  click_plots(tab, "H7")
+  expect excuse(tab) == "This town has used all its moves." and tab.texts(css(".total")) == ["229"]
+  click_plots(tab, "E7")
+  expect points(tab) == "225 114 111" and headline(tab) == "Twin towns"
+  expect tab.texts(css(".ending li")) == [
+    "3 bridges and 3 fishing piers",
+    "28 of 28 houses with a route across",
+    "26 in a mixture of styles",
+  ]
+
+  // Each move is on show for 300 ms.
+  tab.click("Watch them grow")
+  wait(150ms)
+  for count in 0..=48 {
+    expect has_house(tab, "E7") == (13 <= count <= 47)
+    wait(300ms)
+  }
+}
+
+test "a house that a met commission needs has no dot, and the notebook names the commission" {
+  set_time_limit(120s)
+  tab = clearing_in("{helpers.eight_in_back_lanes}.hE1")
+  expect dotted(tab) == "E1"
+  click_plots(tab, "J8")
+  expect excuse(tab) == "Back lanes is met, and has to stay met. It needs this house."
+  expect note(tab).starts_with("This house scores")
+  expect has_house(tab, "J8") and progress_of(tab)[2] == "Met"
+}
+
+test "a clearing that meets commissions says so first, and then announces them" {
+  set_time_limit(120s)
+  tab = open_game(one_city, 47)
+  tab.click("Clear")
+  tab.hover(plot("E7"))
+  expect tab.texts(css(".meets")) == ["Meets Anglers' club: 40 points", "Meets Old town: 40 points"]
+  click_plots(tab, "E7")
+  expect tab.texts(css(".toast"))
+    == ["Old town is met: 40 points! ×", "Anglers' club is met: 40 points! ×"]
+  expect points(tab) == "345 174 171"
+}
+
+test "the tools and Undo sit in one row with their whole labels, in a wide window or on a phone" {
+  set_time_limit(120s)
+  tab = open_blank_tab()
+  tab.resize(each(1280, 390), 800)
+  tab.visit("/?game={seven_houses}")
+  expect tab.texts(css(".tools button")) == ["Street", "House", "Clear", "Undo"]
+  (row, buttons) = (tab.bounding_box(css(".tools")), tab.bounding_boxes(css(".tools button")))
+  expect buttons.all(box => box.y == row.y and box.height == 44.0)
+  for target in [css("html"), css(".tools"), "Street", "House", "Clear", "Undo"] {
+    expect not tab.overflows_horizontally(target)
+  }
+}
