@@ -70,6 +70,8 @@ test "the rules open over the game, and its keys do nothing meanwhile" {
   expect tab.is_visible("Two towns, 24 moves each")
   expect tab.has_text(css(".help"), "Meet the commissions.")
   expect tab.has_text(css(".help"), "Each pays 40 points once, half to each town")
+  expect tab.has_text(css(".help"), "With Clear, click a house that has a red dot.")
+  expect tab.has_text(css(".help"), "Clear houses")
   tab.press("ctrl+z")
   tab.click("Back to the river")
   expect not tab.is_visible("Two towns, 24 moves each")

@@ -35,6 +35,12 @@ pub view Help(on.close) {
         "The nearer it is to a bridge, the sooner."
       </li>
       <li>
+        <strong>"Clear a house that's in the way. "</strong>
+        "With Clear, click a house that has a red dot. "
+        "It takes one of that town's moves, and the house's points and features go with it. "
+        "The starting houses stay, and so does one that's needed to keep a commission met."
+      </li>
+      <li>
         <strong>"Meet the commissions. "</strong>
         "If you start a game with them, the councils set three tasks, which differ from river to river. "
         "Each pays {commissions.reward} points once, half to each town, after the move and the trade that meet it. "
@@ -43,7 +49,7 @@ pub view Help(on.close) {
       </li>
     </ol>
     <Mixtures/>
-    <p>"On the map, the arrow keys move and swing, and Enter builds."</p>
+    <p>"On the map, the arrow keys move and swing, and Enter builds or clears."</p>
     <shortcuts.Sheet commands={keys.commands}/>
     <footer><button class="primary" on.click={on.close()}>"Back to the river"</button></footer>
   </dialog.Dialog>
