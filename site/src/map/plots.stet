@@ -12,7 +12,13 @@ var tab_stop = Plot { bank: :west, column: 2, row: 4 }
 pub view Plots() {
   if play.tool != :house and play.aim is none {
     for plot in play.open_plots key plot.name() {
-      <circle class="dot" class.clearing={play.tool == :clear} data-plot={plot.name()} r={if play.tool == :clear { 8 } else { 5 }} transform={shapes.on_plot(plot)}/>
+      <circle
+        class="dot"
+        class.clearing={play.tool == :clear}
+        data-plot={plot.name()}
+        r={if play.tool == :clear { 8 } else { 5 }}
+        transform={shapes.on_plot(plot)}
+      />
     }
   }
 

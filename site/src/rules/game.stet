@@ -53,6 +53,14 @@ pub type Game {
   claim every later in 0..@houses.size {
     every earlier in 0..later { @houses[earlier].plot != @houses[later].plot }
   }
+  // The starting houses always stand, and any other has its plot to itself.
+  claim every plot in @land.first_houses {
+    any house in @houses { house.plot == plot }
+  }
+  claim every house in @houses {
+    @land.first_houses.has(house.plot)
+      or not (@streets.has(house.plot) or @land.groves.has(house.plot))
+  }
   // Nothing is bought before there's a bridge to bring it over.
   claim if @river.bridges.is_empty() {
     every house in @houses { house.goods == 0 }
@@ -131,6 +139,8 @@ pub fn Game.clearing_refusal(self, plot: Plot) -> Refusal? {
 
 // The game after clearing a plot and trading, whatever that does to the commissions.
 fn Game.if_cleared(self, plot: Plot) -> Game {
+  proved require not @land.first_houses.has(plot)
+
   var later = self
   later.carry_out(Move { plot, work: :clear })
   later
@@ -250,6 +260,9 @@ pub fn Game.play(edit self, move: Move) {
   // Only clearing takes away anything that a commission counts.
   claim if move.work != :clear { progress.has_grown(old self, self) }
 
+  // Even clearing loses no commission that's met.
+  claim if move.work == :clear { keeps_commissions(old self, self) }
+
   // Nobody builds over what's there, or after the end.
   claim if succeeds {
     old @is_free(move.plot) == (move.work != :clear) and not old @is_over()
@@ -290,7 +303,11 @@ spec fn previewed_piers(game: Game, move: Move) -> [Half] {
 }
 
 fn Game.carry_out(edit self, move: Move) {
-  proved require move.work == :clear or @allows(move)
+  proved require if move.work == :clear {
+    not @land.first_houses.has(move.plot)
+  } else {
+    @allows(move)
+  }
 
   if @half_of(move) is some(half) { @river.add(half) }
   match move.work {
@@ -309,11 +326,52 @@ pub fn Game.after(self, move: Move) -> Game? {
   claim (result is not none) == @allows(move)
   claim if result is some(later) { later.moves == @moves + [move] }
   claim if result is some(later) { later.commissions() == @commissions() }
-  claim if result is some(later) and move.work != :clear { progress.has_grown(self, later) }
+  claim if result is some(later) {
+    if move.work == :clear {
+      keeps_commissions(self, later)
+    } else {
+      progress.has_grown(self, later)
+    }
+  }
 
   var next = self
   next.play(move) catch _ { return none }
   next
+}
+
+// Clearing removes just the chosen house, and costs just one move.
+pub proof fn clearing_takes_one_house_and_one_move(played: Game, plot: Plot, later: Game) {
+  require played.after(Move { plot, work: :clear }) == later
+  claim later.is_free(plot) and later.houses.size == played.houses.size - 1
+  claim every house in played.houses {
+    house.plot == plot
+      or any kept in later.houses { kept.plot == house.plot and kept.goods >= house.goods }
+  }
+
+  claim later.streets == played.streets
+  claim later.river.halves == played.river.halves and later.river.bridges == played.river.bridges
+  claim later.moves_left(plot.bank) == played.moves_left(plot.bank) - 1
+  claim later.moves_left(plot.bank.opposite()) == played.moves_left(plot.bank.opposite())
+
+  others = played.houses.filter(house => house.plot != plot)
+  prove later.houses.size == others.size
+  prove every i, house in others {
+    later.houses[i].plot == house.plot and later.houses[i].goods >= house.goods
+  }
+
+  prove every house in played.houses { house.plot == plot or others.has(house) }
+  all_but_one_are_elsewhere(played.houses, plot)
+}
+
+proof fn all_but_one_are_elsewhere(houses: [House], plot: Plot) {
+  require every later in 0..houses.size {
+    every earlier in 0..later { houses[earlier].plot != houses[later].plot }
+  }
+
+  claim houses.count(house => house.plot != plot)
+    == houses.size - (if houses.any(house => house.plot == plot) { 1 } else { 0 })
+
+  if houses.size > 0 { all_but_one_are_elsewhere(houses[1..], plot) }
 }
 
 // Whether this is the earlier game, with any number of moves added.
@@ -375,10 +433,14 @@ spec fn Game.rewards_due(self) -> Int { @commissions().count(it => progress.is_t
 // A move keeps all that was met, and adds just what was previewed. So no commission pays twice.
 pub proof fn a_commission_pays_once_as_previewed(played: Game, move: Move, later: Game) {
   require played.after(move) == later
+
+  // Clearing only has to spare the commissions that the game has.
   claim every commission: Commission {
-    if progress.is_true_of(commission, played) { progress.is_true_of(commission, later) }
+    if move.work != :clear or played.commissions().has(commission) {
+      if progress.is_true_of(commission, played) { progress.is_true_of(commission, later) }
+    }
   } by {
-    progress.stays_true(commission, played, later)
+    if move.work != :clear { progress.stays_true(commission, played, later) }
   }
 
   claim later.rewards_due() == played.rewards_due() + newly_true(played, later).size

@@ -1,7 +1,7 @@
 // Why a commission that's been met stays met, and why none is met without a bridge.
 part of progress
 
-// A move only ever adds to a game.
+// A move that builds only ever adds to a game.
 pub spec fn has_grown(earlier: Game, later: Game) -> Bool {
   later.land.first_houses == earlier.land.first_houses
     and (every street in earlier.streets { later.streets.has(street) })
