@@ -35,8 +35,8 @@ map, the arrow keys move and swing, Enter builds or clears, and S, H and C choos
 
 ## Clearing a house
 
-The third tool, Clear, pulls down a house that a player built. Dots show which can go, and pointing at
-one says what it scores now, which is what clearing it gives up.
+The third tool, Clear, pulls down a house that a player built. Red dots show which can go, and pointing
+at one says what it scores now, which is what clearing it gives up.
 
 - It takes one of that town's 24 moves, in its own turn, and the remaining houses then trade.
 - The house's points and features go with it. Its plot is empty again, and a new house there starts
@@ -116,9 +116,13 @@ commission (n div 9) mod 3. Rivers 38, 282, 497, 515, 542, 576 and 851 are cramp
 
 These hold for every game, of calls that return. The claims are in site/src/rules.
 
-- **A move is allowed just when the rules allow it:** on an empty plot, in turn, and within its
-  town's 24 moves. A street has to touch another, and on a quay it has to come from inland, with an
-  aim that there's room for. A move that's refused changes nothing (game.stet).
+- **A move is allowed just when the rules allow it:** in turn, and within its town's 24 moves.
+  Building needs an empty plot. A street has to touch another, and on a quay it has to come from
+  inland, with an aim that there's room for. Clearing needs a house that a player built, and that no
+  met commission would be lost without. A move that's refused changes nothing (game.stet).
+- **Clearing removes just the chosen house, and costs just one move,** of that town's. The plot is
+  empty again, and every other house, street, half and bridge stays. The starting houses always
+  stand (game.stet).
 - **Every street on a quay has just one half bridge,** at that quay's height (game.stet).
 - **A half joins at most one partner,** which is from the other bank, and a pier is never part of a
   bridge (river.stet).
@@ -140,13 +144,15 @@ These hold for every game, of calls that return. The claims are in site/src/rule
   plus any commissions (game.stet, in the terms of routes.stet and trade.stet). Only a bridge crosses
   the water (grid.stet).
 - **Each move, every house trades at the rate for its shortest route,** and one with no route buys
-  nothing. A move adds at most one feature to a house, and never takes one away (game.stet).
+  nothing. A move adds at most one feature to a house, and never takes one from a house that it
+  leaves standing. A new house starts with no goods (game.stet).
 - **A commission is met just when its words are true of the game** (progress.stet). Each of the game's
   that's met adds 40 points, and 20 to each share. No plot has two houses, and no half is a pier twice,
   so nothing counts twice (game.stet, river.stet).
 - **A commission pays once, and as previewed.** A river's three are all different (commissions.stet).
-  No move makes a met one unmet, and a move's preview lists just those that it newly meets. Nothing
-  scores without a bridge (game.stet). That the page previews the move that it plays is only tested.
+  No move makes a met one unmet, not even clearing, and a move's preview lists just those that it
+  newly meets. Nothing scores without a bridge (game.stet). That the page previews the move that it
+  plays is only tested.
 
 The proofs start from the land, from which of a bank's plots touch, and from each street's three aims
 and where their ends lie. They stop at the page, and don't show that a call never panics.
@@ -159,10 +165,13 @@ and where their ends lie. They stop at the page, and don't show that a call neve
   in one game. That random games can be finished.
 - Which commissions each river gets, and the titles' scores. Progress short of a goal, and which
   bridges, piers and houses are marked, are compared with a slow model.
+- That a commission forbids no more clearings than it has to. The proof shares the code that looks a
+  move ahead, so tests compare it with the slow model, in the same games without their commissions.
 - That one game can meet all three commissions on each of the 999 rivers, alone and with a friend. A
   planner proposes the moves, or on 35 rivers they're written out, and the rules then play them.
 - That saves keep their meaning. Tests pin every river's land, every aim, and ten whole games.
-- That the hints and the suggested joints are just those that can be played, in random games.
+- That the hints and the suggested joints are just those that can be played without clearing, in
+  random games.
 - Saving, Undo and links. It's proved that a replay holds just the moves that it was given
   (record.stet), but writing and reading the text is only tested. So is the rule that a tab doesn't
   save over a game that it hasn't shown. The test of a crash only imitates one.
@@ -184,7 +193,7 @@ stored, but worked out from the game as it stands.
 
 The game is saved in the area `:unsent`, which outlasts a crash. Earlier versions used `:local`, which
 is still read but never written, so rolling back to one shows the game as that version left it. A
-version from before commissions turns away a game that has them, and keeps a copy.
+version from before commissions, or before Clear, turns away a game that uses them, and keeps a copy.
 
 The page uses Stet's look, icons, dialog, toasts, shortcuts and extra/zoomable. It leaves out
 extra/undo, since replaying the saved moves gives an Undo that outlasts a reload. It leaves out
