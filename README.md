@@ -114,56 +114,61 @@ commission (n div 9) mod 3. Rivers 38, 282, 497, 515, 542, 576 and 851 are cramp
 
 ## What's proved
 
-These hold for every game, of calls that return. The claims are in site/src/rules.
+These rules hold in every game. Their claims are in site/src/rules, in the files named.
+
+**The proofs stop at the page.** That it shows what the rules say, and plays the move that you meant,
+is only tested, and REVIEWS.md has cases where the mouse changes an aim by accident. The proofs also
+take as given each river's land, which plots touch, and where each street's three aims end. They
+don't rule out a panic or a hang.
 
 - **A move is allowed just when the rules allow it:** in turn, and within its town's 24 moves.
   Building needs an empty plot. A street has to touch another, and on a quay it has to come from
-  inland, with an aim that there's room for. Clearing needs a house that a player built, and that no
-  met commission would be lost without. A move that's refused changes nothing (game.stet).
-- **Clearing removes just the chosen house, and costs just one move,** of that town's. The plot is
-  empty again, and every other house, street, half and bridge stays. The starting houses always
-  stand (game.stet).
+  inland, with an aim that there's room for. A move that's refused changes nothing (game.stet).
+- **A house that a player built can be cleared, and nothing else can.** It's refused if it would lose
+  a commission that's met (game.stet). That commissions forbid no other clearing is only tested.
+- **Clearing removes just the chosen house, and costs its town just one move.** The plot is empty
+  again, and every other house, street, half and bridge stays. The starting houses always stand
+  (game.stet).
 - **Every street on a quay has just one half bridge,** at that quay's height (game.stet).
 - **A half joins at most one partner,** which is from the other bank, and a pier is never part of a
   bridge (river.stet).
-- **A new half joins the nearest that fits,** of the waiting halves within 6 m that no bridge cuts
-  it off from, and the older in a tie. If none of them fits, it misses the nearest (river.stet).
+- **A new half joins the nearest waiting half that fits,** and the older in a tie. It only looks at
+  those whose tips are within 6 m along the river, with no bridge in between. If there are some and
+  none fits, it misses the nearest (river.stet).
 - **Bridges never cross.** Of any two, one is upstream of the other at both quays, at both tips and
-  on the straight lines between. All halves keep 3 m from their own bank's, at both ends (river.stet).
+  all the way between. Two halves from the same bank are at least 3 m apart along the river, at both
+  ends (river.stet). That they don't cross as they're drawn is only tested.
 - **The gap, angle and rise decide the joint,** just as in the table, and a closer fit never turns a
   joint into a miss (joint.stet).
-- **Aiming starts on an aim that joins, if any does,** and on just the one that's described above.
-  That's proved of any list of aims (river.stet). That the page passes the quay's own is only tested.
-- **A move builds just the half that was aimed, and the bridge that its preview gave.** It changes no
-  other bridge (game.stet).
+- **The rules pick a first aim that joins, if any of the aims that they're given does.** It's the
+  nearest such aim to the middle one (river.stet). That they're given the quay's aims, in order, is
+  only tested. On the page, a mouse that's over another aim's buoy overrides their pick.
+- **A move builds just the half that's aimed at that moment, and the bridge in that aim's preview.**
+  It changes no other bridge (game.stet).
 - **Until the last move, only a hopeless miss makes piers,** and just the two that were previewed.
   The last move leaves no half waiting (game.stet).
-- **A house scores if it has a route across, and only then:** an unbroken chain of the game's own
-  streets, however long, from beside it to a finished bridge. It gets 2 for each kind of joint that
-  it can walk to, and 1 for each feature. The total and each town's share are the sums of those,
-  plus any commissions (game.stet, in the terms of routes.stet and trade.stet). Only a bridge crosses
-  the water (grid.stet).
+- **A house scores if it has a route across, and only then.** A route is an unbroken chain of
+  streets, however long, from beside the house to a finished bridge. The house gets 2 for each kind
+  of joint that it can walk to, and 1 for each feature (game.stet, routes.stet, trade.stet). Only a
+  bridge crosses the water (grid.stet).
+- **The scores add up.** The total and each town's share are their houses' points, plus 40 for each
+  commission that's met, 20 to each town. Nothing scores without a bridge (game.stet).
 - **Each move, every house trades at the rate for its shortest route,** and one with no route buys
-  nothing. A move adds at most one feature to a house, and never takes one from a house that it
-  leaves standing. A new house starts with no goods (game.stet).
-- **A commission is met just when its words are true of the game** (progress.stet). Each of the game's
-  that's met adds 40 points, and 20 to each share. No plot has two houses, and no half is a pier twice,
-  so nothing counts twice (game.stet, river.stet).
+  nothing. A new house starts with no goods. A house that's left standing never loses a feature, or
+  gains two in one move (game.stet).
+- **A commission is met just when its words are true of the game** (progress.stet). No house or pier
+  counts twice toward it (game.stet, river.stet).
 - **A commission pays once, and as previewed.** A river's three are all different (commissions.stet).
-  No move makes a met one unmet, not even clearing, and a move's preview lists just those that it
-  newly meets. Nothing scores without a bridge (game.stet). That the page previews the move that it
-  plays is only tested.
-
-The proofs start from the land, from which of a bank's plots touch, and from each street's three aims
-and where their ends lie. They stop at the page, and don't show that a call never panics.
+  One that's met stays met after any move, even a clearing, though Undo can take it back. A move's
+  preview lists just those that it newly meets (game.stet).
 
 ## What's only tested
 
-- Those starting points. Plots touch just when their drawings share an edge. In the map's own
-  coordinates, no two halves that are allowed together cross, and nor do a random game's joints.
+- That plots touch just when their drawings share an edge. As they're drawn, no two halves that are
+  allowed together cross, and nor do a random game's joints.
 - That a player can build each joint on all 999 rivers, by making the moves, and all three together
   in one game. That random games can be finished.
-- Which commissions each river gets, and the titles' scores. Progress short of a goal, and which
+- Which commissions a game gets, and the titles' scores. Progress short of a goal, and which
   bridges, piers and houses are marked, are compared with a slow model.
 - That a commission forbids no more clearings than it has to. The proof shares the code that looks a
   move ahead, so tests compare it with the slow model, in the same games without their commissions.
@@ -171,7 +176,7 @@ and where their ends lie. They stop at the page, and don't show that a call neve
   planner proposes the moves, or on 35 rivers they're written out, and the rules then play them.
 - That saves keep their meaning. Tests pin every river's land, every aim, and ten whole games.
 - That the hints and the suggested joints are just those that can be played without clearing, in
-  random games.
+  random games that are played alone.
 - Saving, Undo and links. It's proved that a replay holds just the moves that it was given
   (record.stet), but writing and reading the text is only tested. So is the rule that a tab doesn't
   save over a game that it hasn't shown. The test of a crash only imitates one.
