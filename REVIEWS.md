@@ -56,3 +56,57 @@ README.md gives each of these, or the rule that it follows from.
 - **A friend's link can play your turn and clear your houses, unasked.** With `1.friend.hC5.hC4.hA1`
   saved, the link `1.friend.hC5.hC4.hA1.hF1.hF2.hF3.xC5.xC4.xA1` opens with no question or notice.
 - **A finger clears a house at once.** It never sees "Clearing this house gives up 3 points" first.
+
+## 2027-01-08, of c7161a3, a second look
+
+The code is the same as above, so those bugs still stand. This review looked elsewhere, and found
+three more, one of which loses a game without warning. It found no wrong score or panic.
+
+### What was tried
+
+The release build, in Chromium. Fingers and the pen were emulated, and no real device was used.
+
+- 82 whole games with commissions, most of them between friends, against a separate model. They
+  followed the tests' written-out games, half with random changes late on, and had 179 clearings.
+  Each of the nine commissions was met at least three times. The shares, progress, "Meets" notes,
+  houses' previews, Clear's dots, arrows and save agreed at every move, and the marks at every fourth.
+  That covers two gaps in README.md: arrows between friends, and which clearings a commission forbids.
+- The tests that pin the rivers, aims and old saves, run as JavaScript. They passed.
+- Short windows, large text, forced colors, a processor slowed six times, and swiping over the map.
+- A finger on each buoy of two quays on a phone, and a pen. Holding Enter on Undo and on New game,
+  and Ctrl+Z in dialogs.
+- Full storage, Copy link over plain HTTP and in the time-lapse, and links with something added.
+
+### Bugs, worst first
+
+1. **In a short window, New game can wipe a game before its warning is ever in view.**
+   - Input: at 844 by 390, which is a phone held sideways, open `1.alone.sC5.sD5.bE50`. Press New
+     game, change the river number to 7, and press Enter in that field.
+   - Right answer: the player sees "This will replace the game that you're playing" first. README.md
+     says that New game warns first if any move has been made, and that it's final.
+   - What happened: the warning and both buttons were out of sight, with the warning 120 pixels below
+     the dialog's bottom edge. Enter saved `7c.alone` over the game, and Undo couldn't bring it back.
+   - Likewise for a finished game, at 915 by 412, and with a mouse at 640 by 400, which is 1280 by 800
+     zoomed to 200%.
+2. **A pen's first tap on a buoy builds it, and not the joint that's previewed.**
+   - Input: at 1024 by 768, open `1.alone.sH3.sG3.bF3-23.sC2.sD2`, and tap E2 with a pen that doesn't
+     hover. The notebook says "Joins with a stair". Tap the downstream buoy once.
+   - Right answer: that aim's preview, with nothing built, as for a finger. README.md says "You see
+     what will come of it before you build", and SPEC.md that the joint is as previewed.
+   - What happened: the one tap played `bE212`, and made two piers. Other buoys that would miss or
+     wait did the same. Undo mends it.
+3. **A link replaces a save that can't be opened, and the player is never told.**
+   - Input: set "stet-account/:unsent/game" in localStorage to `"1.alone.sC5.zZ9"`, which stands for
+     a damaged save or a later version's. Then open the link `2.alone.hA1`.
+   - Right answer: "Your last game can't be opened", as when the page is opened without a link.
+     README.md says that the player is told.
+   - What happened: the link's game opened with no notice or question, then or on the next visit.
+     The old save was kept under "game.unread".
+
+### For the owner to decide
+
+- **Enter can clear a different house from the one that the notebook describes.** README.md names
+  the gap: that the page plays the move that you meant is only tested. In
+  `1.alone.sC5.sD5.bE50.sH5.sG4.bF513.hE6.hE4.hF4.hF6.hD4.hD6.hG5`, click E6, press C, and point at
+  G5. The notebook says "Clearing this house gives up 2 points", and Enter clears E6, which scores 3.
+  Both plots are outlined, and E6 does have the focus.
