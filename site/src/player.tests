@@ -1,6 +1,6 @@
 // Steps that the page tests share.
 import json
-import test_tabs { BrowserTab, css, open_tab }
+import test_tabs { BrowserTab, css, open_blank_tab, open_tab }
 import ./rules/helpers
 import ./rules/record
 import ./words
@@ -47,3 +47,14 @@ pub fn resume(written: Str) -> BrowserTab {
 pub fn open_game(written: Str, count: Int) -> BrowserTab {
   open_tab("/?game={record.write(helpers.first_moves(written, count))}")
 }
+
+// Opens a link to a game, in a window of this size.
+pub fn open_sized(written: Str, width: Int, height: Int) -> BrowserTab {
+  tab = open_blank_tab()
+  tab.resize(width, height)
+  tab.visit("/?game={written}")
+  tab
+}
+
+// The game that's saved, as it's written in a link.
+pub fn saved_game(tab: BrowserTab) -> Text? { json.try_decode<Text>(try tab.stored(:unsent, "game")) }

@@ -1,5 +1,8 @@
-import test_tabs { BrowserTab, css, open_blank_tab, open_tab }
-import ../player { click_plots, headline, make_moves, measurements, moves_left, plot, resume }
+import test_tabs { BrowserTab, css, open_blank_tab, open_tab, wait }
+import ../player {
+  click_plots, headline, make_moves, measurements, moves_left, open_sized, plot, resume, saved_game,
+}
+import ../rules/geometry { Point }
 import ../rules/helpers
 import ../rules/joint { Joint }
 
@@ -86,6 +89,63 @@ test "a finger's first tap on a buoy previews it, and the second builds" {
   expect tab.has_text(css(".bearing"), "12° downstream") and tab.count(css(".waiting")) == 0
   tab.tap("Aim 12° downstream")
   expect tab.count(css(".waiting")) == 1
+}
+
+fn middle_of(tab: BrowserTab, target: Str) -> Point {
+  box = tab.bounding_box(target)
+  Point { x: box.x + box.width / 2.0, y: box.y + box.height / 2.0 }
+}
+
+test "a mouse that crosses the river on its way to Build leaves the aim alone" {
+  set_time_limit(120s)
+  (width, height) = each((1280, 800), (1920, 1000))
+  tab = open_sized("664.alone.sG7.bF7-35.sC5.sD5", width, height)
+  click_plots(tab, "E5")
+  (from, to) = (middle_of(tab, plot("E5")), middle_of(tab, "Build"))
+  for step in 0..=40 {
+    at = from.toward(to, F64(step) / 40.0)
+    tab.point_at(css("main"), at.x, at.y)
+    expect headline(tab) == "Joins with a pavilion"
+  }
+
+  tab.click("Build")
+  expect saved_game(tab) == "664.alone.sG7.bF7-35.sC5.sD5.bE50"
+    and tab.texts(css(".total")) == ["4"]
+}
+
+const facing_a_kink = "1.alone.sH5.sG4.bF513.sC5.sD5"
+
+test "pointing at a buoy does nothing, one click previews it, and a second builds it" {
+  set_time_limit(120s)
+  tab = open_tab("/?game={facing_a_kink}")
+  click_plots(tab, "E5")
+  for bearing in ["12° upstream", "straight across", "12° downstream"] {
+    tab.hover("Aim {bearing}")
+    expect headline(tab) == "Joins with a kink"
+  }
+
+  tab.click("Aim 12° upstream")
+  expect headline(tab) == "Joins with a pavilion" and moves_left(tab)[0] == "22 moves left"
+  tab.click("Aim 12° upstream")
+  expect saved_game(tab) == "{facing_a_kink}.bE5-12"
+}
+
+test "one click on the tip of the first aim builds it" {
+  tab = open_tab("/?game={facing_a_kink}")
+  click_plots(tab, "E5")
+  tab.click("Aim straight across")
+  expect saved_game(tab) == "{facing_a_kink}.bE50" and headline(tab) == "Joined with a kink!"
+}
+
+test "a mouse that's lying where a buoy appears doesn't decide the keyboard's first aim" {
+  tab = resume("sH3 sG3 bF3-23 sC2 sD2")
+
+  // This is the tip of E2's downstream aim.
+  tab.point_at(css("#map"), -17.0, 169.0)
+  tab.press_in(plot("E2"), "enter")
+  wait(1s)
+  tab.press("enter")
+  expect saved_game(tab) == "1.alone.sH3.sG3.bF3-23.sC2.sD2.bE20"
 }
 
 test "arrows follow the aim, stay while the half waits, and go when it's met" {
