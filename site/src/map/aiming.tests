@@ -1,3 +1,4 @@
+import random
 import test_tabs { BrowserTab, css, open_blank_tab, open_tab, wait }
 import ../player {
   click_plots, headline, make_moves, measurements, moves_left, open_sized, plot, resume, saved_game,
@@ -236,4 +237,53 @@ test "each buoy's sign shows what building its own aim gives, whichever aim is c
 
   tab.press("enter")
   expect outcome_built(tab) == position.outcomes[chosen]
+}
+
+type Gesture = point | click | tap | arrow_key | swing_button | build_button | enter_key
+
+test "whatever the player does, just their presses change the aim, and what's built was on show" {
+  set_time_limit(120s)
+  seed = each(0..positions.size)
+  (position, start) = (positions[seed], helpers.game_after(positions[seed].moves))
+  aims = start.aims(helpers.at(position.quay))
+  first = start.river.first_aim(aims)
+  buoys = aims.map(half => "Aim {words.bearing(half.heading)}")
+  tab = resume(position.moves)
+  before = saved_game(tab) else panic("a game was saved")
+  tab.press_in(plot(position.quay), "enter")
+
+  var rng = random.new(seed), chosen = first
+  var gestures = Gesture.all[..] + Gesture.all + [Gesture.point, :click, :tap]
+  rng.shuffle(edit gestures)
+  for gesture in gestures {
+    (place, steps) = (rng.below(aims.size), 2 * rng.below(2) - 1)
+    builds = gesture is :build_button | :enter_key or (gesture is :click | :tap and place == chosen)
+    match gesture {
+      :point => for target in [plot("D4"), "Swing upstream", "Build", buoys[place]] {
+        tab.hover(target)
+      }
+      :click => tab.click(buoys[place])
+      :tap => tab.tap(buoys[place])
+      :arrow_key => tab.press_in(plot(position.quay), if steps < 0 { "up" } else { "down" })
+      :swing_button => if 0 <= chosen + steps < aims.size {
+        tab.click(if steps < 0 { "Swing upstream" } else { "Swing downstream" })
+      }
+      :build_button => tab.click("Build")
+      :enter_key => tab.press_in(plot(position.quay), "enter")
+    }
+
+    if builds {
+      expect saved_game(tab) == "{before}.b{position.quay}{aims[chosen].heading}"
+      tab.click("Undo")
+      tab.press_in(plot(position.quay), "enter")
+      chosen = first
+    } else if gesture is :click | :tap {
+      chosen = place
+    } else if gesture is :arrow_key | :swing_button {
+      chosen = (chosen + steps).clamp(0, aims.size - 1)
+    }
+
+    expect saved_game(tab) == before
+    expect tab.has_text(css(".bearing"), "It heads {words.bearing(aims[chosen].heading)},")
+  }
 }
