@@ -14,7 +14,9 @@ been tried in Chromium.
 ## How to play
 
 1. **Grow streets from the wells.** A street that steps onto a quay from inland starts half a bridge,
-   which you can swing 12° either way. You see what will come of it before you build.
+   which you can swing 12° either way. You see what will come of it before you build. Clicking or
+   tapping another buoy only chooses that aim and previews it, and clicking or tapping the chosen one
+   builds it. Pointing never changes an aim.
 2. **Meet it from the other bank.** Arrows show where you could. Halves whose tips are within 6 m are
    measured, and get the first of these joints that fits. If none does, both become fishing piers.
 
@@ -117,9 +119,8 @@ commission (n div 9) mod 3. Rivers 38, 282, 497, 515, 542, 576 and 851 are cramp
 These rules hold in every game. Their claims are in site/src/rules, in the files named.
 
 **The proofs stop at the page.** That it shows what the rules say, and plays the move that you meant,
-is only tested, and REVIEWS.md has cases where the mouse changes an aim by accident. The proofs also
-take as given each river's land, which plots touch, and where each street's three aims end. They
-don't rule out a panic or a hang.
+is only tested. The proofs also take as given each river's land, which plots touch, and where each
+street's three aims end. They don't rule out a panic or a hang.
 
 - **A move is allowed just when the rules allow it:** in turn, and within its town's 24 moves.
   Building needs an empty plot. A street has to touch another, and on a quay it has to come from
@@ -142,7 +143,7 @@ don't rule out a panic or a hang.
   joint into a miss (joint.stet).
 - **The rules pick a first aim that joins, if any of the aims that they're given does.** It's the
   nearest such aim to the middle one (river.stet). That they're given the quay's aims, in order, is
-  only tested. On the page, a mouse that's over another aim's buoy overrides their pick.
+  only tested.
 - **A move builds just the half that's aimed at that moment, and the bridge in that aim's preview.**
   It changes no other bridge (game.stet).
 - **Until the last move, only a hopeless miss makes piers,** and just the two that were previewed.
@@ -183,6 +184,7 @@ don't rule out a panic or a hang.
 - All that the page shows and does. For every joint and outcome, that includes that each buoy's sign
   is what its own aim builds, and that a joint is drawn as its own kind. On a phone 390 pixels wide,
   each quay's height is at least 9 pixels high, and inside its plot.
+- That only a click, a tap or a key changes an aim, and that a half is built at the aim on show.
 
 ## What's checked as it runs
 

@@ -68,6 +68,7 @@ test "the rules open over the game, and its keys do nothing meanwhile" {
   click_plots(tab, "C5")
   tab.click("How to play")
   expect tab.is_visible("Two towns, 24 moves each")
+  expect tab.has_text(css(".help"), "Click or tap another buoy to choose its aim")
   expect tab.has_text(css(".help"), "Meet the commissions.")
   expect tab.has_text(css(".help"), "Each pays 40 points once, half to each town")
   expect tab.has_text(css(".help"), "With Clear, click a house that has a red dot.")

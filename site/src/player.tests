@@ -13,6 +13,11 @@ pub fn click_plots(tab: BrowserTab, names: Str) {
 
 pub fn moves_left(tab: BrowserTab) -> List<Text> { tab.texts(css(".moves")) }
 
+// A click on the aim that's already chosen would build it.
+pub fn choose_aim(tab: BrowserTab, bearing: Str) {
+  if not tab.has_text(css(".bearing"), "It heads {bearing},") { tab.click("Aim {bearing}") }
+}
+
 // Makes moves that are written as in rules/moves.stet, by the page's own controls.
 pub fn make_moves(tab: BrowserTab, written: Str) {
   for word in written.words() {
@@ -25,7 +30,7 @@ pub fn make_moves(tab: BrowserTab, written: Str) {
 
     tab.click(plot(next.plot.name()))
     if next.work is :half_bridge(heading) {
-      tab.hover("Aim {words.bearing(heading)}")
+      choose_aim(tab, words.bearing(heading))
       tab.click("Build")
     }
   }

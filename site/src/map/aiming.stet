@@ -27,7 +27,7 @@ pub view Aiming(chosen: Half) {
   for half in play.aims key half.heading { <Buoy half={half} is_chosen={half == chosen}/> }
 }
 
-// A mouse previews a buoy by pointing at it. A finger can't, so its first tap only previews.
+// Only a press chooses a buoy, since a pointer may be crossing the river on its way to Build.
 view Buoy(half: Half, is_chosen: Bool) {
   outcome = play.current.river.preview(half)
 
@@ -37,7 +37,6 @@ view Buoy(half: Half, is_chosen: Bool) {
     aria-label="Aim {words.bearing(half.heading)}"
     tabindex="-1"
     on.keydown={keys.on_plot(event, half.quay)}
-    on.pointerenter={if not event.touch { play.take_aim(half) }}
     on.click={if is_chosen { play.build_half() } else { play.take_aim(half) }}
   >
     <g transform={shapes.moved_to(tip_of(half))}>

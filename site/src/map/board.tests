@@ -23,7 +23,7 @@ test "a real mouse builds on a zoomed map, but not by dragging it" {
 
   wait(1s)
   click_plots(tab, "D5 E5")
-  tab.hover("Aim 12° upstream")
+  tab.click("Aim 12° upstream")
   tab.click("Aim 12° upstream")
   expect tab.attribute(css(".waiting .boards"), "d") == "M-135 348L-17 323"
 }

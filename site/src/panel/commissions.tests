@@ -1,5 +1,5 @@
 import test_tabs { BrowserTab, css, open_blank_tab, open_tab, wait }
-import ../player { click_plots, make_moves, open_game, plot, progress_of }
+import ../player { choose_aim, click_plots, make_moves, open_game, plot, progress_of }
 import ../rules/helpers { good_neighbors, near_a_ring, one_city, trading_partners }
 
 with test_tabs
@@ -44,9 +44,9 @@ test "an aim that would meet a commission says so, and building it announces tha
   tab.hover(plot("F6"))
   expect promises(tab) == []
   click_plots(tab, "F6")
-  tab.hover("Aim 25° downstream")
+  choose_aim(tab, "25° downstream")
   expect promises(tab) == []
-  tab.hover("Aim 13° downstream")
+  choose_aim(tab, "13° downstream")
   expect promises(tab) == ["Meets Ring road: 40 points"] and announcements(tab) == []
 
   other = open_tab("/")
@@ -164,7 +164,7 @@ test "at 1280 by 800, all that an aim needs is in view, alone or with a friend" 
     "/?game={each(near_a_ring, near_a_ring.replace("alone", "friend").replace("sG5", "sD4.sG5"))}"
   )
   click_plots(tab, "F6")
-  tab.hover(each("Aim 13° downstream", "Aim 25° downstream"))
+  choose_aim(tab, each("13° downstream", "25° downstream"))
   boxes = tab.bounding_boxes(css(".total, .commission, .measurements, .controls .primary, .limits"))
   expect boxes.size == 9
   for i, box in boxes {

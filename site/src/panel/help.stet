@@ -16,7 +16,9 @@ pub view Help(on.close) {
     <ol>
       <li>
         <strong>"Grow streets from the wells. "</strong>
-        "One that comes to a quay starts half a bridge, which you can swing a little either way."
+        "One that comes to a quay starts half a bridge, which you can swing a little either way. "
+        "Click or tap another buoy to choose its aim and see the preview, and the chosen one to build it. "
+        "Pointing never changes the aim."
       </li>
       <li>
         <strong>"Meet in midstream. "</strong>
