@@ -1,6 +1,6 @@
 // Steps that the page tests share.
 import json
-import test_tabs { BrowserTab, css, open_blank_tab, open_tab }
+import test_tabs { BoundingBox, BrowserTab, css, open_blank_tab, open_tab }
 import ./rules/helpers
 import ./rules/record
 import ./words
@@ -63,3 +63,15 @@ pub fn open_sized(written: Str, width: Int, height: Int) -> BrowserTab {
 
 // The game that's saved, as it's written in a link.
 pub fn saved_game(tab: BrowserTab) -> Text? { json.try_decode<Text>(try tab.stored(:unsent, "game")) }
+
+pub fn window_box(width: Int, height: Int) -> BoundingBox {
+  BoundingBox { x: 0.0, y: 0.0, width: F64(width), height: F64(height) }
+}
+
+// Scrolling rounds to a whole pixel, so a fraction of one doesn't count.
+pub fn is_within(box: BoundingBox, frame: BoundingBox) -> Bool {
+  box.x > frame.x - 1.0
+    and box.y > frame.y - 1.0
+    and box.x + box.width < frame.x + frame.width + 1.0
+    and box.y + box.height < frame.y + frame.height + 1.0
+}

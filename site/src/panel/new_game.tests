@@ -1,5 +1,5 @@
-import test_tabs { css, open_tab }
-import ../player { click_plots, make_moves, moves_left, resume }
+import test_tabs { BrowserTab, css, open_tab, wait }
+import ../player { click_plots, is_within, make_moves, moves_left, open_sized, resume, saved_game }
 import ../rules/game { Company }
 import ../rules/helpers { all_but_the_last_move, random_game }
 import ../rules/record
@@ -67,6 +67,65 @@ test "at any stage, New game and another game's link both warn just if there are
   tab.click("Keep this game")
   tab.visit("/?game=3.alone")
   expect tab.is_visible("It will replace the game that you have here.") == (count > 0)
+}
+
+const small_windows: List<(Int, Int)> = [(844, 390), (915, 412), (640, 400), (320, 568), (320, 320)]
+const begun = "1.alone.sC5.sD5.bE50"
+const finished: Text = record.write(helpers.game_after("{all_but_the_last_move} hJ9"))
+
+// Whether all of a part of the dialog is inside the window and every box round it, and clear of
+// toasts.
+fn is_in_view(tab: BrowserTab, selector: Str, width: Int, height: Int) -> Bool {
+  box = tab.bounding_box(css(selector))
+  is_within(box, player.window_box(width, height))
+    and tab.bounding_boxes(css(":is(dialog, dialog *):has({selector})"))
+      .all(it => is_within(box, it))
+    and not (tab.is_visible(css(".toast"))
+      and tab.bounding_boxes(css(".toast")).any(it => it.overlaps(box)))
+}
+
+fn expect_warning_and_focus_in_view(tab: BrowserTab, width: Int, height: Int) {
+  expect is_in_view(tab, ".warning", width, height)
+  expect is_in_view(tab, ":focus", width, height)
+  expect not tab.bounding_box(css(".warning")).overlaps(tab.bounding_box(css(":focus")))
+}
+
+test "in a small window, the warning and the focus are in view whenever a game could be replaced" {
+  set_time_limit(120s)
+  (width, height) = each(small_windows)
+  (written, warning) = each(
+    (begun, "This will replace the game that you're playing."),
+    (finished[..], finished_warning),
+  )
+  tab = open_sized(written, width, height)
+  tab.set_frame_rate(2)
+  for is_ticked in [true, false] {
+    tab.click("New game")
+    wait(1s)
+    expect tab.texts(css("dialog .warning")) == [warning]
+    expect_warning_and_focus_in_view(tab, width, height)
+    if not is_ticked { tab.click("With commissions") }
+    for control in ["River number", "Start"] {
+      tab.focus(control)
+      expect_warning_and_focus_in_view(tab, width, height)
+    }
+
+    tab.click("Keep this game")
+    expect saved_game(tab) == written
+  }
+
+  tab.click("New game")
+  tab.type("River number", "7")
+  expect_warning_and_focus_in_view(tab, width, height)
+  tab.press("enter")
+  expect saved_game(tab) == "7c.alone"
+}
+
+test "in a small window, there's no warning before the first move" {
+  (width, height) = each(small_windows)
+  tab = open_sized("1.alone", width, height)
+  tab.click("New game")
+  expect tab.is_visible("A new river") and tab.count(css(".warning")) == 0
 }
 
 test "the dialog shows the commissions of the river that's typed in, while its box is ticked" {
