@@ -1,3 +1,4 @@
+import random
 import test_tabs { BrowserTab, css, open_tab, wait }
 import ../player { click_plots, is_within, make_moves, moves_left, open_sized, resume, saved_game }
 import ../rules/game { Company }
@@ -73,20 +74,18 @@ const small_windows: List<(Int, Int)> = [(844, 390), (915, 412), (640, 400), (32
 const begun = "1.alone.sC5.sD5.bE50"
 const finished: Text = record.write(helpers.game_after("{all_but_the_last_move} hJ9"))
 
-// Whether all of a part of the dialog is inside the window and every box round it, and clear of
-// toasts.
+// Whether all of an element is inside the window and every box round it, with no notice over it.
 fn is_in_view(tab: BrowserTab, selector: Str, width: Int, height: Int) -> Bool {
-  box = tab.bounding_box(css(selector))
+  (box, notices) = (tab.bounding_box(css(selector)), css("[popover] > *"))
+  frames = tab.bounding_boxes(css(":is(dialog, dialog *):has({selector})"))
   is_within(box, player.window_box(width, height))
-    and tab.bounding_boxes(css(":is(dialog, dialog *):has({selector})"))
-      .all(it => is_within(box, it))
-    and not (tab.is_visible(css(".toast"))
-      and tab.bounding_boxes(css(".toast")).any(it => it.overlaps(box)))
+    and frames.all(frame => is_within(box, frame))
+    and not (tab.is_visible(notices) and tab.bounding_boxes(notices).any(it => it.overlaps(box)))
 }
 
 fn expect_warning_and_focus_in_view(tab: BrowserTab, width: Int, height: Int) {
   expect is_in_view(tab, ".warning", width, height)
-  expect is_in_view(tab, ":focus", width, height)
+  expect is_in_view(tab, ":is(button, input):focus", width, height)
   expect not tab.bounding_box(css(".warning")).overlaps(tab.bounding_box(css(":focus")))
 }
 
@@ -119,6 +118,41 @@ test "in a small window, the warning and the focus are in view whenever a game c
   expect_warning_and_focus_in_view(tab, width, height)
   tab.press("enter")
   expect saved_game(tab) == "7c.alone"
+}
+
+type Notice = toast | failed_save
+
+test "in any window, nothing hides the warning or the focus, on any of the dialog's controls" {
+  set_time_limit(120s)
+  notice = each(Notice.all)
+  var rng = random.new(Int(notice))
+  tab = open_sized(if notice == :toast { finished } else { begun }, 320, 320)
+  tab.set_frame_rate(2)
+  tab.set_storage_full(notice == :failed_save)
+  tab.click(if notice == :toast { "Copy link" } else { "Undo" })
+  tab.click("New game")
+  wait(1s)
+  for control in [
+    "Alone", "With a friend", "River number", "Another", "With commissions", "Keep this game",
+    "Start",
+  ] {
+    if control != "Alone" { tab.press("tab") }
+    expect tab.is_focused(control)
+    if control is "With a friend" | "Another" | "With commissions" { tab.press("space") }
+    expect_warning_and_focus_in_view(tab, 320, 320)
+
+    // The window grows until nothing scrolls, and then shrinks.
+    for (width, height) in [(320, 900), (320 + rng.below(700), 320 + rng.below(200)), (320, 320)] {
+      tab.resize(width, height)
+      wait(500ms)
+      expect_warning_and_focus_in_view(tab, width, height)
+    }
+  }
+
+  for pixels in [-900.0, 100.0, 900.0] {
+    tab.scroll_by(css("dialog form"), 0.0, pixels)
+    expect is_in_view(tab, ".warning", 320, 320)
+  }
 }
 
 test "in a small window, there's no warning before the first move" {
