@@ -85,7 +85,9 @@ commission (n div 9) mod 3. Rivers 38, 282, 497, 515, 542, 576 and 851 are cramp
 
 - The browser keeps one game, with no Redo. So Undo, New game and opening another game's link are
   final. A copied link is the way to keep another game. New game warns first if any move has been
-  made, even in a finished game.
+  made, even in a finished game. In any window of at least 320 pixels each way, the whole warning
+  stays in view above the choices, which scroll to the one that has the focus. Toasts and other
+  notices are hidden meanwhile, since they could cover either.
 - Friends are trusted, and no browser is tied to a town. Either can play the other's turn or undo it,
   and a link doesn't show who made each move.
 - A link that's opened first thing after a crash may give way to the recovered game, and then has to
@@ -185,6 +187,8 @@ street's three aims end. They don't rule out a panic or a hang.
   is what its own aim builds, and that a joint is drawn as its own kind. On a phone 390 pixels wide,
   each quay's height is at least 9 pixels high, and inside its plot.
 - That only a click, a tap or a key changes an aim, and that a half is built at the aim on show.
+- That New game's warning and its focus are in view, in windows down to 320 by 320. A phone's
+  on-screen keyboard hasn't been tried.
 
 ## What's checked as it runs
 

@@ -1,4 +1,14 @@
-form { gap: 0.8rem }
+/* Only the form scrolls, so the warning is always in view. It's above the form, where a phone's
+   keyboard is least likely to reach. */
+.new-game { display: flex; flex-direction: column; gap: 0.5rem }
+h2 { margin: 0 }
+
+/* The padding leaves room for the focus's ring. */
+form { gap: 0.8rem; min-height: 3rem; margin: -0.3rem; padding: 0.3rem; overflow-y: auto; scroll-padding: 1rem }
+
+/* In a small window, a toast or Stet's own notice would cover the warning or the focus. */
+.new-game:has(.warning) :global([popover]) { display: none }
+
 p { margin: 0 }
 .row { flex-wrap: nowrap; align-items: end }
 .row label { flex: 1; min-width: 0 }

@@ -1,4 +1,5 @@
 // Choosing a river, who's playing, and whether there are commissions.
+import browser
 import icons { Icon }
 import widgets/dialog
 import ../play
@@ -18,11 +19,31 @@ pub view NewGame(on.close) {
     on.close()
   }
 
-  <dialog.Dialog aria-label="Start a new game" on.close={on.close()}>
+  // A phone that's turned leaves less room, and the browser doesn't scroll to the focus again.
+  task keep_focus_in_view {
+    loop {
+      await Window.wait_for(["resize"])
+      if document.active_element is some(focused) { focused.scroll_into_view(block: :nearest) }
+    }
+  }
+
+  <dialog.Dialog class="new-game" aria-label="Start a new game" on.close={on.close()}>
+    <h2>"A new river"</h2>
+    if play.current.is_over() {
+      <p class="alert warning">
+        "This will replace your finished game. To keep it, copy its link first."
+      </p>
+    } else if not play.current.moves.is_empty() {
+      <p class="alert warning">"This will replace the game that you're playing."</p>
+    }
     <form on.submit={start()}>
-      <h2>"A new river"</h2>
       <div class="segmented" role="group" aria-label="Players">
-        <button type="button" aria-pressed={@company == :alone} on.click={@company = :alone}>
+        <button
+          type="button"
+          autofocus
+          aria-pressed={@company == :alone}
+          on.click={@company = :alone}
+        >
           "Alone"
         </button>
         <button type="button" aria-pressed={@company == :friend} on.click={@company = :friend}>
@@ -47,13 +68,6 @@ pub view NewGame(on.close) {
             <dd>{commission.description()}</dd>
           }
         </dl>
-      }
-      if play.current.is_over() {
-        <p class="alert warning">
-          "This will replace your finished game. To keep it, copy its link first."
-        </p>
-      } else if not play.current.moves.is_empty() {
-        <p class="alert warning">"This will replace the game that you're playing."</p>
       }
       <footer>
         <button type="button" on.click={on.close()}>"Keep this game"</button>
