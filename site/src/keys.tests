@@ -1,5 +1,5 @@
 import test_tabs { BrowserTab, css, open_tab }
-import ./player { headline, moves_left, plot, resume }
+import ./player { headline, moves_left, plot, resume, saved_game }
 import ./rules/helpers
 
 with test_tabs
@@ -38,6 +38,34 @@ test "C and then Enter clears the house that has the focus" {
   press_all(tab, "c enter")
   expect tab.stored(:unsent, "game") == "\"{helpers.seven_houses}.xE6\""
   expect tab.is_focused(plot("E6"))
+}
+
+// The focus is on E6, which scores 3, and the notebook describes G5.
+fn pointing_away() -> BrowserTab {
+  tab = open_tab("/?game={helpers.seven_houses}")
+  tab.click(plot("E6"))
+  tab.press("c")
+  tab.hover(plot("G5"))
+  expect tab.is_visible("Clearing this house gives up 2 points")
+  tab
+}
+
+test "after pointing at another house, one press brings the notebook back and a second clears" {
+  set_time_limit(120s)
+  (tab, key) = (pointing_away(), each("enter", "space"))
+  tab.press(key)
+  expect tab.texts(css(".total")) == ["20"]
+    and moves_left(tab) == ["17 moves left", "18 moves left"]
+  expect tab.is_visible("Clearing this house gives up 3 points")
+  tab.press(key)
+  expect saved_game(tab) == "{helpers.seven_houses}.xE6" and tab.texts(css(".total")) == ["18"]
+}
+
+test "an arrow takes the notebook from a resting mouse, so one press then clears" {
+  set_time_limit(120s)
+  tab = pointing_away()
+  press_all(tab, "left enter")
+  expect saved_game(tab) == "{helpers.seven_houses}.xD6"
 }
 
 test "Ctrl+C is left to the browser, and doesn't choose Clear" {
