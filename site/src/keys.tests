@@ -1,3 +1,4 @@
+import random
 import test_tabs { BrowserTab, css, open_tab }
 import ./player { headline, moves_left, plot, resume, saved_game }
 import ./rules/helpers
@@ -66,6 +67,55 @@ test "an arrow takes the notebook from a resting mouse, so one press then clears
   tab = pointing_away()
   press_all(tab, "left enter")
   expect saved_game(tab) == "{helpers.seven_houses}.xD6"
+}
+
+type Pointing = nowhere_new | at_the_focus | at_another | at_another_and_back | at_another_and_away
+
+test "with any tool, a key's move is never on one plot while another is described" {
+  set_time_limit(120s)
+  (tool, letter) = each(("s", "s"), ("h", "h"), ("c", "x"))
+  start = helpers.game_from(helpers.seven_houses)
+  allowed =
+    grid.all_plots.filter(it => start.after(helpers.move("{letter}{it.name()}")) is not none)
+  tab = open_tab("/?game={helpers.seven_houses}")
+  var rng = random.new(allowed.size)
+  for pointing in Pointing.all {
+    focused = allowed[rng.below(allowed.size)]
+    others = grid.all_plots.filter(it => it != focused)
+    (name, key) = (focused.name(), if rng.below(2) == 0 { "enter" } else { "space" })
+    tab.focus("Undo")
+    tab.press_in(plot(name), tool)
+    if pointing is not :nowhere_new | :at_the_focus {
+      tab.hover(plot(others[rng.below(others.size)].name()))
+    }
+
+    if pointing is :at_the_focus | :at_another_and_back { tab.hover(plot(name)) }
+    if pointing == :at_another_and_away { tab.hover("Undo") }
+    if pointing == :at_another {
+      // Holding the key down isn't a second press.
+      tab.key_down(key)
+      tab.key_repeat(key)
+      tab.key_up(key)
+      expect saved_game(tab) == helpers.seven_houses and tab.is_focused(css(".target.current"))
+    }
+
+    tab.press(key)
+    expect saved_game(tab) == "{helpers.seven_houses}.{letter}{name}"
+    tab.press("ctrl+z")
+  }
+}
+
+test "pointing at another plot delays the start of aiming by a press, but not the building" {
+  tab = resume("sC5 sD5")
+  key = each("enter", "space")
+  tab.focus(plot("E5"))
+  tab.hover(plot("D4"))
+  tab.press(key)
+  expect tab.count(css(".buoy")) == 0
+  tab.press(key)
+  tab.hover(plot("D6"))
+  tab.press(key)
+  expect saved_game(tab) == "1.alone.sC5.sD5.bE50"
 }
 
 test "Ctrl+C is left to the browser, and doesn't choose Clear" {

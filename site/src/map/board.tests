@@ -1,5 +1,5 @@
 import test_tabs { BrowserTab, css, open_blank_tab, open_tab, wait }
-import ../player { click_plots, moves_left, plot, resume }
+import ../player { click_plots, is_within, moves_left, open_sized, plot, resume, saved_game }
 
 with test_tabs
 
@@ -114,4 +114,42 @@ test "the focus stays in sight and is what the notebook describes, in a window o
     for _ in 0..count { tab.press(key) }
     expect is_in_sight(tab, css(":focus")) and tab.is_focused(css(".target.current"))
   }
+}
+
+test "Enter brings a zoomed map back to a plot that was dragged out of sight, and then builds" {
+  set_time_limit(120s)
+  tab = open_tab("/?game=1.alone")
+  tab.click("House")
+  tab.click("Zoom in")
+  wait(1s)
+
+  // The plot that a drag starts on gets the focus.
+  tab.hover(plot("G4"))
+  tab.pointer_down()
+  tab.point_at(css("main"), 1250.0, 400.0)
+  tab.pointer_up()
+  wait(1s)
+  tab.hover(plot("D4"))
+  expect tab.is_focused(plot("G4")) and not is_in_sight(tab, plot("G4"))
+
+  tab.press("enter")
+  expect is_in_sight(tab, plot("G4")) and saved_game(tab) == "1.alone"
+  tab.press("enter")
+  expect saved_game(tab) == "1.alone.hG4"
+}
+
+test "Enter brings the page back to a plot that was scrolled out of sight, and then builds" {
+  set_time_limit(120s)
+  (tab, window) = (open_sized("1.alone", 844, 390), player.window_box(844, 390))
+  tab.press_in(plot("D1"), "h")
+  tab.scroll_by(plot("D4"), 0.0, 200.0)
+  wait(1s)
+  tab.hover(plot("D8"))
+  expect not is_within(tab.bounding_box(plot("D1")), window)
+
+  tab.press("enter")
+  wait(1s)
+  expect is_within(tab.bounding_box(plot("D1")), window) and saved_game(tab) == "1.alone"
+  tab.press("enter")
+  expect saved_game(tab) == "1.alone.hD1"
 }
