@@ -35,6 +35,10 @@ New game offers 999 rivers. Friends take a town each, and three moves a turn, at
 sending each other Copy link. The game is saved in the browser, and any move can be undone. On the
 map, the arrow keys move and swing, Enter builds or clears, and S, H and C choose the tools.
 
+With any tool, if pointing has taken the notebook to a plot other than the focused one, Enter or Space
+makes no move. It only brings the notebook and the map back to the focused plot, and a second press
+acts there. Otherwise one press acts, and that includes while aiming.
+
 ## Clearing a house
 
 The third tool, Clear, pulls down a house that a player built. Red dots show which can go, and pointing
@@ -187,6 +191,7 @@ street's three aims end. They don't rule out a panic or a hang.
   is what its own aim builds, and that a joint is drawn as its own kind. On a phone 390 pixels wide,
   each quay's height is at least 9 pixels high, and inside its plot.
 - That only a click, a tap or a key changes an aim, and that a half is built at the aim on show.
+  That a key makes no move on one plot while the notebook is on another.
 - That New game's warning and its focus are in view, in windows down to 320 by 320. A phone's
   on-screen keyboard hasn't been tried.
 

@@ -31,13 +31,14 @@ pub fn on_page(event: KeyEvent) {
 
 pub fn id_of(plot: Plot) -> HtmlName { "plot-{plot.map_column()}-{plot.row}" }
 
-// The arrows move between plots, or swing the half bridge that's being aimed.
-pub fn on_plot(event: KeyEvent, plot: Plot) {
-  if event.alt or event.ctrl or event.meta { return }
+// The arrows move between plots, or swing the half bridge that's being aimed. Returns true if
+// the key has only called the cursor back from another plot.
+pub fn on_plot(event: KeyEvent, plot: Plot) -> ignorable Bool {
+  if event.alt or event.ctrl or event.meta { return false }
   if arrow(event.key) is some((right, down)) {
     event.prevent_default()
     if play.aim is none {
-      Window.focus(id_of(plot.moved(right, down) else return))
+      Window.focus(id_of(plot.moved(right, down) else return false))
     } else {
       play.swing(down)
     }
@@ -45,9 +46,18 @@ pub fn on_plot(event: KeyEvent, plot: Plot) {
     event.prevent_default()
 
     // A key that's held down would build a half bridge before its preview was seen.
-    if event.repeat { return }
-    if play.aim is none { play.choose(plot) } else { play.build_half() }
+    if event.repeat { return false }
+    if play.aim is not none {
+      play.build_half()
+    } else if play.cursor is some(described) and described != plot {
+      play.point_at(plot)
+      return true
+    } else {
+      play.choose(plot)
+    }
   }
+
+  false
 }
 
 table arrow(key: Str) -> (Int, Int)? {

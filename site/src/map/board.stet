@@ -59,7 +59,7 @@ pub view Board() {
         if play.inspected is some(standing) and not timelapse.is_running {
           <RouteLine standing={standing}/>
         }
-        <Plots/>
+        <Plots on.recall={follow_focus()}/>
         if play.aim is some(half) { <Aiming chosen={half}/> }
       </svg>
     </Zoomable>
