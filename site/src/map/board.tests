@@ -153,3 +153,15 @@ test "Enter brings the page back to a plot that was scrolled out of sight, and t
   tab.press("enter")
   expect saved_game(tab) == "1.alone.hD1"
 }
+
+test "on a phone that's held sideways, a tap on J9 builds there and doesn't zoom" {
+  tab = open_blank_tab()
+  tab.add_touch_screen()
+  tab.resize(915, 412)
+  tab.visit("/?game=2c.alone")
+  tab.tap("House")
+  (usual, box) = (plot_width(tab), tab.bounding_box(plot("J9")))
+  tab.finger_down(css("main"), box.x + box.width / 2.0, box.y + box.height / 2.0)
+  tab.finger_up()
+  expect saved_game(tab) == "2c.alone.hJ9" and plot_width(tab) == usual
+}
