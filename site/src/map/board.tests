@@ -1,3 +1,4 @@
+import random
 import test_tabs { BrowserTab, css, open_blank_tab, open_tab, wait }
 import ../player { click_plots, is_within, moves_left, open_sized, plot, resume, saved_game }
 
@@ -164,4 +165,28 @@ test "on a phone that's held sideways, a tap on J9 builds there and doesn't zoom
   tab.finger_down(css("main"), box.x + box.width / 2.0, box.y + box.height / 2.0)
   tab.finger_up()
   expect saved_game(tab) == "2c.alone.hJ9" and plot_width(tab) == usual
+}
+
+test "in any window, no button covers any part of a plot, and the zoom buttons keep their size" {
+  set_time_limit(120s)
+  tab = open_tab("/?game={each("2c.alone", "1.alone")}")
+  tab.set_frame_rate(2)
+
+  // The layout changes between 896 and 897 pixels.
+  var windows: List<(Int, Int)> = [
+    (915, 412), (320, 320), (320, 568), (390, 800), (926, 428), (932, 430), (960, 540), (1024, 600),
+    (1280, 800), (896, 320), (897, 320), (3000, 320), (320, 2000), (897, 2000),
+  ]
+  var rng = random.new(1)
+  for _ in 0..40 { windows.push((320 + rng.below(1200), 320 + rng.below(700))) }
+
+  for (width, height) in windows {
+    tab.resize(width, height)
+    wait(500ms)
+    (plots, buttons) = (tab.bounding_boxes(css(".target")), tab.bounding_boxes(css("button")))
+    board = tab.bounding_box(css(".board"))
+    expect plots.size == 90 and plots.all(it => is_within(it, board))
+    expect not buttons.any(button => plots.any(it => it.overlaps(button)))
+    expect buttons.count(it => it.width == 32.0 and it.height == 32.0 and is_within(it, board)) == 3
+  }
 }
