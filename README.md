@@ -114,6 +114,8 @@ commission (n div 9) mod 3. Rivers 38, 282, 497, 515, 542, 576 and 851 are cramp
   water marks every pier that lies between two bridges, though a town counts only once.
 - In a wide window the commissions are above the map, and in a narrow one they're under the notebook.
   A commission that's tapped stays marked until the focus moves on.
+- The zoom buttons have a strip of their own, under the map or to its right, so that no button covers
+  a plot until the map is zoomed in. In a narrow window a toast, with its ×, can still lie over the map.
 - A bridge is as old as the move that joined it.
 - A street on a quay only foretells a commission once it's being aimed, since the aim decides.
 - A save or a link is a river's number and a list of moves, so a river's land must stay as it is.
@@ -194,6 +196,7 @@ street's three aims end. They don't rule out a panic or a hang.
   That a key makes no move on one plot while the notebook is on another.
 - That New game's warning and its focus are in view, in windows down to 320 by 320. A phone's
   on-screen keyboard hasn't been tried.
+- That no button covers a plot while the map isn't zoomed in, in 54 windows from 320 by 320 up.
 
 ## What's checked as it runs
 
