@@ -1,5 +1,5 @@
-import test_tabs { BrowserTab, css, open_tab }
-import ./player { make_moves, moves_left, plot, resume }
+import test_tabs { BrowserTab, css, open_tab, wait }
+import ./player { make_moves, moves_left, plot, resume, saved_game }
 
 with test_tabs
 
@@ -100,4 +100,24 @@ test "a link whose c is misplaced is refused" {
   tab.visit("/?game={each("1cc", "c1", "1C", "1000c")}.alone.sC5.sD5")
   expect tab.is_visible("That link doesn't hold a game that can be played.")
   expect tab.stored(:unsent, "game") == `"1.alone.sC5"`
+}
+
+const damaged = `"1.alone.sC5.zZ9"`
+
+fn reports_a_copy(tab: BrowserTab) -> Bool {
+  tab.has_text(css("main"), "Your last game can't be opened")
+    and tab.has_text(css("main"), "a copy")
+}
+
+test "a link that replaces a save that can't be opened says so, until a reload" {
+  tab = open_tab("/")
+  tab.store(:unsent, "game", damaged)
+  tab.visit("/?game=2.alone.hA1")
+  expect saved_game(tab) == "2.alone.hA1" and tab.count(css(".house[data-plot=A1]")) == 1
+  expect reports_a_copy(tab)
+  wait(1m)
+  expect reports_a_copy(tab) and tab.stored(:unsent, "game.unread") == damaged
+
+  tab.reload()
+  expect tab.count(css(".house[data-plot=A1]")) == 1 and not tab.has_text(css("main"), "be opened")
 }
