@@ -1,4 +1,4 @@
-import test_tabs { BrowserTab, css, open_tab, wait }
+import test_tabs { BrowserTab, TabStorageArea, css, open_tab, wait }
 import ./player { make_moves, moves_left, plot, resume, saved_game }
 
 with test_tabs
@@ -120,4 +120,76 @@ test "a link that replaces a save that can't be opened says so, until a reload" 
 
   tab.reload()
   expect tab.count(css(".house[data-plot=A1]")) == 1 and not tab.has_text(css("main"), "be opened")
+}
+
+test "however the page is opened, it reports a save just if that can't be opened, and keeps it" {
+  set_time_limit(120s)
+  (area, text, opens) = each<(TabStorageArea, Text?, Bool)>(
+    (:unsent, none, true),
+    (:unsent, some(`"3.friend"`), true),
+    (:unsent, some(damaged), false),
+    (:unsent, some(`"1.alo`), false),
+    (:local, some(`"1.alone.sD5"`), false),
+  )
+
+  // These are no link, a link, one to the game that stands in for a bad save, and a broken one.
+  address = each("/", "/?game=2.alone.hA1", "/?game=1.alone", "/?game=1.alone.bE50")
+  tab = open_tab("/")
+  tab.store(area, "game", text)
+  tab.visit(address)
+  wait(1m)
+  expect tab.count(css("p"), showing: "can't be opened") == (if opens { 0 } else { 1 })
+  expect reports_a_copy(tab) != opens and not tab.is_visible("Open it")
+  expect opens or tab.stored_keys(area).any(key => tab.stored(area, key) == text)
+  if address is "/?game=2.alone.hA1" | "/?game=1.alone" {
+    tab.reload()
+    expect saved_game(tab) == address.cut('=').1 and not reports_a_copy(tab)
+  }
+}
+
+type Deed = look_about | dismiss | build | undo | new_game | build_in_another_tab
+
+test "a link's notice stays until it's dismissed or the game changes, and doesn't come back" {
+  set_time_limit(120s)
+  tab = open_tab("/")
+  tab.store(:unsent, "game", damaged)
+  tab.visit("/?game=1.alone.sC5.sD5")
+  expect reports_a_copy(tab)
+  deed = each(Deed.all)
+  match deed {
+    :look_about => {
+      for name in ["A9", "E5"] { tab.press_in(plot(name), "enter") }
+      for control in ["Cancel", "House", "New game", "Keep this game"] { tab.click(control) }
+    }
+    :dismiss => tab.click("Dismiss")
+    :build => {
+      tab.press_in(plot("D4"), "enter")
+      tab.click("Undo")
+    }
+    :undo => tab.click("Undo")
+    :new_game => for control in ["New game", "Start"] { tab.click(control) }
+    :build_in_another_tab => open_tab("/").press_in(plot("D4"), "enter")
+  }
+
+  wait(1s)
+  expect reports_a_copy(tab) == (deed == :look_about)
+  expect tab.stored(:unsent, "game.unread") == damaged
+}
+
+test "a link's notice is in view in any window, and the map doesn't move when it goes" {
+  set_time_limit(120s)
+  (width, height) = each((320, 320), (844, 390), (915, 412), (1280, 800))
+  tab = open_tab("/")
+  tab.resize(width, height)
+  tab.store(:unsent, "game", damaged)
+  tab.visit("/?game=2.alone.hA1")
+  notice = tab.bounding_boxes(css("p", showing: "can't be opened")) + [tab.bounding_box("Dismiss")]
+  usual = tab.bounding_boxes(css(".board, .total"))
+  for box in notice {
+    expect player.is_within(box, player.window_box(width, height))
+    expect not usual.any(it => it.overlaps(box))
+  }
+
+  tab.click("Dismiss")
+  expect tab.bounding_boxes(css(".board, .total")) == usual
 }
