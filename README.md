@@ -92,6 +92,9 @@ commission (n div 9) mod 3. Rivers 38, 282, 497, 515, 542, 576 and 851 are cramp
   made, even in a finished game. In any window of at least 320 pixels each way, the whole warning
   stays in view above the choices, which scroll to the one that has the focus. Toasts and other
   notices are hidden meanwhile, since they could cover either.
+- A link opens with no question over a save that can't be opened. A notice over the title then says
+  so, and that a copy is kept. It stays until it's dismissed, the game changes in any tab, or the page
+  is reloaded.
 - Friends are trusted, and no browser is tied to a town. Either can play the other's turn or undo it,
   and a link doesn't show who made each move.
 - A link that's opened first thing after a crash may give way to the recovered game, and then has to

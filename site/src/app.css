@@ -17,9 +17,13 @@ main {
 /* The commissions go over the map, which has height to spare where the side panel has none. */
 .scene { grid-area: board; position: sticky; top: 0; display: flex; flex-direction: column; height: 100dvh }
 
-header { grid-area: header; padding-top: 0.9rem }
+header { grid-area: header; position: relative; padding-top: 0.9rem }
 h1 { margin: 0; font-size: 1.7rem; text-align: center }
 h1 em { color: var(--east-text) }
+
+/* The notice lies over the title, where any window shows it, and nothing moves when it goes. */
+.alert { position: absolute; inset: 0 0 auto; align-items: center; min-height: 110%; padding: 0 0.2rem 0 0.6rem }
+.alert p { flex: 1; margin: 0; font-size: 0.8rem; line-height: 1.2 }
 
 @media (max-width: 56rem) {
   main {

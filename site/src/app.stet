@@ -20,7 +20,15 @@ view Page() {
     class.commissioned={play.current.has_commissions}
     on.keydown={keys.on_page(event)}
   >
-    <header><h1>"Two Grids, " <em>"One River"</em></h1></header>
+    <header>
+      <h1>"Two Grids, " <em>"One River"</em></h1>
+      if play.has_link_notice {
+        <div class="alert warning" role="alert">
+          <p>"Your last game can't be opened. The browser has kept a copy."</p>
+          <button class="ghost small" on.click={play.dismiss_link_notice()}>"Dismiss"</button>
+        </div>
+      }
+    </header>
     <Scores/>
     <Tools/>
     <div class="scene">

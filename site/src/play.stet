@@ -18,8 +18,12 @@ pub table Tool | label: Str {
   clear        | "Clear"
 }
 
+// This isn't any game's record, since the slot won't write its default over a save that it can't
+// read.
+const no_save = ""
+
 // Earlier versions kept the game here. It stands in until the next save.
-var older_save: Text = json.try_decode<Text>(Storage.get(:local, "game") else "") else "1.alone"
+var older_save: Text = json.try_decode<Text>(Storage.get(:local, "game") else "") else no_save
 
 // The game's record is all that's kept, and every tab shares it. Its area outlasts a crash.
 live saved = storage.slot(
@@ -27,12 +31,17 @@ live saved = storage.slot(
   @older_save,
   from_text: playable_record,
   area: :unsent,
-  on.outside_change: put_down_tools(),
+  on.outside_change: leave_old_game(),
 )
 
 live replayed = record.parse(@saved.value)
 pub live current = @replayed else Game(1, :alone)
-pub live is_save_unreadable = @saved.is_unreadable or @replayed is none
+
+pub live is_save_unreadable =
+  @saved.is_unreadable or (@replayed is none and @saved.value != no_save)
+
+// A link has replaced a save that couldn't be opened, before the player could be told of it.
+pub var has_link_notice = false
 
 // If this refuses a save, the slot keeps a copy of it before writing over it.
 fn playable_record(stored: Str) -> Text? {
@@ -165,10 +174,21 @@ pub fn start(number: RiverNumber, company: Company, has_commissions: Bool) {
   _ = switch_to(Game(number, company, has_commissions: has_commissions))
 }
 
+pub fn open_sent(sent: Game) {
+  was_unreadable = @is_save_unreadable
+
+  // If that save couldn't be written over, the notebook goes on reporting it.
+  if switch_to(sent) {
+    @has_link_notice = was_unreadable and not @is_save_unreadable
+  }
+}
+
+pub fn dismiss_link_notice() { @has_link_notice = false }
+
 // A tab that was asleep may be showing an old game. It then catches up, changes nothing, and
 // returns false.
-pub fn switch_to(next: Game) -> Bool {
-  put_down_tools()
+fn switch_to(next: Game) -> Bool {
+  leave_old_game()
   seen = copy @saved.value
   written = record.write(next)
   was_up_to_date = @saved.change(newest => {
@@ -182,6 +202,11 @@ pub fn switch_to(next: Game) -> Bool {
   }
 
   was_up_to_date
+}
+
+fn leave_old_game() {
+  put_down_tools()
+  dismiss_link_notice()
 }
 
 // An aim or an excuse was about the game as it stood, so it goes when the game changes.

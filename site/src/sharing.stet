@@ -30,7 +30,7 @@ pub action open_link() {
   }
 
   loses_nothing = play.current.moves.is_empty() or sent.continues(play.current)
-  if loses_nothing or await may_replace() { _ = play.switch_to(sent) }
+  if loses_nothing or await may_replace() { play.open_sent(sent) }
 }
 
 fn may_replace() -> Bool {
