@@ -48,10 +48,9 @@ at one says what it scores now, which is what clearing it gives up.
 - The house's points and features go with it. Its plot is empty again, and a new house there starts
   with no goods.
 - Nothing else can be cleared, not even the six starting houses, and the notebook says why.
-- **A house can't be cleared if a commission that's met would no longer be.** The ticket for Clear
-  didn't ask for this, but a commission has to pay once, and just when its words are true. It's judged
-  after the move's trade, so the house can go if enough others count by then. Progress short of a
-  goal can fall. *For the owner: to free these houses too, one half of that rule has to give way.*
+- **A house can't be cleared if a commission that's met would no longer be.** A commission has to pay
+  once, and just when its words are true. It's judged after the move's trade, so the house can go if
+  enough others count by then. Progress short of a goal can fall.
 - Saves and links write the move as `x` and the plot, as in `xE6`.
 - Arrows and suggested joints treat a standing house as in the way, though it could be cleared.
 
