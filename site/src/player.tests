@@ -62,7 +62,9 @@ pub fn open_sized(written: Str, width: Int, height: Int) -> BrowserTab {
 }
 
 // The game that's saved, as it's written in a link.
-pub fn saved_game(tab: BrowserTab) -> Text? { json.try_decode<Text>(try tab.stored(:unsent, "game")) }
+pub fn saved_game(tab: BrowserTab) -> Text? {
+  json.try_decode<Text>(try tab.stored(:unsent, "game"))
+}
 
 pub fn window_box(width: Int, height: Int) -> BoundingBox {
   BoundingBox { x: 0.0, y: 0.0, width: F64(width), height: F64(height) }
