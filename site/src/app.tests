@@ -1,5 +1,5 @@
 import test_tabs { css, open_tab }
-import ./player { click_plots, moves_left, plot }
+import ./player { click_plots, moves_left, open_game, plot }
 import ./rules/helpers
 
 with test_tabs
@@ -81,14 +81,14 @@ test "the rules open over the game, and its keys do nothing meanwhile" {
 
 test "no run of random steps breaks a game with commissions" {
   set_time_limit(120s)
-  tab = open_tab("/?game={helpers.near_a_ring}")
+  tab = open_game(helpers.near_a_ring)
   tab.set_frame_rate(2)
   tab.run_random_steps(60)
 }
 
 test "no run of random steps breaks the page" {
   set_time_limit(120s)
-  tab = player.resume(each("", "sC5 sD5 bE50 sH5 sG4 sG5 sD4 sD6"))
+  tab = open_game(each("1.alone", "1.alone.sC5.sD5.bE50.sH5.sG4.sG5.sD4.sD6"))
   tab.set_frame_rate(2)
   tab.run_random_steps(60)
 }

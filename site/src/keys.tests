@@ -1,6 +1,6 @@
 import random
 import test_tabs { BrowserTab, css, open_tab }
-import ./player { headline, moves_left, plot, resume, saved_game }
+import ./player { headline, moves_left, open_game, plot, saved_game }
 import ./rules/helpers
 
 with test_tabs
@@ -22,7 +22,7 @@ test "a whole bridge and a house can be built by keyboard" {
 }
 
 test "holding Enter doesn't skip the preview, and Escape gives it up" {
-  tab = resume("sC5 sD5")
+  tab = open_game("1.alone.sC5.sD5")
   tab.focus(plot("E5"))
   tab.key_down("enter")
   tab.key_repeat("enter")
@@ -34,7 +34,7 @@ test "holding Enter doesn't skip the preview, and Escape gives it up" {
 }
 
 test "C and then Enter clears the house that has the focus" {
-  tab = open_tab("/?game={helpers.seven_houses}")
+  tab = open_game(helpers.seven_houses)
   tab.focus(plot("E6"))
   press_all(tab, "c enter")
   expect tab.stored(:unsent, "game") == "\"{helpers.seven_houses}.xE6\""
@@ -43,7 +43,7 @@ test "C and then Enter clears the house that has the focus" {
 
 // The focus is on E6, which scores 3, and the notebook describes G5.
 fn pointing_away() -> BrowserTab {
-  tab = open_tab("/?game={helpers.seven_houses}")
+  tab = open_game(helpers.seven_houses)
   tab.click(plot("E6"))
   tab.press("c")
   tab.hover(plot("G5"))
@@ -77,7 +77,7 @@ test "with any tool, a key's move is never on one plot while another is describe
   start = helpers.game_from(helpers.seven_houses)
   allowed =
     grid.all_plots.filter(it => start.after(helpers.move("{letter}{it.name()}")) is not none)
-  tab = open_tab("/?game={helpers.seven_houses}")
+  tab = open_game(helpers.seven_houses)
   var rng = random.new(allowed.size)
   for pointing in Pointing.all {
     focused = allowed[rng.below(allowed.size)]
@@ -106,7 +106,7 @@ test "with any tool, a key's move is never on one plot while another is describe
 }
 
 test "pointing at another plot delays the start of aiming by a press, but not the building" {
-  tab = resume("sC5 sD5")
+  tab = open_game("1.alone.sC5.sD5")
   key = each("enter", "space")
   tab.focus(plot("E5"))
   tab.hover(plot("D4"))
@@ -132,7 +132,7 @@ test "the focus stops at the edge of the map" {
 }
 
 test "holding Ctrl+Z takes back one move, and not the whole game" {
-  tab = resume("sC5 sD5 bE50")
+  tab = open_game("1.alone.sC5.sD5.bE50")
   tab.key_down("ctrl")
   tab.key_down("z")
   for _ in 0..5 { tab.key_repeat("z") }
@@ -140,7 +140,7 @@ test "holding Ctrl+Z takes back one move, and not the whole game" {
 }
 
 test "holding a key changes the game no more than pressing it does" {
-  tab = resume("sH5 sC5 sD5")
+  tab = open_game("1.alone.sH5.sC5.sD5")
   tab.focus(plot(each("D4", "E5")))
   chord = each(commands.map(command => command.keys.replace("mod", "ctrl")) + ["enter", "space"])
   held = chord.split('+').list()

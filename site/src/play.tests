@@ -1,5 +1,5 @@
 import test_tabs { BrowserTab, css, open_tab, wait }
-import ./player { click_plots, make_moves, moves_left, resume }
+import ./player { click_plots, follow_link, make_moves, moves_left, open_game, plot }
 import ./rules/helpers { to_a_kink }
 
 with test_tabs
@@ -41,7 +41,7 @@ test "a saved game that breaks the rules gives way to a new one" {
 
 test "the game goes on when it can't be saved" {
   set_time_limit(120s)
-  tab = if each(true, false) { open_tab("/") } else { resume("hA1") }
+  tab = if each(true, false) { open_tab("/") } else { open_game("1.alone.hA1") }
   tab.set_storage_full(true)
   make_moves(tab, to_a_kink)
   expect tab.texts(css(".total")) == ["4"]
@@ -70,7 +70,7 @@ test "a game that an earlier version saved carries on, and doesn't come back lat
 }
 
 test "a tab that has slept through another's moves doesn't erase them" {
-  tab = resume("sC5")
+  tab = open_game("1.alone.sC5")
   tab.store(:unsent, "game", `"1.alone.sC5.sD5.bE50"`, is_heard: false)
   click_plots(tab, "C2")
   expect tab.stored(:unsent, "game") == `"1.alone.sC5.sD5.bE50"`
@@ -81,18 +81,18 @@ test "a tab that has slept through another's moves doesn't erase them" {
 
 type Change = street | house | half_bridge | undo | new_game | link
 
-// Does all but the last step of a change to the game "sC5 sD5", and returns what's left to press.
+// Does all but the last step of a change to the game "sC5.sD5", and returns what's left to press.
 fn prepare(tab: BrowserTab, change: Change) -> Text {
   match change {
     :house => tab.click("House")
-    :half_bridge => tab.press_in(player.plot("E5"), "enter")
+    :half_bridge => tab.press_in(plot("E5"), "enter")
     :new_game => tab.click("New game")
-    :link => tab.visit("/?game=2.alone")
+    :link => follow_link(tab, "2.alone")
     :street | :undo => {}
   }
 
   match change {
-    :street | :house => player.plot("D4")
+    :street | :house => plot("D4")
     :half_bridge => "Build"
     :undo => "Undo"
     :new_game => "Start"
@@ -101,7 +101,7 @@ fn prepare(tab: BrowserTab, change: Change) -> Text {
 }
 
 test "a change is saved just if the game that it replaces is the one on the screen" {
-  tab = resume("sC5 sD5")
+  tab = open_game("1.alone.sC5.sD5")
   last_control = prepare(tab, each(Change.all))
   seen = `"1.alone.sC5.sD5"`
   newest = each(seen, `"1.alone.sC5.sD5.sH5.sG4.bF513"`, `"1.alone"`, `"664.friend.sC5"`)

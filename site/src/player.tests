@@ -1,9 +1,31 @@
-// Steps that the page tests share.
+// Steps that the page tests share. Games and moves are always written as in a link.
 import json
-import test_tabs { BoundingBox, BrowserTab, css, open_blank_tab, open_tab }
+import test_tabs { BoundingBox, BrowserTab, css, open_blank_tab }
 import ./rules/helpers
-import ./rules/record
 import ./words
+
+// The window that a game is opened in.
+pub data Device { width: Int, height: Int, has_touch: Bool = false, pixel_ratio: F64 = 1.0 }
+
+// This is what a tab has unless a test asks for another.
+pub const laptop = Device { width: 1280, height: 800 }
+
+pub fn window(width: Int, height: Int) -> Device { Device { width, height } }
+pub fn touch_screen(width: Int, height: Int) -> Device { Device { width, height, has_touch: true } }
+
+// Opens a link to a game in a new tab. Tabs share a save unless they name different browsers.
+pub fn open_game(written: Str, device: Device = laptop, browser: Str = "tab") -> BrowserTab {
+  tab = open_blank_tab(browser: browser)
+  if device.has_touch { tab.add_touch_screen() }
+  if device != laptop {
+    tab.resize(device.width, device.height, pixel_ratio: device.pixel_ratio)
+  }
+
+  follow_link(tab, written)
+  tab
+}
+
+pub fn follow_link(tab: BrowserTab, written: Str) { tab.visit("/?game={written}") }
 
 pub fn plot(name: Str) -> Text { css(".target[aria-label^='{name},']") }
 
@@ -18,9 +40,9 @@ pub fn choose_aim(tab: BrowserTab, bearing: Str) {
   if not tab.has_text(css(".bearing"), "It heads {bearing},") { tab.click("Aim {bearing}") }
 }
 
-// Makes moves that are written as in rules/moves.stet, by the page's own controls.
+// Makes moves by the page's own controls.
 pub fn make_moves(tab: BrowserTab, written: Str) {
-  for word in written.words() {
+  for word in written.split('.') {
     next = helpers.move(word)
     tab.click(match next.work {
       :house => "House"
@@ -39,27 +61,6 @@ pub fn make_moves(tab: BrowserTab, written: Str) {
 pub fn headline(tab: BrowserTab) -> Text { tab.texts(css(".notebook h2")).join("") }
 pub fn measurements(tab: BrowserTab) -> List<Text> { tab.texts(css(".measurements dd")) }
 pub fn progress_of(tab: BrowserTab) -> List<Text> { tab.texts(css(".commission .count")) }
-
-// Opens a game on river 1 in which these moves have been made.
-pub fn resume(written: Str) -> BrowserTab {
-  tab = open_tab("/")
-  tab.store(:unsent, "game", json.encode(record.write(helpers.game_after(written))))
-  tab.reload()
-  tab
-}
-
-// Opens a link to the first `count` moves of a game.
-pub fn open_game(written: Str, count: Int) -> BrowserTab {
-  open_tab("/?game={record.write(helpers.first_moves(written, count))}")
-}
-
-// Opens a link to a game, in a window of this size.
-pub fn open_sized(written: Str, width: Int, height: Int) -> BrowserTab {
-  tab = open_blank_tab()
-  tab.resize(width, height)
-  tab.visit("/?game={written}")
-  tab
-}
 
 // The game that's saved, as it's written in a link.
 pub fn saved_game(tab: BrowserTab) -> Text? {

@@ -1,28 +1,31 @@
 import test_tabs { BrowserTab, TabStorageArea, css, open_tab, wait }
-import ./player { make_moves, moves_left, plot, resume, saved_game }
+import ./player {
+  follow_link, is_within, make_moves, moves_left, open_game, plot, saved_game, window, window_box,
+}
 
 with test_tabs
 
-fn link_from(tab: BrowserTab) -> Text {
+// The game in the link that Copy link gives.
+fn copied_game(tab: BrowserTab) -> Text {
   tab.click("Copy link")
   link = tab.copied() else panic("nothing was copied")
   expect link.starts_with("http")
-  "/?{link.cut('?').1 else ""}"
+  link.cut_text("/?game=").1 else panic("the link holds no game")
 }
 
 test "two friends can play by sending links back and forth" {
   set_time_limit(120s)
-  ours = open_tab("/?game=1.friend")
-  make_moves(ours, "sC5 sD5 bE50")
-  theirs = open_tab(link_from(ours), browser: "friend")
+  ours = open_game("1.friend")
+  make_moves(ours, "sC5.sD5.bE50")
+  theirs = open_game(copied_game(ours), browser: "friend")
   expect theirs.texts(css(".turn")) == ["Hexley's turn: 3 moves"]
-  make_moves(theirs, "sH5 sG4 bF513")
-  ours.visit(link_from(theirs))
+  make_moves(theirs, "sH5.sG4.bF513")
+  follow_link(ours, copied_game(theirs))
   expect ours.texts(css(".total")) == ["4"]
 }
 
 test "a reload doesn't go back to the link's game" {
-  tab = open_tab("/?game=1.alone.sC5")
+  tab = open_game("1.alone.sC5")
   make_moves(tab, "sD5")
   tab.reload()
   expect not tab.is_visible("Open it")
@@ -30,38 +33,38 @@ test "a reload doesn't go back to the link's game" {
 }
 
 test "a link asks before it replaces a different game" {
-  tab = resume("sC5")
-  tab.visit("/?game=1.alone.sH5")
+  tab = open_game("1.alone.sC5")
+  follow_link(tab, "1.alone.sH5")
   tab.click("Keep mine")
   expect moves_left(tab) == ["23 moves left", "24 moves left"]
-  tab.visit("/?game=1.alone.sH5")
+  follow_link(tab, "1.alone.sH5")
   tab.click("Open it")
   expect moves_left(tab) == ["24 moves left", "23 moves left"]
 }
 
 test "a broken link says so, and leaves the game alone" {
-  tab = resume("sC5")
-  tab.visit("/?game=1.alone.bE50")
+  tab = open_game("1.alone.sC5")
+  follow_link(tab, "1.alone.bE50")
   expect tab.is_visible("That link doesn't hold a game that can be played.")
   expect moves_left(tab) == ["23 moves left", "24 moves left"]
 }
 
 test "a link that clears what can't be cleared is refused" {
-  tab = resume("sC5")
-  tab.visit("/?game={each("1.alone.xA5", "1.alone.sC5.xC5", "1.friend.hC5.hC4.xC5.xC4")}")
+  tab = open_game("1.alone.sC5")
+  follow_link(tab, each("1.alone.xA5", "1.alone.sC5.xC5", "1.friend.hC5.hC4.xC5.xC4"))
   expect tab.is_visible("That link doesn't hold a game that can be played.")
   expect tab.stored(:unsent, "game") == `"1.alone.sC5"`
 }
 
 // The other tests of the land run as native code, and this one runs the page's own JavaScript.
 test "a link to a river that once had no place for a kink can hold one" {
-  tab = open_tab("/?game=664.alone.sC5.sD5.bE512.sG7.bF7-35")
+  tab = open_game("664.alone.sC5.sD5.bE512.sG7.bF7-35")
   expect tab.texts(css(".tally")) == ["1 built", "none built", "none built"]
 }
 
 test "a link to a river that once had no room for all three joints can hold them" {
-  tab = open_tab(
-    "/?game=63.alone.sC3.sC4.sD4.bE40.sH5.sG5.bF5-23.sB6.sC6.sD6.bE612.sG8.bF8-35.sC5.sD5.bE512.bF613"
+  tab = open_game(
+    "63.alone.sC3.sC4.sD4.bE40.sH5.sG5.bF5-23.sB6.sC6.sD6.bE612.sG8.bF8-35.sC5.sD5.bE512.bF613"
   )
   expect tab.texts(css(".total")) == ["24"]
   for (west, east, kind) in [
@@ -74,30 +77,30 @@ test "a link to a river that once had no room for all three joints can hold them
 }
 
 test "a link asks first if it's an older copy of this game, or the same moves on another river" {
-  tab = resume("sC5 sD5")
-  tab.visit(each("/?game=1.alone.sC5", "/?game=664.alone.sC5.sD5"))
+  tab = open_game("1.alone.sC5.sD5")
+  follow_link(tab, each("1.alone.sC5", "664.alone.sC5.sD5"))
   tab.click("Keep mine")
   expect tab.stored(:unsent, "game") == `"1.alone.sC5.sD5"`
 }
 
 test "a link asks first if it would turn a game between friends into one played alone" {
-  tab = open_tab("/?game=1.friend.sC5")
-  tab.visit("/?game=1.alone.sC5.sH5")
+  tab = open_game("1.friend.sC5")
+  follow_link(tab, "1.alone.sC5.sH5")
   expect tab.stored(:unsent, "game") == `"1.friend.sC5"` and tab.is_visible("Keep mine")
 }
 
 test "a link asks first if it would add commissions to the game, or take them away" {
   (ours, theirs) = each(("1", "1c"), ("1c", "1"))
-  tab = open_tab("/?game={ours}.alone.sC5")
-  tab.visit("/?game={theirs}.alone.sC5.sD5")
+  tab = open_game("{ours}.alone.sC5")
+  follow_link(tab, "{theirs}.alone.sC5.sD5")
   expect tab.stored(:unsent, "game") == "\"{ours}.alone.sC5\""
   tab.click("Open it")
-  expect link_from(tab) == "/?game={theirs}.alone.sC5.sD5"
+  expect copied_game(tab) == "{theirs}.alone.sC5.sD5"
 }
 
 test "a link whose c is misplaced is refused" {
-  tab = resume("sC5")
-  tab.visit("/?game={each("1cc", "c1", "1C", "1000c")}.alone.sC5.sD5")
+  tab = open_game("1.alone.sC5")
+  follow_link(tab, "{each("1cc", "c1", "1C", "1000c")}.alone.sC5.sD5")
   expect tab.is_visible("That link doesn't hold a game that can be played.")
   expect tab.stored(:unsent, "game") == `"1.alone.sC5"`
 }
@@ -112,7 +115,7 @@ fn reports_a_copy(tab: BrowserTab) -> Bool {
 test "a link that replaces a save that can't be opened says so, until a reload" {
   tab = open_tab("/")
   tab.store(:unsent, "game", damaged)
-  tab.visit("/?game=2.alone.hA1")
+  follow_link(tab, "2.alone.hA1")
   expect saved_game(tab) == "2.alone.hA1" and tab.count(css(".house[data-plot=A1]")) == 1
   expect reports_a_copy(tab)
   wait(1m)
@@ -153,7 +156,7 @@ test "a link's notice stays until it's dismissed or the game changes, and doesn'
   set_time_limit(120s)
   tab = open_tab("/")
   tab.store(:unsent, "game", damaged)
-  tab.visit("/?game=1.alone.sC5.sD5")
+  follow_link(tab, "1.alone.sC5.sD5")
   expect reports_a_copy(tab)
   deed = each(Deed.all)
   match deed {
@@ -179,14 +182,13 @@ test "a link's notice stays until it's dismissed or the game changes, and doesn'
 test "a link's notice is in view in any window, and the map doesn't move when it goes" {
   set_time_limit(120s)
   (width, height) = each((320, 320), (844, 390), (915, 412), (1280, 800))
-  tab = open_tab("/")
-  tab.resize(width, height)
+  tab = open_game("1.alone", device: window(width, height))
   tab.store(:unsent, "game", damaged)
-  tab.visit("/?game=2.alone.hA1")
+  follow_link(tab, "2.alone.hA1")
   notice = tab.bounding_boxes(css("p", showing: "can't be opened")) + [tab.bounding_box("Dismiss")]
   usual = tab.bounding_boxes(css(".board, .total"))
   for box in notice {
-    expect player.is_within(box, player.window_box(width, height))
+    expect is_within(box, window_box(width, height))
     expect not usual.any(it => it.overlaps(box))
   }
 

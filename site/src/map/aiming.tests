@@ -1,7 +1,8 @@
 import random
-import test_tabs { BrowserTab, css, open_blank_tab, open_tab, wait }
+import test_tabs { BrowserTab, css, open_tab, wait }
 import ../player {
-  click_plots, headline, make_moves, measurements, moves_left, open_sized, plot, resume, saved_game,
+  click_plots, headline, make_moves, measurements, moves_left, open_game, plot, saved_game,
+  touch_screen, window,
 }
 import ../rules/geometry { Point }
 import ../rules/helpers
@@ -22,7 +23,7 @@ test "a street that reaches the water starts half a bridge" {
 
 test "swinging changes the measurements, and the joint that's built is the one previewed" {
   tab = open_tab("/")
-  make_moves(tab, "sC5 sD5 bE50 sH5 sG4")
+  make_moves(tab, "sC5.sD5.bE50.sH5.sG4")
   click_plots(tab, "F5")
 
   // F5 is 32.0 m downstream and 11.8 m from its tip, and 32.0 + 11.8 tan 25° is 37.5, against 34.8.
@@ -43,7 +44,7 @@ test "swinging changes the measurements, and the joint that's built is the one p
 
 test "a hopeless miss is announced, and leaves two piers and no points" {
   tab = open_tab("/")
-  make_moves(tab, "sC5 sD5 bE5-12 sH5 sG4")
+  make_moves(tab, "sC5.sD5.bE5-12.sH5.sG4")
   click_plots(tab, "F5")
   tab.click("Swing downstream")
   expect headline(tab) == "A hopeless miss"
@@ -57,7 +58,7 @@ test "a hopeless miss is announced, and leaves two piers and no points" {
 }
 
 test "aiming starts on an aim that joins, so two presses of Enter build a bridge" {
-  tab = resume("sC5 sD5 bE5-12 sH5 sG4")
+  tab = open_game("1.alone.sC5.sD5.bE5-12.sH5.sG4")
   tab.press_in(plot("F5"), "enter")
   expect tab.has_text(css(".bearing"), "It heads 13° downstream")
   expect headline(tab) == "Joins with a pavilion"
@@ -67,7 +68,7 @@ test "aiming starts on an aim that joins, so two presses of Enter build a bridge
 }
 
 test "aiming starts in the middle if that joins, though its neighbor would join too" {
-  tab = resume("sC5 sD5 bE50 sH5 sG4")
+  tab = open_game("1.alone.sC5.sD5.bE50.sH5.sG4")
   tab.press_in(plot("F5"), "enter")
   expect tab.has_text(css(".bearing"), "It heads 25° downstream")
 }
@@ -82,9 +83,7 @@ test "an aim that's given up builds nothing" {
 }
 
 test "a finger's first tap on a buoy previews it, and the second builds" {
-  tab = open_blank_tab()
-  tab.add_touch_screen()
-  tab.visit("/")
+  tab = open_game("1.alone", device: touch_screen(1280, 800))
   for name in ["C5", "D5", "E5"] { tab.tap(plot(name)) }
   tab.tap("Aim 12° downstream")
   expect tab.has_text(css(".bearing"), "12° downstream") and tab.count(css(".waiting")) == 0
@@ -100,7 +99,7 @@ fn middle_of(tab: BrowserTab, target: Str) -> Point {
 test "a mouse that crosses the river on its way to Build leaves the aim alone" {
   set_time_limit(120s)
   (width, height) = each((1280, 800), (1920, 1000))
-  tab = open_sized("664.alone.sG7.bF7-35.sC5.sD5", width, height)
+  tab = open_game("664.alone.sG7.bF7-35.sC5.sD5", device: window(width, height))
   click_plots(tab, "E5")
   (from, to) = (middle_of(tab, plot("E5")), middle_of(tab, "Build"))
   for step in 0..=40 {
@@ -118,7 +117,7 @@ const facing_a_kink = "1.alone.sH5.sG4.bF513.sC5.sD5"
 
 test "pointing at a buoy does nothing, one click previews it, and a second builds it" {
   set_time_limit(120s)
-  tab = open_tab("/?game={facing_a_kink}")
+  tab = open_game(facing_a_kink)
   click_plots(tab, "E5")
   for bearing in ["12° upstream", "straight across", "12° downstream"] {
     tab.hover("Aim {bearing}")
@@ -132,14 +131,14 @@ test "pointing at a buoy does nothing, one click previews it, and a second build
 }
 
 test "one click on the tip of the first aim builds it" {
-  tab = open_tab("/?game={facing_a_kink}")
+  tab = open_game(facing_a_kink)
   click_plots(tab, "E5")
   tab.click("Aim straight across")
   expect saved_game(tab) == "{facing_a_kink}.bE50" and headline(tab) == "Joined with a kink!"
 }
 
 test "a mouse that's lying where a buoy appears doesn't decide the keyboard's first aim" {
-  tab = resume("sH3 sG3 bF3-23 sC2 sD2")
+  tab = open_game("1.alone.sH3.sG3.bF3-23.sC2.sD2")
 
   // This is the tip of E2's downstream aim.
   tab.point_at(css("#map"), -17.0, 169.0)
@@ -159,13 +158,13 @@ test "arrows follow the aim, stay while the half waits, and go when it's met" {
   tab.click("Build")
   expect tab.count(css(".hint[data-plot=F5] .kink")) == 1
   expect tab.name_of(css(".hint[data-plot=F5]")) == "G4 to F5 for a kink or a pavilion"
-  make_moves(tab, "sH5 sG4 bF513")
+  make_moves(tab, "sH5.sG4.bF513")
   expect tab.count(css(".hint")) == 0
 }
 
 test "the list of joints strikes out the limits that an aim breaks, and counts what's built" {
   tab = open_tab("/")
-  make_moves(tab, "sC5 sD5 bE50 sH5 sG4")
+  make_moves(tab, "sC5.sD5.bE50.sH5.sG4")
   expect tab.count(css(".broken")) == 0
   click_plots(tab, "F5")
   expect tab.texts(css(".broken")) == ["gap ≤ 1.2 m", "gap ≤ 2.5 m", "rise 0.5–1.5 m"]
@@ -174,28 +173,40 @@ test "the list of joints strikes out the limits that an aim breaks, and counts w
   expect tab.texts(css(".tally")) == ["none built", "none built", "1 built"]
 }
 
-// The moves so far, a quay, and what comes of each of its aims, from upstream.
-data Position { moves: Text, quay: Text, outcomes: List<Text> }
+// The game so far, a quay, and what comes of each of its aims, from upstream.
+data Position { written: Text, quay: Text, outcomes: List<Text> }
 
 // Each outcome is here, next to a different one, and each joint is aimed from both banks.
 const positions: List<Position> = [
   Position {
-    moves: "sC5 sD5 bE5-12 sH5 sG4",
+    written: "1.alone.sC5.sD5.bE5-12.sH5.sG4",
     quay: "F5",
     outcomes: ["pavilion", "misses", "waits"],
   },
-  Position { moves: "sC5 sD5 bE50 sH5 sG4", quay: "F5", outcomes: ["kink", "pavilion", "waits"] },
-  Position { moves: "sC2 sD2 bE20 sH3 sG3", quay: "F3", outcomes: ["waits", "misses", "stair"] },
   Position {
-    moves: "sH5 sG4 bF513 sC5 sD5",
+    written: "1.alone.sC5.sD5.bE50.sH5.sG4",
+    quay: "F5",
+    outcomes: ["kink", "pavilion", "waits"],
+  },
+  Position {
+    written: "1.alone.sC2.sD2.bE20.sH3.sG3",
+    quay: "F3",
+    outcomes: ["waits", "misses", "stair"],
+  },
+  Position {
+    written: "1.alone.sH5.sG4.bF513.sC5.sD5",
     quay: "E5",
     outcomes: ["pavilion", "kink", "pavilion"],
   },
-  Position { moves: "sH3 sG3 bF3-23 sC2 sD2", quay: "E2", outcomes: ["misses", "stair", "misses"] },
+  Position {
+    written: "1.alone.sH3.sG3.bF3-23.sC2.sD2",
+    quay: "E2",
+    outcomes: ["misses", "stair", "misses"],
+  },
 ]
 
 fn aim_at(position: Position, place: Int) -> BrowserTab {
-  tab = resume(position.moves)
+  tab = open_game(position.written)
   tab.press_in(plot(position.quay), "enter")
   for _ in 1..position.outcomes.size { tab.press("up") }
   for _ in 0..place { tab.press("down") }
@@ -221,7 +232,7 @@ test "each buoy's sign shows what building its own aim gives, whichever aim is c
   position = each(positions)
   chosen = each(0..3)
   tab = aim_at(position, chosen)
-  aims = helpers.game_after(position.moves).aims(helpers.at(position.quay))
+  aims = helpers.game_from(position.written).aims(helpers.at(position.quay))
   expect tab.count(css(".buoy")) == position.outcomes.size
   for place, outcome in position.outcomes {
     sign = ".buoy[aria-label='Aim {words.bearing(aims[place].heading)}'] .sign"
@@ -244,11 +255,11 @@ type Gesture = point | click | tap | arrow_key | swing_button | build_button | e
 test "whatever the player does, just their presses change the aim, and what's built was on show" {
   set_time_limit(120s)
   seed = each(0..positions.size)
-  (position, start) = (positions[seed], helpers.game_after(positions[seed].moves))
+  (position, start) = (positions[seed], helpers.game_from(positions[seed].written))
   aims = start.aims(helpers.at(position.quay))
   first = start.river.first_aim(aims)
   buoys = aims.map(half => "Aim {words.bearing(half.heading)}")
-  tab = resume(position.moves)
+  tab = open_game(position.written)
   before = saved_game(tab) else panic("a game was saved")
   tab.press_in(plot(position.quay), "enter")
 

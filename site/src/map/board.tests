@@ -1,6 +1,9 @@
 import random
-import test_tabs { BrowserTab, css, open_blank_tab, open_tab, wait }
-import ../player { click_plots, is_within, moves_left, open_sized, plot, resume, saved_game }
+import test_tabs { BrowserTab, css, open_tab, wait }
+import ../player {
+  click_plots, is_within, laptop, moves_left, open_game, plot, saved_game, touch_screen, window,
+  window_box,
+}
 
 with test_tabs
 
@@ -30,7 +33,7 @@ test "a real mouse builds on a zoomed map, but not by dragging it" {
 }
 
 test "two quick presses on any control of the map don't zoom, by mouse or by finger" {
-  tab = resume("sC5 sD5")
+  tab = open_game("1.alone.sC5.sD5")
   usual = plot_width(tab)
   target = each(plot("D4"), plot("A5"), plot("E5"), "Aim straight across", "Aim 12° upstream")
   if target.starts_with("Aim") { click_plots(tab, "E5") }
@@ -45,10 +48,7 @@ test "two quick presses on any control of the map don't zoom, by mouse or by fin
 }
 
 test "on a phone, the whole map and the Build button are on one screen" {
-  tab = open_blank_tab()
-  tab.add_touch_screen()
-  tab.resize(375, 667)
-  tab.visit("/")
+  tab = open_game("1.alone", device: touch_screen(375, 667))
   for name in ["C5", "D5", "E5"] { tab.tap(plot(name)) }
   expect not tab.overflows_horizontally(css("html"))
   for target in [plot("A1"), plot("J1"), plot("J9"), "Build"] {
@@ -60,7 +60,7 @@ test "on a phone, the whole map and the Build button are on one screen" {
 }
 
 test "a double click on a buoy builds, and doesn't zoom" {
-  tab = resume("sC5 sD5")
+  tab = open_game("1.alone.sC5.sD5")
   usual = plot_width(tab)
   click_plots(tab, "E5")
   tab.double_click("Aim 12° downstream")
@@ -102,9 +102,8 @@ test "on a zoomed map, the keyboard can see the plot that it would build on" {
 
 test "the focus stays in sight and is what the notebook describes, in a window of any shape" {
   set_time_limit(120s)
-  tab = open_tab("/")
-  (width, height) = each((1280, 800), (1900, 600), (900, 1400))
-  tab.resize(width, height)
+  device = each(laptop, window(1900, 600), window(900, 1400))
+  tab = open_game("1.alone", device: device)
   for _ in 0..2 { tab.press_in("Zoom in", "enter") }
   tab.press("shift+tab")
   expect is_in_sight(tab, css(":focus"))
@@ -119,7 +118,7 @@ test "the focus stays in sight and is what the notebook describes, in a window o
 
 test "Enter brings a zoomed map back to a plot that was dragged out of sight, and then builds" {
   set_time_limit(120s)
-  tab = open_tab("/?game=1.alone")
+  tab = open_game("1.alone")
   tab.click("House")
   tab.click("Zoom in")
   wait(1s)
@@ -141,25 +140,22 @@ test "Enter brings a zoomed map back to a plot that was dragged out of sight, an
 
 test "Enter brings the page back to a plot that was scrolled out of sight, and then builds" {
   set_time_limit(120s)
-  (tab, window) = (open_sized("1.alone", 844, 390), player.window_box(844, 390))
+  (tab, frame) = (open_game("1.alone", device: window(844, 390)), window_box(844, 390))
   tab.press_in(plot("D1"), "h")
   tab.scroll_by(plot("D4"), 0.0, 200.0)
   wait(1s)
   tab.hover(plot("D8"))
-  expect not is_within(tab.bounding_box(plot("D1")), window)
+  expect not is_within(tab.bounding_box(plot("D1")), frame)
 
   tab.press("enter")
   wait(1s)
-  expect is_within(tab.bounding_box(plot("D1")), window) and saved_game(tab) == "1.alone"
+  expect is_within(tab.bounding_box(plot("D1")), frame) and saved_game(tab) == "1.alone"
   tab.press("enter")
   expect saved_game(tab) == "1.alone.hD1"
 }
 
 test "on a phone that's held sideways, a tap on J9 builds there and doesn't zoom" {
-  tab = open_blank_tab()
-  tab.add_touch_screen()
-  tab.resize(915, 412)
-  tab.visit("/?game=2c.alone")
+  tab = open_game("2c.alone", device: touch_screen(915, 412))
   tab.tap("House")
   (usual, box) = (plot_width(tab), tab.bounding_box(plot("J9")))
   tab.finger_down(css("main"), box.x + box.width / 2.0, box.y + box.height / 2.0)
@@ -169,7 +165,7 @@ test "on a phone that's held sideways, a tap on J9 builds there and doesn't zoom
 
 test "in any window, no button covers any part of a plot, and the zoom buttons keep their size" {
   set_time_limit(120s)
-  tab = open_tab("/?game={each("2c.alone", "1.alone")}")
+  tab = open_game(each("2c.alone", "1.alone"))
   tab.set_frame_rate(2)
 
   // The layout changes between 896 and 897 pixels.

@@ -1,5 +1,5 @@
-import test_tabs { BrowserTab, css, open_blank_tab, open_tab, wait }
-import ../player { open_game, plot }
+import test_tabs { BrowserTab, css, wait }
+import ../player { open_game, plot, touch_screen }
 import ../rules/helpers { one_city, trading_partners }
 
 with test_tabs
@@ -19,7 +19,7 @@ fn marked(tab: BrowserTab) -> Text {
 
 test "pointing at a commission marks just what counts, until the pointer leaves" {
   set_time_limit(120s)
-  tab = open_tab("/?game={one_angler}")
+  tab = open_game(one_angler)
   expect marked(tab) == ""
   tab.hover(entry("anglers_club"))
   expect marked(tab) == "F5"
@@ -31,7 +31,7 @@ test "pointing at a commission marks just what counts, until the pointer leaves"
 
 test "the keyboard marks a commission, wherever the mouse is resting or goes" {
   set_time_limit(120s)
-  tab = open_tab("/?game={one_angler}")
+  tab = open_game(one_angler)
   tab.hover(entry("ring_road"))
   tab.focus(entry("anglers_club"))
   expect marked(tab) == "F5"
@@ -43,10 +43,7 @@ test "the keyboard marks a commission, wherever the mouse is resting or goes" {
 
 test "a tap marks a commission until something else is tapped" {
   set_time_limit(120s)
-  tab = open_blank_tab()
-  tab.add_touch_screen()
-  tab.resize(390, 800)
-  tab.visit("/?game={one_angler}")
+  tab = open_game(one_angler, device: touch_screen(390, 800))
   tab.tap(entry("anglers_club"))
   expect marked(tab) == "F5"
   tab.tap(plot("A2"))
@@ -55,7 +52,7 @@ test "a tap marks a commission until something else is tapped" {
 
 test "a mark lies on the bridge, the pier or the house that it's for" {
   set_time_limit(120s)
-  tab = open_game(one_city, 48)
+  tab = open_game(one_city)
   for (commission, name, thing) in [
     ("ring_road", "E5", ".bridge[data-plot=E5] .boards"),
     ("anglers_club", "F7", ".pier[data-plot=F7] .boards"),
@@ -74,7 +71,7 @@ test "a mark lies on the bridge, the pier or the house that it's for" {
 
 test "the marks follow the time-lapse" {
   set_time_limit(120s)
-  tab = open_game(trading_partners, 48)
+  tab = open_game(trading_partners)
   tab.set_frame_rate(2)
   tab.click("Watch them grow")
   tab.hover(entry("matching_pair"))
@@ -86,7 +83,7 @@ test "the marks follow the time-lapse" {
 }
 
 test "a commission's marks go with it when another tab changes the game" {
-  tab = open_tab("/?game={one_angler}")
+  tab = open_game(one_angler)
   tab.focus(entry("anglers_club"))
   expect marked(tab) == "F5"
   tab.store(:unsent, "game", "\"{one_angler.replace("1c", "1")}\"")

@@ -1,5 +1,5 @@
-import test_tabs { BoundingBox, css, open_blank_tab }
-import ../player { plot }
+import test_tabs { BoundingBox, css }
+import ../player { Device, open_game, plot, window }
 import ../rules/geometry { Point }
 
 with test_tabs
@@ -26,9 +26,7 @@ fn is_inside(point: Point, outline: [Point]) -> Bool {
 }
 
 test "on a phone, each quay's height is at least 9 pixels high, and inside its own plot" {
-  tab = open_blank_tab()
-  tab.resize(390, 800, pixel_ratio: each(1.0, 3.0))
-  tab.visit("/")
+  tab = open_game("1.alone", device: Device { ..window(390, 800), pixel_ratio: each(1.0, 3.0) })
   quays = grid.all_plots.filter(it => it.is_quay())
   (heights, figures) = (tab.bounding_boxes(css(".height")), tab.bounding_boxes(css(".figure")))
   expect heights.size == 18 and figures.size == 18

@@ -5,7 +5,7 @@ with test_tabs
 
 test "traders set out, and a route is drawn, only once the bridge is finished" {
   tab = open_tab("/")
-  make_moves(tab, "sC5 sD5 bE50 hD4 sH5 sG4")
+  make_moves(tab, "sC5.sD5.bE50.hD4.sH5.sG4")
   tab.hover(plot("D4"))
   expect tab.count(css(".trader")) == 0 and tab.count(css(".route")) == 0
 

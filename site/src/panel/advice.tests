@@ -1,5 +1,5 @@
-import test_tabs { css, open_tab }
-import ../player { resume }
+import test_tabs { css }
+import ../player { follow_link, open_game }
 import ../rules/game { Game }
 import ../rules/grid { Bank }
 import ../rules/helpers { all_linked, games_by_street, moves_on, random_game, to_a_stair }
@@ -11,18 +11,18 @@ with test_tabs
 const two_joints = "406.alone.sD2.bE20.sH3.sG3.bF3-23.sD3.sD4.bE40.bF413"
 
 test "the third joint is suggested where there's room for it, and can be built" {
-  tab = open_tab("/?game={two_joints}")
+  tab = open_game(two_joints)
   expect tab.texts(css(".tally")) == ["1 built", "1 built", "none built"]
   expect tab.texts(css(".total")) == ["8"]
   expect tab.has_text(css(".advice"), "Building a pavilion adds 2 points")
 
-  tab.visit("/?game={two_joints}.sD5.bE50.sH8.sG7.bF7-47")
+  follow_link(tab, "{two_joints}.sD5.bE50.sH8.sG7.bF7-47")
   expect tab.texts(css(".tally")) == ["1 built", "1 built", "1 built"]
   expect tab.texts(css(".total")) == ["18"]
 }
 
 test "in a game that has room for only two joints, the third isn't suggested" {
-  tab = open_tab("/?game={two_joints}.hD5")
+  tab = open_game("{two_joints}.hD5")
   expect tab.texts(css(".tally")) == ["1 built", "1 built", "none built"]
   expect tab.texts(css(".advice")) == ["Put houses beside streets that lead to a bridge."]
 }
@@ -68,7 +68,7 @@ test "the advice names just the missing joints that the next bridge could have" 
   played = record.rewound(whole, each(joins + [44]) + 1)
   built = played.river.bridges.map(bridge => bridge.joint)
   possible = next_joints_by_playing(played)
-  tab = open_tab("/?game={record.write(played)}")
+  tab = open_game(record.write(played))
   expect Joint.all.filter(kind => tab.has_text(css(".advice"), kind.name))
     == Joint.all.filter(kind => possible.has(kind) and not built.has(kind))
 }
@@ -76,7 +76,7 @@ test "the advice names just the missing joints that the next bridge could have" 
 const linking = "Link the streets, so that every house reaches all three joints."
 
 test "the advice to link the streets goes once they're linked, and comes back with Undo" {
-  tab = resume(all_linked)
+  tab = open_game(all_linked)
   expect tab.texts(css(".house .points")) == List.filled(6, "6")
   expect not tab.has_text(css(".notebook"), "Link the streets")
   tab.click("Undo")
@@ -85,20 +85,19 @@ test "the advice to link the streets goes once they're linked, and comes back wi
 }
 
 // Every house reaches two of the three joints, until G4 links the upstream streets to the rest.
-const two_networks =
-  "sC5 sD5 bE50 sG7 sG6 bF6-23 sH5 sH6 {to_a_stair} sC8 sD8 bE8-12 bF813 sD1 bE10 sG2 bF2-23"
+const two_networks = "1.alone.sC5.sD5.bE50.sG7.sG6.bF6-23.sH5.sH6.{to_a_stair}.sC8.sD8.bE8-12.bF813.sD1.bE10.sG2.bF2-23"
 
 test "linking is advised just while all three joints are built and a house gets under 6 for them" {
   set_time_limit(120s)
-  whole = helpers.game_after(
+  whole = helpers.game_from(
     each(
-      "{all_linked} hE4 hA1 sB1 hJ9",
-      "{all_linked} hJ1 sI1 hF9 sG7 sG8",
-      "{two_networks} sG4 hF5",
+      "{all_linked}.hE4.hA1.sB1.hJ9",
+      "{all_linked}.hJ1.sI1.hF9.sG7.sG8",
+      "{two_networks}.sG4.hF5",
     )
   )
   played = record.rewound(whole, each(whole.moves.size - 7..=whole.moves.size))
-  tab = open_tab("/?game={record.write(played)}")
+  tab = open_game(record.write(played))
   has_all_three = not tab.texts(css(".tally")).has("none built")
   is_any_short = played.houses.any(house => {
     points = tab.texts(css(".house[data-plot={house.plot.name()}] .points"))

@@ -1,5 +1,7 @@
-import test_tabs { BrowserTab, css, open_blank_tab, open_tab, wait }
-import ../player { choose_aim, click_plots, make_moves, open_game, plot, progress_of }
+import test_tabs { BrowserTab, css, open_tab, wait }
+import ../player {
+  choose_aim, click_plots, follow_link, headline, make_moves, open_game, plot, progress_of, window,
+}
 import ../rules/helpers { good_neighbors, near_a_ring, one_city, trading_partners }
 
 with test_tabs
@@ -7,7 +9,7 @@ with test_tabs
 fn total(tab: BrowserTab) -> Text { tab.texts(css(".total")).join("") }
 
 test "each commission is listed with what it takes, and never by a plot's name" {
-  tab = open_tab("/?game=14c.alone")
+  tab = open_game("14c.alone")
   expect tab.texts(css(".commission .title")) == ["Edge of town", "Fish market", "Back lanes"]
   expect tab.texts(css(".commission .description")) == [
     "1 bridge from either town's first or last quay",
@@ -18,12 +20,13 @@ test "each commission is listed with what it takes, and never by a plot's name" 
 }
 
 test "a game without the c shows no commissions, and nor does a first visit" {
-  expect open_tab(each("/", "/?game=14.alone")).count(css(".commissions")) == 0
+  tab = if each(true, false) { open_tab("/") } else { open_game("14.alone") }
+  expect tab.count(css(".commissions")) == 0
 }
 
 test "a reload keeps progress and points, and Undo takes them back" {
   set_time_limit(120s)
-  tab = open_tab("/?game={near_a_ring}.bF613")
+  tab = open_game("{near_a_ring}.bF613")
   tab.reload()
   expect progress_of(tab) == ["Met", "0 of 3", "0 of 6"] and total(tab) == "48"
   expect tab.texts(css(".share")) == ["24 points", "24 points"]
@@ -40,7 +43,7 @@ fn announcements(tab: BrowserTab) -> List<Text> {
 
 test "an aim that would meet a commission says so, and building it announces that once" {
   set_time_limit(120s)
-  tab = open_tab("/?game={near_a_ring}")
+  tab = open_game(near_a_ring)
   tab.hover(plot("F6"))
   expect promises(tab) == []
   click_plots(tab, "F6")
@@ -64,7 +67,7 @@ test "an aim that would meet a commission says so, and building it announces tha
 
 test "a street that would meet a commission says so, and a house on the same plot doesn't" {
   set_time_limit(120s)
-  tab = open_game(one_city, 43)
+  tab = open_game(helpers.first_moves(one_city, 43))
   tab.focus(plot("B4"))
   expect promises(tab) == ["Meets Ring road: 40 points"]
   tab.press("h")
@@ -73,7 +76,7 @@ test "a street that would meet a commission says so, and a house on the same plo
 
 test "the last move can meet two commissions, by its trade and by the halves that it makes piers" {
   set_time_limit(120s)
-  tab = open_game(one_city, 47)
+  tab = open_game(helpers.first_moves(one_city, 47))
   expect progress_of(tab) == ["Met", "0 of 3", "5 of 6"] and total(tab) == "269"
   tab.click("House")
   tab.hover(plot(each("C8", "F1")))
@@ -82,13 +85,13 @@ test "the last move can meet two commissions, by its trade and by the halves tha
   expect promises(tab) == ["Meets Anglers' club: 40 points", "Meets Old town: 40 points"]
   click_plots(tab, "C9")
   expect announcements(tab) == ["Anglers' club is met: 40 points!", "Old town is met: 40 points!"]
-  expect total(tab) == "360" and player.headline(tab) == "One city"
+  expect total(tab) == "360" and headline(tab) == "One city"
 }
 
 test "a link, a reload and Undo announce nothing" {
   set_time_limit(120s)
-  tab = open_tab("/?game={near_a_ring}")
-  tab.visit("/?game={near_a_ring}.bF613.hA1")
+  tab = open_game(near_a_ring)
+  follow_link(tab, "{near_a_ring}.bF613.hA1")
   expect total(tab) == "48" and announcements(tab) == []
   tab.reload()
   expect total(tab) == "48" and announcements(tab) == []
@@ -100,7 +103,7 @@ test "a link, a reload and Undo announce nothing" {
 
 test "a move that isn't made, because another tab has changed the game, announces no commission" {
   set_time_limit(120s)
-  tab = open_tab("/?game={near_a_ring}")
+  tab = open_game(near_a_ring)
   tab.press_in(plot("F6"), "enter")
   expect promises(tab) == ["Meets Ring road: 40 points"]
   tab.store(:unsent, "game", "\"{near_a_ring}.{each("hF6", "bF613")}\"", is_heard: false)
@@ -109,20 +112,20 @@ test "a move that isn't made, because another tab has changed the game, announce
 }
 
 test "a game without commissions promises and announces none" {
-  tab = open_tab("/?game={near_a_ring.replace("1c", "1")}")
+  tab = open_game(near_a_ring.replace("1c", "1"))
   tab.press_in(plot("F6"), "enter")
-  expect player.headline(tab) == "Joins with a pavilion" and promises(tab) == []
+  expect headline(tab) == "Joins with a pavilion" and promises(tab) == []
   tab.press("enter")
   expect total(tab) == "8" and announcements(tab) == []
 }
 
 test "piers count for the anglers as routes reach them" {
   set_time_limit(120s)
-  tab = open_tab("/?game=1c.alone.sC5.sD5.bE5-12.sH5.sG4.bF525")
+  tab = open_game("1c.alone.sC5.sD5.bE5-12.sH5.sG4.bF525")
   expect tab.count(css(".pier")) == 2 and progress_of(tab)[1] == "0 of 3" and total(tab) == "0"
-  make_moves(tab, "sC2 sD2 bE212 bF4-35")
+  make_moves(tab, "sC2.sD2.bE212.bF4-35")
   expect progress_of(tab)[1] == "1 of 3"
-  make_moves(tab, "sB3 sB4")
+  make_moves(tab, "sB3.sB4")
   expect progress_of(tab)[1] == "2 of 3" and total(tab) == "6"
 }
 
@@ -134,12 +137,12 @@ test "friends' progress is shown as it stands, up to each goal" {
     (47, "Met, 0 of 5, Met"),
     (48, "Met, Met, Met"),
   )
-  expect progress_of(open_game(good_neighbors, count)).join(", ") == expected
+  expect progress_of(open_game(helpers.first_moves(good_neighbors, count))).join(", ") == expected
 }
 
 test "the time-lapse shows progress and points as they stood at each move" {
   set_time_limit(120s)
-  tab = open_game(trading_partners, 48)
+  tab = open_game(trading_partners)
   tab.set_frame_rate(2)
   tab.click("Watch them grow")
   expect progress_of(tab) == ["0 of 2", "0 of 2", "0 of 14"] and total(tab) == "0"
@@ -153,15 +156,13 @@ test "the time-lapse shows progress and points as they stood at each move" {
   expect progress_of(tab) == ["Met", "0 of 2", "12 of 14"] and total(tab) == "179"
   wait(300ms)
   expect progress_of(tab) == ["Met", "Met", "Met"] and total(tab) == "261"
-  expect player.headline(tab) == "Trading partners"
+  expect headline(tab) == "Trading partners"
 }
 
 test "at 1280 by 800, all that an aim needs is in view, alone or with a friend" {
   set_time_limit(120s)
-  tab = open_blank_tab()
-  tab.resize(1280, 800)
-  tab.visit(
-    "/?game={each(near_a_ring, near_a_ring.replace("alone", "friend").replace("sG5", "sD4.sG5"))}"
+  tab = open_game(
+    each(near_a_ring, near_a_ring.replace("alone", "friend").replace("sG5", "sD4.sG5"))
   )
   click_plots(tab, "F6")
   choose_aim(tab, each("13° downstream", "25° downstream"))
@@ -179,15 +180,13 @@ test "at 1280 by 800, all that an aim needs is in view, alone or with a friend" 
 
 test "on a phone, commissions don't move or shrink the map or the tools, or scroll sideways" {
   set_time_limit(120s)
-  tab = open_blank_tab()
-  tab.resize(390, 800)
-  tab.visit("/")
+  tab = open_game("1.alone", device: window(390, 800))
   usual = tab.bounding_boxes(css(".board, #map, .tools"))
   (board, tools) = (tab.bounding_box(css(".board")), tab.bounding_box(css(".tools")))
   expect board.width == 390.0 and board.height > 352.0
   expect 0.0 < tools.y - (board.y + board.height) < 10.0
 
-  tab.visit("/?game={near_a_ring}")
+  follow_link(tab, near_a_ring)
   click_plots(tab, "F6")
   expect tab.count(css(".commission")) == 3
   expect tab.bounding_boxes(css(".board, #map, .tools")) == usual

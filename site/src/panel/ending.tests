@@ -1,6 +1,5 @@
-import json
-import test_tabs { BrowserTab, css, open_tab, wait }
-import ../player { click_plots, headline, make_moves, moves_left, plot, resume }
+import test_tabs { BrowserTab, css, wait }
+import ../player { click_plots, headline, make_moves, moves_left, open_game, plot }
 import ../rules/game { Game }
 import ../rules/helpers { all_but_the_last_move, random_game }
 import ../rules/record
@@ -8,7 +7,7 @@ import ../rules/record
 with test_tabs
 
 test "the last move ends the game, and turns a half that's still waiting into a pier" {
-  tab = resume(all_but_the_last_move)
+  tab = open_game(all_but_the_last_move)
   expect tab.count(css(".waiting")) == 1
   make_moves(tab, "hJ9")
   expect tab.count(css(".waiting")) == 0 and tab.count(css(".pier")) == 1
@@ -30,7 +29,7 @@ test "the last move ends the game, and turns a half that's still waiting into a 
 }
 
 test "the time-lapse replays the game without changing it" {
-  tab = resume("{all_but_the_last_move} hJ9")
+  tab = open_game("{all_but_the_last_move}.hJ9")
   tab.set_frame_rate(2)
   tab.click("Watch them grow")
   expect tab.count(css(".house")) == 6
@@ -41,7 +40,7 @@ test "the time-lapse replays the game without changing it" {
 }
 
 test "Undo during the time-lapse goes back to the real game, which can be finished again" {
-  tab = resume("{all_but_the_last_move} hJ9")
+  tab = open_game("{all_but_the_last_move}.hJ9")
   tab.click("Watch them grow")
   tab.click("Undo")
   expect moves_left(tab) == ["0 moves left", "1 move left"]
@@ -52,8 +51,7 @@ test "Undo during the time-lapse goes back to the real game, which can be finish
 test "between friends, the town with more points takes the honors" {
   played = random_game(1, :friend, 3)
   lead = played.score_of(:east) - played.score_of(:west)
-  tab = open_tab("/")
-  tab.store(:unsent, "game", json.encode(record.write(played)))
+  tab = open_game(record.write(played))
   tab.reload()
   expect tab.texts(css(".honors"))
     == ["{if lead > 0 { "Hexley" } else { "Foursquare" }} takes the honors by {lead.abs()} points."]
@@ -61,7 +59,7 @@ test "between friends, the town with more points takes the honors" {
 
 test "friends who only build houses end level, as strangers" {
   played = helpers.finished_with_houses(Game(1, :friend))
-  tab = open_tab("/?game={record.write(played)}")
+  tab = open_game(record.write(played))
   expect headline(tab) == "Strangers, waving"
   expect tab.texts(css(".ending li")) == [
     "0 bridges and 0 fishing piers",
@@ -72,7 +70,7 @@ test "friends who only build houses end level, as strangers" {
 }
 
 test "the time-lapse doesn't describe a house that it has yet to build" {
-  tab = resume("{all_but_the_last_move} hJ9")
+  tab = open_game("{all_but_the_last_move}.hJ9")
   tab.click("Watch them grow")
   tab.focus(plot("E4"))
   expect tab.count(css(".house[data-plot=E4]")) == 0 and tab.count(css(".inspection")) == 0
@@ -80,7 +78,7 @@ test "the time-lapse doesn't describe a house that it has yet to build" {
 
 test "at any time in the time-lapse, a note on a plot agrees with the map" {
   set_time_limit(120s)
-  tab = resume("{all_but_the_last_move} hJ9")
+  tab = open_game("{all_but_the_last_move}.hJ9")
   tab.set_frame_rate(2)
   tab.click("Watch them grow")
   for _ in 0..5 {
@@ -104,7 +102,7 @@ fn drawn_on(tab: BrowserTab, name: Str) -> Text {
 }
 
 fn results_of(written: Str) -> List<Text> {
-  tab = open_tab("/?game={written}", browser: written.cut('.').0)
+  tab = open_game(written, browser: written.cut('.').0)
   tab.texts(css(".total")) + tab.texts(css(".share, .ending h2, .honors, .next-rank"))
 }
 
@@ -132,5 +130,5 @@ test "the ending says which commissions were met" {
     (helpers.finished_with_houses(helpers.game_from("1c.friend")), "No commission was met."),
     (helpers.game_from(helpers.one_city.replace("1c.", "1.")), ""),
   )
-  expect open_tab("/?game={record.write(played)}").texts(css(".commissions-met")).join("") == said
+  expect open_game(record.write(played)).texts(css(".commissions-met")).join("") == said
 }

@@ -1,6 +1,9 @@
 import random
 import test_tabs { BrowserTab, css, open_tab, wait }
-import ../player { click_plots, is_within, make_moves, moves_left, open_sized, resume, saved_game }
+import ../player {
+  click_plots, follow_link, is_within, make_moves, moves_left, open_game, saved_game, window,
+  window_box,
+}
 import ../rules/game { Company }
 import ../rules/helpers { all_but_the_last_move, random_game }
 import ../rules/record
@@ -16,7 +19,7 @@ test "friends take turns, and neither can build on the other's" {
   expect tab.texts(css(".turn")) == ["Foursquare's turn: 3 moves"]
   click_plots(tab, "H5")
   expect tab.is_visible("It's the other town's turn.")
-  make_moves(tab, "sC5 sD5 bE50 sH5 sG4")
+  make_moves(tab, "sC5.sD5.bE50.sH5.sG4")
   expect tab.texts(css(".turn")) == ["Hexley's turn: 1 move"]
 }
 
@@ -44,7 +47,7 @@ test "there's no starting on a river that doesn't exist, and backing out keeps t
 const finished_warning = "This will replace your finished game. To keep it, copy its link first."
 
 test "a finished game gets a warning, and backing out keeps all its moves" {
-  tab = resume("{all_but_the_last_move} hJ9")
+  tab = open_game("{all_but_the_last_move}.hJ9")
   saved = tab.stored(:unsent, "game")
   tab.click("New game")
   expect tab.is_visible(finished_warning)
@@ -57,7 +60,7 @@ test "at any stage, New game and another game's link both warn just if there are
   set_time_limit(120s)
   count = each(0, 1, 24, 47, 48)
   played = record.rewound(random_game(2, each(Company.all), 1), count)
-  tab = open_tab("/?game={record.write(played)}")
+  tab = open_game(record.write(played))
   tab.click("New game")
   expect tab.texts(css("dialog .warning")) == match count {
     0 => []
@@ -66,19 +69,19 @@ test "at any stage, New game and another game's link both warn just if there are
   }
 
   tab.click("Keep this game")
-  tab.visit("/?game=3.alone")
+  follow_link(tab, "3.alone")
   expect tab.is_visible("It will replace the game that you have here.") == (count > 0)
 }
 
 const small_windows: List<(Int, Int)> = [(844, 390), (915, 412), (640, 400), (320, 568), (320, 320)]
 const begun = "1.alone.sC5.sD5.bE50"
-const finished: Text = record.write(helpers.game_after("{all_but_the_last_move} hJ9"))
+const finished: Text = "{all_but_the_last_move}.hJ9"
 
 // Whether all of an element is inside the window and every box round it, with no notice over it.
 fn is_in_view(tab: BrowserTab, selector: Str, width: Int, height: Int) -> Bool {
   (box, notices) = (tab.bounding_box(css(selector)), css("[popover] > *"))
   frames = tab.bounding_boxes(css(":is(dialog, dialog *):has({selector})"))
-  is_within(box, player.window_box(width, height))
+  is_within(box, window_box(width, height))
     and frames.all(frame => is_within(box, frame))
     and not (tab.is_visible(notices) and tab.bounding_boxes(notices).any(it => it.overlaps(box)))
 }
@@ -96,7 +99,7 @@ test "in a small window, the warning and the focus are in view whenever a game c
     (begun, "This will replace the game that you're playing."),
     (finished[..], finished_warning),
   )
-  tab = open_sized(written, width, height)
+  tab = open_game(written, device: window(width, height))
   tab.set_frame_rate(2)
   for is_ticked in [true, false] {
     tab.click("New game")
@@ -126,7 +129,7 @@ test "in any window, nothing hides the warning or the focus, on any of the dialo
   set_time_limit(120s)
   notice = each(Notice.all)
   var rng = random.new(Int(notice))
-  tab = open_sized(if notice == :toast { finished } else { begun }, 320, 320)
+  tab = open_game(if notice == :toast { finished } else { begun }, device: window(320, 320))
   tab.set_frame_rate(2)
   tab.set_storage_full(notice == :failed_save)
   tab.click(if notice == :toast { "Copy link" } else { "Undo" })
@@ -157,7 +160,7 @@ test "in any window, nothing hides the warning or the focus, on any of the dialo
 
 test "in a small window, there's no warning before the first move" {
   (width, height) = each(small_windows)
-  tab = open_sized("1.alone", width, height)
+  tab = open_game("1.alone", device: window(width, height))
   tab.click("New game")
   expect tab.is_visible("A new river") and tab.count(css(".warning")) == 0
 }

@@ -1,15 +1,11 @@
-import test_tabs { BrowserTab, css, open_blank_tab, open_tab, wait }
-import ../player { click_plots, headline, make_moves, moves_left, open_game, plot, progress_of }
+import test_tabs { BrowserTab, css, wait }
+import ../player {
+  click_plots, headline, laptop, make_moves, moves_left, open_game, plot, progress_of, window,
+}
 import ../rules/grid
 import ../rules/helpers { house_in_the_way, one_city, seven_houses }
 
 with test_tabs
-
-fn clearing_in(written: Str) -> BrowserTab {
-  tab = open_tab("/?game={written}")
-  tab.click("Clear")
-  tab
-}
 
 // The total, and then each town's share.
 fn points(tab: BrowserTab) -> Text {
@@ -27,7 +23,8 @@ fn excuse(tab: BrowserTab) -> Text { tab.texts(css(".excuse")).join("") }
 
 test "Clear pulls down a built house, a reload keeps that, and Undo brings it back as it was" {
   set_time_limit(120s)
-  tab = clearing_in(seven_houses)
+  tab = open_game(seven_houses)
+  tab.click("Clear")
   expect points(tab) == "20 12 8" and dotted(tab) == "D4 D6 E4 E6 F4 F6 G5"
   tab.hover(plot("E6"))
   expect note(tab) == "Clearing this house gives up 3 points" and tab.count(css(".lane")) == 0
@@ -48,8 +45,8 @@ test "Clear pulls down a built house, a reload keeps that, and Undo brings it ba
 
 test "a house that's built on a cleared plot has none of the old one's features" {
   set_time_limit(120s)
-  tab = open_tab("/?game={seven_houses}")
-  make_moves(tab, "xE6 hE6")
+  tab = open_game(seven_houses)
+  make_moves(tab, "xE6.hE6")
   expect tab.texts(css(".house[data-plot=E6] .points")) == ["2"]
   expect tab.count(css(".house[data-plot=E6] .awning")) == 0
   expect points(tab) == "21 11 10" and moves_left(tab) == ["15 moves left", "18 moves left"]
@@ -57,7 +54,7 @@ test "a house that's built on a cleared plot has none of the old one's features"
 
 test "only Clear removes a house that's in the way, and a bridge can then start there" {
   set_time_limit(120s)
-  tab = open_tab("/?game={house_in_the_way}")
+  tab = open_game(house_in_the_way)
   for tool in ["Street", "House"] {
     tab.click(tool)
     click_plots(tab, "E6")
@@ -66,14 +63,15 @@ test "only Clear removes a house that's in the way, and a bridge can then start 
 
   make_moves(tab, "xE6")
   expect points(tab) == "4 2 2"
-  make_moves(tab, "bE6-12 bF613")
+  make_moves(tab, "bE6-12.bF613")
   expect headline(tab) == "Joined with a pavilion!" and progress_of(tab)[0] == "Met"
   expect points(tab) == "48 24 24" and moves_left(tab) == ["17 moves left", "19 moves left"]
 }
 
 test "the notebook says why a plot can't be cleared, and nothing changes" {
   set_time_limit(120s)
-  tab = clearing_in(seven_houses)
+  tab = open_game(seven_houses)
+  tab.click("Clear")
   click_plots(tab, "A5")
   expect excuse(tab)
     == "The starting houses are here to stay. Only one that a player built can be cleared."
@@ -88,7 +86,8 @@ test "the notebook says why a plot can't be cleared, and nothing changes" {
 
 test "between friends, clearing is a move of the turn" {
   set_time_limit(120s)
-  tab = clearing_in("1.friend.hC5.hC4")
+  tab = open_game("1.friend.hC5.hC4")
+  tab.click("Clear")
   tab.hover(plot("C5"))
   expect note(tab) == "Clearing this house gives up 0 points"
   click_plots(tab, "C5")
@@ -100,7 +99,7 @@ test "between friends, clearing is a move of the turn" {
 
 test "clearing can be the last move, and the time-lapse shows the house come and go" {
   set_time_limit(120s)
-  tab = open_game(one_city.replace("1c.", "1."), 47)
+  tab = open_game(helpers.first_moves(one_city.replace("1c.", "1."), 47))
   tab.set_frame_rate(2)
   tab.click("Clear")
   click_plots(tab, "H7")
@@ -124,7 +123,8 @@ test "clearing can be the last move, and the time-lapse shows the house come and
 
 test "a house that a met commission needs has no dot, and the notebook names the commission" {
   set_time_limit(120s)
-  tab = clearing_in("{helpers.eight_in_back_lanes}.hE1")
+  tab = open_game("{helpers.eight_in_back_lanes}.hE1")
+  tab.click("Clear")
   expect dotted(tab) == "E1"
   click_plots(tab, "J8")
   expect excuse(tab) == "Back lanes is met, and has to stay met. It needs this house."
@@ -134,7 +134,7 @@ test "a house that a met commission needs has no dot, and the notebook names the
 
 test "a clearing that meets commissions says so first, and then announces them" {
   set_time_limit(120s)
-  tab = open_game(one_city, 47)
+  tab = open_game(helpers.first_moves(one_city, 47))
   tab.click("Clear")
   tab.hover(plot("E7"))
   expect tab.texts(css(".meets")) == ["Meets Anglers' club: 40 points", "Meets Old town: 40 points"]
@@ -146,9 +146,7 @@ test "a clearing that meets commissions says so first, and then announces them" 
 
 test "the tools and Undo sit in one row with their whole labels, in a wide window or on a phone" {
   set_time_limit(120s)
-  tab = open_blank_tab()
-  tab.resize(each(1280, 390), 800)
-  tab.visit("/?game={seven_houses}")
+  tab = open_game(seven_houses, device: each(laptop, window(390, 800)))
   expect tab.texts(css(".tools button")) == ["Street", "House", "Clear", "Undo"]
   (row, buttons) = (tab.bounding_box(css(".tools")), tab.bounding_boxes(css(".tools button")))
   expect buttons.all(box => box.y == row.y and box.height == 44.0)

@@ -1,19 +1,19 @@
 import ./geometry { Point }
 import ./helpers {
-  at, first_moves, game_after, game_from, move, random_game, to_a_kink, to_a_pavilion, to_a_stair,
+  at, first_moves, game_from, move, random_game, to_a_kink, to_a_pavilion, to_a_stair,
 }
 import ./joint { Joint }
 import ./record
 
 test "nothing scores until the first bridge is finished" {
-  expect game_after("sC5 sD5 bE50 sH5 sG4 hD4").score() == 0
+  expect game_from("1.alone.sC5.sD5.bE50.sH5.sG4.hD4").score() == 0
 
   // The houses behind the two middle wells now have a route, and the other four don't.
-  expect game_after(to_a_kink).score() == 4
+  expect game_from("1.alone.{to_a_kink}").score() == 4
 }
 
 test "the three joints can all be built on the first river" {
-  played = game_after("{to_a_kink} {to_a_stair} {to_a_pavilion}")
+  played = game_from("1.alone.{to_a_kink}.{to_a_stair}.{to_a_pavilion}")
   expect played.river.bridges.map(bridge => bridge.joint) == [Joint.kink, :stair, :pavilion]
 
   // G3 touches G4, so four houses reach both the kink and the stair.
@@ -21,7 +21,7 @@ test "the three joints can all be built on the first river" {
 }
 
 test "a move is refused for the right reason" {
-  played = game_after("sC5 sD5 bE50 hD4 sH5 sG4")
+  played = game_from("1.alone.sC5.sD5.bE50.hD4.sH5.sG4")
   expect played.refusal(move(each("hC5", "sD4", "hC6", "sB5"))) == Refusal.taken
   expect played.refusal(move("sD1")) == Refusal.no_street
   expect played.refusal(move("bE60")) == Refusal.no_approach
@@ -29,21 +29,21 @@ test "a move is refused for the right reason" {
 }
 
 test "a second street into a quay gives it more aims, and a neighbor's half takes some away" {
-  expect game_after("sH5 sG4").aims(at("F5")).map(half => half.heading) == [13, 25, 37]
-  expect game_after("sH5 sG4 sG5").aims(at("F5")).size == 6
-  expect game_after("sH5 sG4 sG5 sG3 bF425").aims(at("F5")).map(half => half.heading)
+  expect game_from("1.alone.sH5.sG4").aims(at("F5")).map(half => half.heading) == [13, 25, 37]
+  expect game_from("1.alone.sH5.sG4.sG5").aims(at("F5")).size == 6
+  expect game_from("1.alone.sH5.sG4.sG5.sG3.bF425").aims(at("F5")).map(half => half.heading)
     == [13, 25, 37]
 }
 
 test "friends take three moves each, and the squares go first" {
-  expect game_after("", company: :friend).refusal(move("sH5")) == Refusal.out_of_turn
-  expect game_after("sC5 sD5", company: :friend).turn() == Bank.west
-  expect game_after("sC5 sD5 bE50", company: :friend).refusal(move("hA1")) == Refusal.out_of_turn
-  expect game_after(to_a_kink, company: :friend).turn() == Bank.west
+  expect game_from("1.friend").refusal(move("sH5")) == Refusal.out_of_turn
+  expect game_from("1.friend.sC5.sD5").turn() == Bank.west
+  expect game_from("1.friend.sC5.sD5.bE50").refusal(move("hA1")) == Refusal.out_of_turn
+  expect game_from("1.friend.{to_a_kink}").turn() == Bank.west
 }
 
 test "a bank can't spend the other's moves" {
-  var played = game_after("")
+  var played = game_from("1.alone")
   free = grid.plots_of(:west).filter(plot => played.is_free(plot))
   for plot in free[..24] { played.play(Move { plot, work: :house }) }
   expect played.refusal(Move { plot: free[24], work: :house }) == Refusal.no_moves_left
@@ -115,7 +115,7 @@ test "a commission pays 20 to each town, whoever meets it" {
 fn milestones(written: Str) -> List<Text> {
   var found = List<Text>()
   for count, next in game_from(written).moves {
-    for commission in first_moves(written, count).newly_met_by(next) {
+    for commission in game_from(first_moves(written, count)).newly_met_by(next) {
       found.push("{count + 1}: {commission.title}")
     }
   }
@@ -125,7 +125,7 @@ fn milestones(written: Str) -> List<Text> {
 
 test "three whole games meet their commissions at the right moves, for the right scores" {
   expect milestones(helpers.one_city) == ["44: Ring road", "48: Anglers' club", "48: Old town"]
-  expect first_moves(helpers.one_city, 47).score() == 269
+  expect game_from(first_moves(helpers.one_city, 47)).score() == 269
   expect shares(game_from(helpers.one_city)) == (360, 189, 171)
 
   expect milestones(helpers.good_neighbors)
@@ -134,7 +134,7 @@ test "three whole games meet their commissions at the right moves, for the right
 
   expect milestones(helpers.trading_partners)
     == ["16: Matching pair", "48: Still water", "48: Cosmopolitans"]
-  expect [16, 47, 48].map(count => first_moves(helpers.trading_partners, count).score())
+  expect [16, 47, 48].map(count => game_from(first_moves(helpers.trading_partners, count)).score())
     == [53, 179, 261]
 }
 
@@ -210,7 +210,7 @@ test "clearing is refused for the right reason" {
   }
 
   expect game_from("1.friend.hC5.hC4.xC5").refusal(move("xC4")) == Refusal.out_of_turn
-  expect first_moves(helpers.one_city, 47).refusal(move("xH7")) == Refusal.no_moves_left
+  expect game_from(first_moves(helpers.one_city, 47)).refusal(move("xH7")) == Refusal.no_moves_left
   expect game_from(helpers.one_city).refusal(move("xE7")) == Refusal.game_over
 }
 
@@ -240,7 +240,7 @@ test "a house that a met commission needs can't be cleared, though it can withou
 }
 
 test "a commission's house can be cleared before it's met, or while there's one to spare" {
-  unmet = first_moves(helpers.eight_in_back_lanes, 23)
+  unmet = game_from(first_moves(helpers.eight_in_back_lanes, 23))
   expect progress.toward(:back_lanes, unmet).count() == 7
   expect unmet.after(move("xJ8")).map(it => progress.toward(:back_lanes, it).count()) == 6
 

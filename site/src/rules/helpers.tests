@@ -28,19 +28,21 @@ pub fn bridge(west: Str, east: Str, joint: Joint) -> Bridge {
 }
 
 // On river 1, each of these runs a street from a well on each bank to the water.
-pub const to_a_kink = "sC5 sD5 bE50 sH5 sG4 bF513"
-pub const to_a_stair = "sC2 sD2 bE20 sH3 sG3 bF3-23"
-pub const to_a_pavilion = "sC8 sD8 bE8-12 sG7 bF813"
+pub const to_a_kink = "sC5.sD5.bE50.sH5.sG4.bF513"
+pub const to_a_stair = "sC2.sD2.bE20.sH3.sG3.bF3-23"
+pub const to_a_pavilion = "sC8.sD8.bE8-12.sG7.bF813"
 
 // This builds all three, links them on the east bank, and leaves a half waiting at E6.
-pub const all_but_the_last_move = "{to_a_kink} hE4 hF4 hF6 hD4 hC4 {to_a_stair} hE1 hE3 hF2 hG2 hD1"
-  + " {to_a_pavilion} sG5 sG6 hE7 hE9 hF7 hF9 hG8 hH6 hH7 hH2 hC3 hC7 hC9 hI3 hI4 hB4 hB3 hI6 sD6 bE60"
+pub const all_but_the_last_move =
+  "1.alone.{to_a_kink}.hE4.hF4.hF6.hD4.hC4.{to_a_stair}.hE1.hE3.hF2.hG2.hD1"
+    + ".{to_a_pavilion}.sG5.sG6.hE7.hE9.hF7.hF9.hG8.hH6.hH7.hH2.hC3.hC7.hC9.hI3.hI4.hB4.hB3.hI6.sD6.bE60"
 
 // This builds a kink at E5, a stair at E2 and a pavilion at E6, and links all six wells to them.
 pub const all_linked =
-  "{to_a_kink} sC2 sD2 bE212 bF4-35 sD6 bE6-12 sG5 bF613 sB6 sB7 sH6 sH7 sI4 sI3"
+  "1.alone.{to_a_kink}.sC2.sD2.bE212.bF4-35.sD6.bE6-12.sG5.bF613.sB6.sB7.sH6.sH7.sI4.sI3"
 
-// Seven houses have been built round a kink. E6 is the oldest, and alone has borrowed a feature.
+// Seven houses have been built round a kink. Only the two oldest, E6 and E4, have borrowed a
+// feature.
 pub const seven_houses = "1.alone.sC5.sD5.bE50.sH5.sG4.bF513.hE6.hE4.hF4.hF6.hD4.hD6.hG5"
 
 // The house on E6 stands where Ring road needs a half bridge.
@@ -77,17 +79,12 @@ pub const fourteen_cosmopolitans = "21c.alone.sD2.bE212.sC8.sH5.sG4.bF4-23.sD8.b
 
 pub fn game_from(written: Str) -> Game { record.parse(written) else panic("that isn't a game") }
 
-pub fn first_moves(written: Str, count: Int) -> Game {
-  game_from(written.split('.').list()[..count + 2].join("."))
+// A game as it was written after its first `count` moves.
+pub fn first_moves(written: Str, count: Int) -> Text {
+  written.split('.').list()[..count + 2].join(".")
 }
 
 pub fn move(word: Str) -> Move { moves.parse(word) else panic("that isn't a move") }
-
-pub fn game_after(words: Str, company: Company = :alone) -> Game {
-  var played = Game(1, company)
-  for word in words.words() { played.play(move(word)) }
-  played
-}
 
 pub fn finished_with_houses(start: Game) -> Game {
   var played = copy start

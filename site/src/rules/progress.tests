@@ -40,7 +40,7 @@ test "a pier joins the anglers' club once its quay has a route across" {
 }
 
 test "a waiting half only counts once the last move has made it a pier" {
-  before = first_moves(helpers.one_city, 47)
+  before = game_from(first_moves(helpers.one_city, 47))
   expect before.river.waiting().size == 3 and toward(:anglers_club, before).count() == 0
   expect toward(:anglers_club, game_from(helpers.one_city)).is_met()
 }
@@ -124,7 +124,7 @@ fn expect_agreement(played: Game) {
 test "each commission counts what a slow model does, at each move of games that meet all nine" {
   set_time_limit(120s)
   written = each(helpers.one_city, helpers.good_neighbors, helpers.trading_partners)
-  for count in 0..=48 { expect_agreement(first_moves(written, count)) }
+  for count in 0..=48 { expect_agreement(game_from(first_moves(written, count))) }
 }
 
 test "each commission counts what a slow model does, in random games" (
@@ -151,7 +151,10 @@ test "commissions forbid a clearing just if the slow model would lose one that's
   )
   last = game_from(written).moves.size
   for count in last - 6..=last {
-    (played, plain) = (first_moves(written, count), first_moves(written.replace("c.", "."), count))
+    (played, plain) = (
+      game_from(first_moves(written, count)),
+      game_from(first_moves(written.replace("c.", "."), count)),
+    )
     met = played.commissions().filter(it => model_is_met(it, played))
     for plot in grid.all_plots {
       clearing = helpers.move("x{plot.name()}")

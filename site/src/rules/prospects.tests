@@ -1,4 +1,4 @@
-import ./helpers { at, game_after, games_by_street, random_game }
+import ./helpers { at, game_from, games_by_street, random_game }
 import ./moves { Move }
 import ./record
 import ./land
@@ -9,31 +9,31 @@ fn hints(played: Game) -> List<Text> {
 }
 
 test "a hint names the approach, the quay and the joints" {
-  expect hints(game_after("sC5 sD5")).is_empty()
-  expect hints(game_after("sC5 sD5 bE50")) == ["G4 F5 kink pavilion", "G6 F6 kink"]
+  expect hints(game_from("1.alone.sC5.sD5")).is_empty()
+  expect hints(game_from("1.alone.sC5.sD5.bE50")) == ["G4 F5 kink pavilion", "G6 F6 kink"]
 }
 
 test "a house on a quay or on its approach takes the hint away" {
-  expect hints(game_after("sC5 sD5 bE50 hF4 hG6")) == ["G4 F5 kink pavilion"]
+  expect hints(game_from("1.alone.sC5.sD5.bE50.hF4.hG6")) == ["G4 F5 kink pavilion"]
 }
 
 test "a house that could be cleared is in the way until it has been" {
-  expect hints(game_after("sC5 sD5 bE50 hG6")) == ["G4 F5 kink pavilion"]
-  expect hints(game_after("sC5 sD5 bE50 hG6 xG6")) == ["G4 F5 kink pavilion", "G6 F6 kink"]
+  expect hints(game_from("1.alone.sC5.sD5.bE50.hG6")) == ["G4 F5 kink pavilion"]
+  expect hints(game_from("1.alone.sC5.sD5.bE50.hG6.xG6")) == ["G4 F5 kink pavilion", "G6 F6 kink"]
 
-  full_quays = "hE1 hE2 hE3 hE4 hE5 hE6 hE7 hE8 hE9"
-  expect next_joints(game_after(full_quays)).is_empty()
-  expect next_joints(game_after("{full_quays} xE5")).has(:kink)
+  full_quays = "1.alone.hE1.hE2.hE3.hE4.hE5.hE6.hE7.hE8.hE9"
+  expect next_joints(game_from(full_quays)).is_empty()
+  expect next_joints(game_from("{full_quays}.xE5")).has(:kink)
 }
 
 test "the hints before building are the ones that appear afterward" {
-  before = game_after("sC5 sD5")
+  before = game_from("1.alone.sC5.sD5")
   expect if_built(before, before.aims(at("E5"))[1])
-    == for_waiting_halves(game_after("sC5 sD5 bE50"))
+    == for_waiting_halves(game_from("1.alone.sC5.sD5.bE50"))
 }
 
 test "a town gets no hint that it hasn't the moves to follow" {
-  var played = game_after("sC5 sD5 bE50")
+  var played = game_from("1.alone.sC5.sD5.bE50")
   kept = helpers.plots("H5 G4 F5")
   spare = grid.plots_of(:east).filter(plot => played.is_free(plot) and not kept.has(plot))
   for plot in spare[..21] { played.play(Move { plot, work: :house }) }
@@ -77,13 +77,13 @@ test "the hints are just the ways that can really be played" (number: land.River
 }
 
 test "the hints for an aim leave out the other halves that are waiting" {
-  before = game_after("sC2 sD2 bE20 sC5 sD5")
+  before = game_from("1.alone.sC2.sD2.bE20.sC5.sD5")
   expect ways_hinted(if_built(before, before.aims(at("E5"))[1]))
     == ["G4 F5 kink", "G4 F5 pavilion", "G6 F6 kink"]
 }
 
 test "a town with no moves left gets no hint, though its street is ready" {
-  var played = game_after("sC5 sD5 bE50 sH5 sG4")
+  var played = game_from("1.alone.sC5.sD5.bE50.sH5.sG4")
   spare = grid.plots_of(:east).filter(plot => played.is_free(plot) and plot != at("F5"))
   for plot in spare[..21] { played.play(Move { plot, work: :house }) }
   expect hints(played) == ["G4 F5 kink pavilion"]
@@ -92,11 +92,11 @@ test "a town with no moves left gets no hint, though its street is ready" {
 }
 
 test "no hint needs a street to run along the shore" {
-  expect hints(game_after("sH5 sG4 bF513")) == ["D5 E5 kink pavilion"]
-  expect hints(game_after("sH5 sG4 bF513 hC5 hD4")).is_empty()
+  expect hints(game_from("1.alone.sH5.sG4.bF513")) == ["D5 E5 kink pavilion"]
+  expect hints(game_from("1.alone.sH5.sG4.bF513.hC5.hD4")).is_empty()
 }
 
 test "the next bridge can have any joint at first, and none once a town's quays are full" {
-  expect next_joints(game_after("", company: each(game.Company.all))) == Joint.all
-  expect next_joints(game_after("hE1 hE2 hE3 hE4 hE5 hE6 hE7 hE8 hE9")).is_empty()
+  expect next_joints(game_from("1.{each(game.Company.all).name}")) == Joint.all
+  expect next_joints(game_from("1.alone.hE1.hE2.hE3.hE4.hE5.hE6.hE7.hE8.hE9")).is_empty()
 }

@@ -1,5 +1,5 @@
 import ./commissions { Commission }
-import ./helpers { game_after, random_game, to_a_kink }
+import ./helpers { game_from, random_game, to_a_kink }
 
 test "a whole game reads back as it was" {
   played = random_game(
@@ -46,7 +46,8 @@ test "a game has commissions just if its river is followed by one small c" {
 }
 
 test "rewinding takes back trade too" {
-  expect rewound(game_after("{to_a_kink} hE4 hD4"), 7) == game_after("{to_a_kink} hE4")
+  expect rewound(game_from("1.alone.{to_a_kink}.hE4.hD4"), 7)
+    == game_from("1.alone.{to_a_kink}.hE4")
 }
 
 test "one game continues another just if Undo leads back to it" {
