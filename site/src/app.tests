@@ -1,5 +1,5 @@
 import test_tabs { css, open_tab }
-import ./player { click_plots, moves_left, open_game, plot }
+import ./player { click_plots, excuse, moves_left, open_game, plot, total }
 import ./rules/helpers
 
 with test_tabs
@@ -17,7 +17,7 @@ test "every grove is drawn, and nothing can be built on one" {
   click_plots(tab, "C5")
   tab.click(each("Street", "House"))
   click_plots(tab, "C6")
-  expect tab.texts(css(".excuse")) == ["There's something there already."]
+  expect excuse(tab) == "There's something there already."
   expect moves_left(tab) == ["23 moves left", "24 moves left"]
 }
 
@@ -49,12 +49,12 @@ test "a street grows from a well, and spends one of its own town's moves" {
 test "a street in the middle of nowhere is refused, but a house may go there" {
   tab = open_tab("/")
   click_plots(tab, "D1")
-  expect tab.has_text(css(".excuse"), "A street has to grow from a well")
+  expect excuse(tab).starts_with("A street has to grow from a well")
   tab.click("House")
-  expect tab.count(css(".excuse")) == 0
+  expect excuse(tab) == ""
   click_plots(tab, "D1")
   expect tab.count(css(".house[data-plot=D1]")) == 1
-  expect tab.texts(css(".total")) == ["0"]
+  expect total(tab) == "0"
 }
 
 test "a double click builds once" {

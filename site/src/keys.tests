@@ -1,6 +1,6 @@
 import random
 import test_tabs { BrowserTab, css, open_tab }
-import ./player { headline, moves_left, open_game, plot, saved_game }
+import ./player { headline, moves_left, open_game, plot, saved_game, total }
 import ./rules/helpers
 
 with test_tabs
@@ -16,9 +16,9 @@ test "a whole bridge and a house can be built by keyboard" {
   press_all(tab, "right right right enter left up enter left down enter up")
   expect headline(tab) == "Joins with a kink"
   press_all(tab, "enter h down space")
-  expect tab.is_focused(plot("F6")) and tab.texts(css(".total")) == ["6"]
+  expect tab.is_focused(plot("F6")) and total(tab) == "6"
   tab.press("ctrl+z")
-  expect tab.texts(css(".total")) == ["4"]
+  expect total(tab) == "4"
 }
 
 test "holding Enter doesn't skip the preview, and Escape gives it up" {
@@ -37,7 +37,7 @@ test "C and then Enter clears the house that has the focus" {
   tab = open_game(helpers.seven_houses)
   tab.focus(plot("E6"))
   press_all(tab, "c enter")
-  expect tab.stored(:unsent, "game") == "\"{helpers.seven_houses}.xE6\""
+  expect saved_game(tab) == "{helpers.seven_houses}.xE6"
   expect tab.is_focused(plot("E6"))
 }
 
@@ -55,11 +55,10 @@ test "after pointing at another house, one press brings the notebook back and a 
   set_time_limit(120s)
   (tab, key) = (pointing_away(), each("enter", "space"))
   tab.press(key)
-  expect tab.texts(css(".total")) == ["20"]
-    and moves_left(tab) == ["17 moves left", "18 moves left"]
+  expect total(tab) == "20" and moves_left(tab) == ["17 moves left", "18 moves left"]
   expect tab.is_visible("Clearing this house gives up 3 points")
   tab.press(key)
-  expect saved_game(tab) == "{helpers.seven_houses}.xE6" and tab.texts(css(".total")) == ["18"]
+  expect saved_game(tab) == "{helpers.seven_houses}.xE6" and total(tab) == "18"
 }
 
 test "an arrow takes the notebook from a resting mouse, so one press then clears" {
@@ -145,7 +144,7 @@ test "holding a key changes the game no more than pressing it does" {
   chord = each(commands.map(command => command.keys.replace("mod", "ctrl")) + ["enter", "space"])
   held = chord.split('+').list()
   for key in held { tab.key_down(key) }
-  after_one_press = tab.stored(:unsent, "game")
+  after_one_press = saved_game(tab)
   for _ in 0..3 { tab.key_repeat(held[held.size - 1]) }
-  expect tab.stored(:unsent, "game") == after_one_press
+  expect saved_game(tab) == after_one_press
 }

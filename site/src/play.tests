@@ -1,5 +1,8 @@
 import test_tabs { BrowserTab, css, open_tab, wait }
-import ./player { click_plots, follow_link, make_moves, moves_left, open_game, plot }
+import ./player {
+  click_plots, follow_link, keeps_text, make_moves, moves_left, open_game, plot, save_game,
+  saved_game, total,
+}
 import ./rules/helpers { to_a_kink }
 
 with test_tabs
@@ -10,10 +13,10 @@ test "a game outlasts a reload, and Undo still parts its bridge" {
   expect tab.is_disabled("Undo")
   make_moves(tab, to_a_kink)
   tab.reload()
-  expect tab.texts(css(".total")) == ["4"]
+  expect total(tab) == "4"
   tab.click("Undo")
   expect tab.count(css(".bridge")) == 0 and tab.count(css(".waiting")) == 1
-  expect tab.texts(css(".total")) == ["0"]
+  expect total(tab) == "0"
   expect moves_left(tab) == ["21 moves left", "22 moves left"]
 }
 
@@ -31,10 +34,10 @@ test "an aim is dropped when its street is undone, in this tab or another" {
 
 test "a saved game that breaks the rules gives way to a new one" {
   tab = open_tab("/")
-  tab.store(:unsent, "game", `"1.alone.sC5"`)
+  save_game(tab, "1.alone.sC5")
   tab.reload()
   expect moves_left(tab) == ["23 moves left", "24 moves left"]
-  tab.store(:unsent, "game", `"1.alone.sC5.bE50"`)
+  save_game(tab, "1.alone.sC5.bE50")
   tab.reload()
   expect moves_left(tab) == ["24 moves left", "24 moves left"]
 }
@@ -44,7 +47,7 @@ test "the game goes on when it can't be saved" {
   tab = if each(true, false) { open_tab("/") } else { open_game("1.alone.hA1") }
   tab.set_storage_full(true)
   make_moves(tab, to_a_kink)
-  expect tab.texts(css(".total")) == ["4"]
+  expect total(tab) == "4"
 }
 
 // A test can't kill its browser, so this takes what a crash would: the latest writes to :local.
@@ -60,7 +63,7 @@ test "a game outlasts a crash of the browser" {
 
 test "a game that an earlier version saved carries on, and doesn't come back later" {
   tab = open_tab("/")
-  tab.store(:local, "game", `"1.alone.sC5"`)
+  save_game(tab, "1.alone.sC5", area: :local)
   tab.reload()
   click_plots(tab, "D5")
   expect moves_left(tab) == ["22 moves left", "24 moves left"]
@@ -71,12 +74,12 @@ test "a game that an earlier version saved carries on, and doesn't come back lat
 
 test "a tab that has slept through another's moves doesn't erase them" {
   tab = open_game("1.alone.sC5")
-  tab.store(:unsent, "game", `"1.alone.sC5.sD5.bE50"`, is_heard: false)
+  save_game(tab, "1.alone.sC5.sD5.bE50", is_heard: false)
   click_plots(tab, "C2")
-  expect tab.stored(:unsent, "game") == `"1.alone.sC5.sD5.bE50"`
+  expect saved_game(tab) == "1.alone.sC5.sD5.bE50"
   expect moves_left(tab) == ["21 moves left", "24 moves left"]
   click_plots(tab, "C2")
-  expect tab.stored(:unsent, "game") == `"1.alone.sC5.sD5.bE50.sC2"`
+  expect saved_game(tab) == "1.alone.sC5.sD5.bE50.sC2"
 }
 
 type Change = street | house | half_bridge | undo | new_game | link
@@ -103,20 +106,20 @@ fn prepare(tab: BrowserTab, change: Change) -> Text {
 test "a change is saved just if the game that it replaces is the one on the screen" {
   tab = open_game("1.alone.sC5.sD5")
   last_control = prepare(tab, each(Change.all))
-  seen = `"1.alone.sC5.sD5"`
-  newest = each(seen, `"1.alone.sC5.sD5.sH5.sG4.bF513"`, `"1.alone"`, `"664.friend.sC5"`)
-  tab.store(:unsent, "game", newest, is_heard: false)
+  seen = "1.alone.sC5.sD5"
+  newest = each(seen, "1.alone.sC5.sD5.sH5.sG4.bF513", "1.alone", "664.friend.sC5")
+  save_game(tab, newest, is_heard: false)
   tab.press_in(last_control, "enter")
-  expect (tab.stored(:unsent, "game") != newest) == (newest == seen)
+  expect (saved_game(tab) != newest) == (newest == seen)
   expect tab.has_text(css("main"), "changed in another tab") == (newest != seen)
 }
 
 test "a save that can't be opened isn't erased by the next move" {
   tab = open_tab("/")
-  tab.store(:unsent, "game", `"1.alone.sC5.bE50"`)
+  save_game(tab, "1.alone.sC5.bE50")
   tab.reload()
   click_plots(tab, "H5")
-  expect tab.stored(:unsent, "game.unread") == `"1.alone.sC5.bE50"`
+  expect saved_game(tab, key: "game.unread") == "1.alone.sC5.bE50"
 }
 
 test "whatever is saved either opens, or is reported and kept" {
@@ -130,15 +133,15 @@ test "whatever is saved either opens, or is reported and kept" {
   tab.click("New game")
   tab.click("Start")
   expect not tab.has_text(css("main"), "can't be opened")
-  expect tab.stored_keys(:unsent).any(key => tab.stored(:unsent, key) == text) != opens
+  expect keeps_text(tab, :unsent, Text(text)) != opens
 }
 
 test "an earlier version's save that can't be opened is reported and kept too" {
   tab = open_tab("/")
-  tab.store(:local, "game", `"1.alone.sD5"`)
+  save_game(tab, "1.alone.sD5", area: :local)
   tab.reload()
   expect tab.has_text(css("main"), "can't be opened")
   click_plots(tab, "C5")
   expect moves_left(tab) == ["23 moves left", "24 moves left"]
-  expect tab.stored(:local, "game") == `"1.alone.sD5"`
+  expect saved_game(tab, area: :local) == "1.alone.sD5"
 }

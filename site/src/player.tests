@@ -1,6 +1,7 @@
 // Steps that the page tests share. Games and moves are always written as in a link.
 import json
-import test_tabs { BoundingBox, BrowserTab, css, open_blank_tab }
+import test_tabs { BoundingBox, BrowserTab, TabStorageArea, css, open_blank_tab }
+import ./rules/grid
 import ./rules/helpers
 import ./words
 
@@ -33,8 +34,6 @@ pub fn click_plots(tab: BrowserTab, names: Str) {
   for name in names.words() { tab.click(plot(name)) }
 }
 
-pub fn moves_left(tab: BrowserTab) -> List<Text> { tab.texts(css(".moves")) }
-
 // A click on the aim that's already chosen would build it.
 pub fn choose_aim(tab: BrowserTab, bearing: Str) {
   if not tab.has_text(css(".bearing"), "It heads {bearing},") { tab.click("Aim {bearing}") }
@@ -58,13 +57,41 @@ pub fn make_moves(tab: BrowserTab, written: Str) {
   }
 }
 
+pub fn total(tab: BrowserTab) -> Text { tab.texts(css(".total")).join(", ") }
+pub fn shares(tab: BrowserTab) -> List<Text> { tab.texts(css(".share")) }
+pub fn moves_left(tab: BrowserTab) -> List<Text> { tab.texts(css(".moves")) }
+pub fn excuse(tab: BrowserTab) -> Text { tab.texts(css(".excuse")).join(", ") }
 pub fn headline(tab: BrowserTab) -> Text { tab.texts(css(".notebook h2")).join("") }
 pub fn measurements(tab: BrowserTab) -> List<Text> { tab.texts(css(".measurements dd")) }
 pub fn progress_of(tab: BrowserTab) -> List<Text> { tab.texts(css(".commission .count")) }
 
-// The game that's saved, as it's written in a link.
-pub fn saved_game(tab: BrowserTab) -> Text? {
-  json.try_decode<Text>(try tab.stored(:unsent, "game"))
+// The names of the plots on which such a thing is drawn, once each, as in "D4 E6".
+pub fn plots_with(tab: BrowserTab, selector: Str) -> Text {
+  names = grid.all_plots.map(it => it.name()).sorted()
+  found = names.filter(name => tab.count(css("{selector}[data-plot={name}]")) > 0)
+  expect found.size == tab.count(css(selector))
+  found.join(" ")
+}
+
+// The game that's saved, or none if the save is missing or isn't even a text.
+pub fn saved_game(tab: BrowserTab, area: TabStorageArea = :unsent, key: Str = "game") -> Text? {
+  json.try_decode<Text>(try tab.stored(area, key))
+}
+
+// Saves a game as another tab would. A tab that's asleep doesn't hear of it.
+pub fn save_game(
+  tab: BrowserTab,
+  written: Str,
+  area: TabStorageArea = :unsent,
+  is_heard: Bool = true,
+) {
+  tab.store(area, "game", json.encode(Text(written)), is_heard: is_heard)
+}
+
+// Whether an area holds just this text under any key. It's for saves that are garbled, which
+// save_game can't write and saved_game can't read.
+pub fn keeps_text(tab: BrowserTab, area: TabStorageArea, text: Text?) -> Bool {
+  tab.stored_keys(area).any(key => tab.stored(area, key) == text)
 }
 
 pub fn window_box(width: Int, height: Int) -> BoundingBox {

@@ -1,6 +1,7 @@
 import test_tabs { BrowserTab, TabStorageArea, css, open_tab, wait }
 import ./player {
-  follow_link, is_within, make_moves, moves_left, open_game, plot, saved_game, window, window_box,
+  follow_link, is_within, keeps_text, make_moves, moves_left, open_game, plot, save_game,
+  saved_game, total, window, window_box,
 }
 
 with test_tabs
@@ -21,7 +22,7 @@ test "two friends can play by sending links back and forth" {
   expect theirs.texts(css(".turn")) == ["Hexley's turn: 3 moves"]
   make_moves(theirs, "sH5.sG4.bF513")
   follow_link(ours, copied_game(theirs))
-  expect ours.texts(css(".total")) == ["4"]
+  expect total(ours) == "4"
 }
 
 test "a reload doesn't go back to the link's game" {
@@ -53,7 +54,7 @@ test "a link that clears what can't be cleared is refused" {
   tab = open_game("1.alone.sC5")
   follow_link(tab, each("1.alone.xA5", "1.alone.sC5.xC5", "1.friend.hC5.hC4.xC5.xC4"))
   expect tab.is_visible("That link doesn't hold a game that can be played.")
-  expect tab.stored(:unsent, "game") == `"1.alone.sC5"`
+  expect saved_game(tab) == "1.alone.sC5"
 }
 
 // The other tests of the land run as native code, and this one runs the page's own JavaScript.
@@ -66,7 +67,7 @@ test "a link to a river that once had no room for all three joints can hold them
   tab = open_game(
     "63.alone.sC3.sC4.sD4.bE40.sH5.sG5.bF5-23.sB6.sC6.sD6.bE612.sG8.bF8-35.sC5.sD5.bE512.bF613"
   )
-  expect tab.texts(css(".total")) == ["24"]
+  expect total(tab) == "24"
   for (west, east, kind) in [
     ("E4", "F5", "kink"), ("E6", "F8", "stair"), ("E5", "F6", "pavilion"),
   ] {
@@ -80,20 +81,20 @@ test "a link asks first if it's an older copy of this game, or the same moves on
   tab = open_game("1.alone.sC5.sD5")
   follow_link(tab, each("1.alone.sC5", "664.alone.sC5.sD5"))
   tab.click("Keep mine")
-  expect tab.stored(:unsent, "game") == `"1.alone.sC5.sD5"`
+  expect saved_game(tab) == "1.alone.sC5.sD5"
 }
 
 test "a link asks first if it would turn a game between friends into one played alone" {
   tab = open_game("1.friend.sC5")
   follow_link(tab, "1.alone.sC5.sH5")
-  expect tab.stored(:unsent, "game") == `"1.friend.sC5"` and tab.is_visible("Keep mine")
+  expect saved_game(tab) == "1.friend.sC5" and tab.is_visible("Keep mine")
 }
 
 test "a link asks first if it would add commissions to the game, or take them away" {
   (ours, theirs) = each(("1", "1c"), ("1c", "1"))
   tab = open_game("{ours}.alone.sC5")
   follow_link(tab, "{theirs}.alone.sC5.sD5")
-  expect tab.stored(:unsent, "game") == "\"{ours}.alone.sC5\""
+  expect saved_game(tab) == "{ours}.alone.sC5"
   tab.click("Open it")
   expect copied_game(tab) == "{theirs}.alone.sC5.sD5"
 }
@@ -102,10 +103,10 @@ test "a link whose c is misplaced is refused" {
   tab = open_game("1.alone.sC5")
   follow_link(tab, "{each("1cc", "c1", "1C", "1000c")}.alone.sC5.sD5")
   expect tab.is_visible("That link doesn't hold a game that can be played.")
-  expect tab.stored(:unsent, "game") == `"1.alone.sC5"`
+  expect saved_game(tab) == "1.alone.sC5"
 }
 
-const damaged = `"1.alone.sC5.zZ9"`
+const damaged = "1.alone.sC5.zZ9"
 
 fn reports_a_copy(tab: BrowserTab) -> Bool {
   tab.has_text(css("main"), "Your last game can't be opened")
@@ -114,12 +115,12 @@ fn reports_a_copy(tab: BrowserTab) -> Bool {
 
 test "a link that replaces a save that can't be opened says so, until a reload" {
   tab = open_tab("/")
-  tab.store(:unsent, "game", damaged)
+  save_game(tab, damaged)
   follow_link(tab, "2.alone.hA1")
   expect saved_game(tab) == "2.alone.hA1" and tab.count(css(".house[data-plot=A1]")) == 1
   expect reports_a_copy(tab)
   wait(1m)
-  expect reports_a_copy(tab) and tab.stored(:unsent, "game.unread") == damaged
+  expect reports_a_copy(tab) and saved_game(tab, key: "game.unread") == damaged
 
   tab.reload()
   expect tab.count(css(".house[data-plot=A1]")) == 1 and not tab.has_text(css("main"), "be opened")
@@ -130,7 +131,7 @@ test "however the page is opened, it reports a save just if that can't be opened
   (area, text, opens) = each<(TabStorageArea, Text?, Bool)>(
     (:unsent, none, true),
     (:unsent, some(`"3.friend"`), true),
-    (:unsent, some(damaged), false),
+    (:unsent, some(`"1.alone.sC5.zZ9"`), false),
     (:unsent, some(`"1.alo`), false),
     (:local, some(`"1.alone.sD5"`), false),
   )
@@ -143,7 +144,7 @@ test "however the page is opened, it reports a save just if that can't be opened
   wait(1m)
   expect tab.count(css("p"), showing: "can't be opened") == (if opens { 0 } else { 1 })
   expect reports_a_copy(tab) != opens and not tab.is_visible("Open it")
-  expect opens or tab.stored_keys(area).any(key => tab.stored(area, key) == text)
+  expect opens or keeps_text(tab, area, text)
   if address is "/?game=2.alone.hA1" | "/?game=1.alone" {
     tab.reload()
     expect saved_game(tab) == address.cut('=').1 and not reports_a_copy(tab)
@@ -155,7 +156,7 @@ type Deed = look_about | dismiss | build | undo | new_game | build_in_another_ta
 test "a link's notice stays until it's dismissed or the game changes, and doesn't come back" {
   set_time_limit(120s)
   tab = open_tab("/")
-  tab.store(:unsent, "game", damaged)
+  save_game(tab, damaged)
   follow_link(tab, "1.alone.sC5.sD5")
   expect reports_a_copy(tab)
   deed = each(Deed.all)
@@ -176,14 +177,14 @@ test "a link's notice stays until it's dismissed or the game changes, and doesn'
 
   wait(1s)
   expect reports_a_copy(tab) == (deed == :look_about)
-  expect tab.stored(:unsent, "game.unread") == damaged
+  expect saved_game(tab, key: "game.unread") == damaged
 }
 
 test "a link's notice is in view in any window, and the map doesn't move when it goes" {
   set_time_limit(120s)
   (width, height) = each((320, 320), (844, 390), (915, 412), (1280, 800))
   tab = open_game("1.alone", device: window(width, height))
-  tab.store(:unsent, "game", damaged)
+  save_game(tab, damaged)
   follow_link(tab, "2.alone.hA1")
   notice = tab.bounding_boxes(css("p", showing: "can't be opened")) + [tab.bounding_box("Dismiss")]
   usual = tab.bounding_boxes(css(".board, .total"))

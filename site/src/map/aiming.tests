@@ -1,7 +1,7 @@
 import random
 import test_tabs { BrowserTab, css, open_tab, wait }
 import ../player {
-  click_plots, headline, make_moves, measurements, moves_left, open_game, plot, saved_game,
+  click_plots, headline, make_moves, measurements, moves_left, open_game, plot, saved_game, total,
   touch_screen, window,
 }
 import ../rules/geometry { Point }
@@ -39,7 +39,7 @@ test "swinging changes the measurements, and the joint that's built is the one p
   tab.click("Build")
   expect tab.attribute(css(".bridge .kink .boards"), "d") == planned
   expect tab.count(css(".waiting")) == 0 and tab.count(css(".buoy")) == 0
-  expect tab.texts(css(".total")) == ["4"]
+  expect total(tab) == "4"
 }
 
 test "a hopeless miss is announced, and leaves two piers and no points" {
@@ -51,7 +51,7 @@ test "a hopeless miss is announced, and leaves two piers and no points" {
   expect measurements(tab) == ["5.2 m", "13°", "0.3 m"]
   tab.click("Build")
   expect tab.count(css(".pier")) == 2 and tab.count(css(".bridge")) == 0
-  expect tab.texts(css(".total")) == ["0"]
+  expect total(tab) == "0"
 
   // A pier stops well short of where its tip was, at (-17, 323), so it can't pass for a bridge.
   expect tab.attribute(css(".pier[data-plot=E5] .boards"), "d") == "M-135 348L-50 330"
@@ -109,8 +109,7 @@ test "a mouse that crosses the river on its way to Build leaves the aim alone" {
   }
 
   tab.click("Build")
-  expect saved_game(tab) == "664.alone.sG7.bF7-35.sC5.sD5.bE50"
-    and tab.texts(css(".total")) == ["4"]
+  expect saved_game(tab) == "664.alone.sG7.bF7-35.sC5.sD5.bE50" and total(tab) == "4"
 }
 
 const facing_a_kink = "1.alone.sH5.sG4.bF513.sC5.sD5"

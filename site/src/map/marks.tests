@@ -1,32 +1,25 @@
-import test_tabs { BrowserTab, css, wait }
-import ../player { open_game, plot, touch_screen }
+import test_tabs { css, wait }
+import ../player { open_game, plot, plots_with, save_game, touch_screen }
 import ../rules/helpers { one_city, trading_partners }
 
 with test_tabs
 
 // E2 and F4 are joined, and of the piers at E5 and F5, only F5's has a route across.
+// A bridge's mark goes by its western quay.
 const one_angler = "1c.alone.sC5.sD5.bE5-12.sH5.sG4.bF525.sC2.sD2.bE212.bF4-35"
 
 fn entry(commission: Str) -> Text { css(".commission[data-commission={commission}]") }
 
-// The plots whose marks are drawn. A bridge goes by its western quay.
-fn marked(tab: BrowserTab) -> Text {
-  names = grid.all_plots.map(it => it.name()).sorted()
-  found = names.filter(name => tab.count(css(".mark[data-plot={name}]")) > 0)
-  expect found.size == tab.count(css(".mark"))
-  found.join(" ")
-}
-
 test "pointing at a commission marks just what counts, until the pointer leaves" {
   set_time_limit(120s)
   tab = open_game(one_angler)
-  expect marked(tab) == ""
+  expect plots_with(tab, ".mark") == ""
   tab.hover(entry("anglers_club"))
-  expect marked(tab) == "F5"
+  expect plots_with(tab, ".mark") == "F5"
   tab.hover(entry("ring_road"))
-  expect marked(tab) == "E2"
+  expect plots_with(tab, ".mark") == "E2"
   tab.hover("Undo")
-  expect marked(tab) == ""
+  expect plots_with(tab, ".mark") == ""
 }
 
 test "the keyboard marks a commission, wherever the mouse is resting or goes" {
@@ -34,20 +27,20 @@ test "the keyboard marks a commission, wherever the mouse is resting or goes" {
   tab = open_game(one_angler)
   tab.hover(entry("ring_road"))
   tab.focus(entry("anglers_club"))
-  expect marked(tab) == "F5"
+  expect plots_with(tab, ".mark") == "F5"
   tab.hover("Undo")
-  expect marked(tab) == "F5"
+  expect plots_with(tab, ".mark") == "F5"
   tab.press("ctrl+z")
-  expect marked(tab) == ""
+  expect plots_with(tab, ".mark") == ""
 }
 
 test "a tap marks a commission until something else is tapped" {
   set_time_limit(120s)
   tab = open_game(one_angler, device: touch_screen(390, 800))
   tab.tap(entry("anglers_club"))
-  expect marked(tab) == "F5"
+  expect plots_with(tab, ".mark") == "F5"
   tab.tap(plot("A2"))
-  expect marked(tab) == ""
+  expect plots_with(tab, ".mark") == ""
 }
 
 test "a mark lies on the bridge, the pier or the house that it's for" {
@@ -75,7 +68,7 @@ test "the marks follow the time-lapse" {
   tab.set_frame_rate(2)
   tab.click("Watch them grow")
   tab.hover(entry("matching_pair"))
-  expect marked(tab) == ""
+  expect plots_with(tab, ".mark") == ""
   wait(300ms * 15 + 150ms)
   expect tab.count(css(".mark")) == 1
   wait(300ms)
@@ -85,8 +78,8 @@ test "the marks follow the time-lapse" {
 test "a commission's marks go with it when another tab changes the game" {
   tab = open_game(one_angler)
   tab.focus(entry("anglers_club"))
-  expect marked(tab) == "F5"
-  tab.store(:unsent, "game", "\"{one_angler.replace("1c", "1")}\"")
+  expect plots_with(tab, ".mark") == "F5"
+  save_game(tab, one_angler.replace("1c", "1"))
   wait(1s)
-  expect tab.count(css(".commission")) == 0 and marked(tab) == ""
+  expect tab.count(css(".commission")) == 0 and plots_with(tab, ".mark") == ""
 }

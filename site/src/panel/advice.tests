@@ -1,5 +1,5 @@
 import test_tabs { css }
-import ../player { follow_link, open_game }
+import ../player { follow_link, open_game, total }
 import ../rules/game { Game }
 import ../rules/grid { Bank }
 import ../rules/helpers { all_linked, games_by_street, moves_on, random_game, to_a_stair }
@@ -13,12 +13,12 @@ const two_joints = "406.alone.sD2.bE20.sH3.sG3.bF3-23.sD3.sD4.bE40.bF413"
 test "the third joint is suggested where there's room for it, and can be built" {
   tab = open_game(two_joints)
   expect tab.texts(css(".tally")) == ["1 built", "1 built", "none built"]
-  expect tab.texts(css(".total")) == ["8"]
+  expect total(tab) == "8"
   expect tab.has_text(css(".advice"), "Building a pavilion adds 2 points")
 
   follow_link(tab, "{two_joints}.sD5.bE50.sH8.sG7.bF7-47")
   expect tab.texts(css(".tally")) == ["1 built", "1 built", "1 built"]
-  expect tab.texts(css(".total")) == ["18"]
+  expect total(tab) == "18"
 }
 
 test "in a game that has room for only two joints, the third isn't suggested" {

@@ -1,12 +1,11 @@
 import test_tabs { BrowserTab, css, open_tab, wait }
 import ../player {
-  choose_aim, click_plots, follow_link, headline, make_moves, open_game, plot, progress_of, window,
+  choose_aim, click_plots, follow_link, headline, make_moves, open_game, plot, progress_of,
+  save_game, shares, total, window,
 }
 import ../rules/helpers { good_neighbors, near_a_ring, one_city, trading_partners }
 
 with test_tabs
-
-fn total(tab: BrowserTab) -> Text { tab.texts(css(".total")).join("") }
 
 test "each commission is listed with what it takes, and never by a plot's name" {
   tab = open_game("14c.alone")
@@ -29,7 +28,7 @@ test "a reload keeps progress and points, and Undo takes them back" {
   tab = open_game("{near_a_ring}.bF613")
   tab.reload()
   expect progress_of(tab) == ["Met", "0 of 3", "0 of 6"] and total(tab) == "48"
-  expect tab.texts(css(".share")) == ["24 points", "24 points"]
+  expect shares(tab) == ["24 points", "24 points"]
   tab.click("Undo")
   expect progress_of(tab) == ["1 of 2", "0 of 3", "0 of 6"] and total(tab) == "4"
 }
@@ -106,7 +105,7 @@ test "a move that isn't made, because another tab has changed the game, announce
   tab = open_game(near_a_ring)
   tab.press_in(plot("F6"), "enter")
   expect promises(tab) == ["Meets Ring road: 40 points"]
-  tab.store(:unsent, "game", "\"{near_a_ring}.{each("hF6", "bF613")}\"", is_heard: false)
+  save_game(tab, "{near_a_ring}.{each("hF6", "bF613")}", is_heard: false)
   tab.press("enter")
   expect announcements(tab) == ["The game has changed in another tab. Have a look, and try again."]
 }

@@ -1,5 +1,5 @@
 import test_tabs { BrowserTab, css, wait }
-import ../player { click_plots, headline, make_moves, moves_left, open_game, plot }
+import ../player { click_plots, headline, make_moves, moves_left, open_game, plot, shares, total }
 import ../rules/game { Game }
 import ../rules/helpers { all_but_the_last_move, random_game }
 import ../rules/record
@@ -20,7 +20,7 @@ test "the last move ends the game, and turns a half that's still waiting into a 
   // Every house but J9 reaches all three joints, and each borrowed feature is drawn once.
   swapped_roofs = css(".body .walls.west ~ .roof.east, .body .walls.east ~ .roof.west")
   features = tab.count(css(".awning")) + tab.count(css(".wing")) + tab.count(swapped_roofs)
-  expect tab.texts(css(".total")) == ["{32 * 6 + features}"]
+  expect total(tab) == "{32 * 6 + features}"
   expect headline(tab) == "Twin towns"
   expect tab.texts(css(".next-rank")) == ["Score 260 to make them “One city”."]
 
@@ -34,7 +34,7 @@ test "the time-lapse replays the game without changing it" {
   tab.click("Watch them grow")
   expect tab.count(css(".house")) == 6
   wait(1900ms)
-  expect tab.count(css(".bridge")) == 1 and tab.texts(css(".total")) == ["4"]
+  expect tab.count(css(".bridge")) == 1 and total(tab) == "4"
   if each(true, false) { tab.click("Skip to the end") } else { wait(15s) }
   expect tab.count(css(".house")) == 33 and tab.is_visible("Watch them grow")
 }
@@ -103,7 +103,7 @@ fn drawn_on(tab: BrowserTab, name: Str) -> Text {
 
 fn results_of(written: Str) -> List<Text> {
   tab = open_game(written, browser: written.cut('.').0)
-  tab.texts(css(".total")) + tab.texts(css(".share, .ending h2, .honors, .next-rank"))
+  [total(tab)] + shares(tab) + tab.texts(css(".ending h2, .honors, .next-rank"))
 }
 
 test "a game with commissions needs more points for its title" {

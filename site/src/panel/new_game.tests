@@ -30,7 +30,7 @@ test "a new game has the river that was asked for, and drops a half-made aim" {
   expect tab.is_visible("This will replace the game that you're playing.")
   tab.type("River number", "42")
   tab.click("Start")
-  expect tab.stored(:unsent, "game") == `"42c.alone"`
+  expect saved_game(tab) == "42c.alone"
   expect tab.count(css(".buoy")) == 0
 }
 
@@ -48,12 +48,12 @@ const finished_warning = "This will replace your finished game. To keep it, copy
 
 test "a finished game gets a warning, and backing out keeps all its moves" {
   tab = open_game("{all_but_the_last_move}.hJ9")
-  saved = tab.stored(:unsent, "game")
+  saved = saved_game(tab)
   tab.click("New game")
   expect tab.is_visible(finished_warning)
   tab.click("Keep this game")
   expect moves_left(tab) == ["0 moves left", "0 moves left"]
-  expect tab.stored(:unsent, "game") == saved
+  expect saved_game(tab) == saved
 }
 
 test "at any stage, New game and another game's link both warn just if there are moves to lose" {

@@ -1,5 +1,5 @@
 import test_tabs { BrowserTab, css, open_tab }
-import ../player { headline, make_moves, measurements, open_game, plot }
+import ../player { excuse, headline, make_moves, measurements, open_game, plot, shares, total }
 import ../rules/helpers { all_but_the_last_move, first_moves, to_a_kink, to_a_stair }
 
 with test_tabs
@@ -38,8 +38,8 @@ test "a house's points are foretold, and then shown on it and in its town's shar
 
   tab.click(plot("D4"))
   expect tab.texts(css(".house[data-plot=D4] .points")) == ["4"]
-  expect tab.texts(css(".share")) == ["12 points", "8 points"]
-  expect tab.texts(css(".total")) == ["20"]
+  expect shares(tab) == ["12 points", "8 points"]
+  expect total(tab) == "20"
 }
 
 test "trade brings an awning, then a wing, then a roof, but not to a house that's cut off" {
@@ -66,9 +66,9 @@ test "trade brings an awning, then a wing, then a roof, but not to a house that'
 test "clicking a house describes it, with no complaint" {
   tab = open_game("1.alone.{to_a_kink}")
   tab.click(plot("A5"))
-  expect tab.is_visible("This house scores 2") and tab.count(css(".excuse")) == 0
+  expect tab.is_visible("This house scores 2") and excuse(tab) == ""
   tab.click(plot("B5"))
-  expect tab.texts(css(".excuse")) == ["There's something there already."]
+  expect excuse(tab) == "There's something there already."
 }
 
 test "a half is described as waiting, and after a miss as a pier" {

@@ -1,45 +1,37 @@
 import test_tabs { BrowserTab, css, wait }
 import ../player {
-  click_plots, headline, laptop, make_moves, moves_left, open_game, plot, progress_of, window,
+  click_plots, excuse, headline, laptop, make_moves, moves_left, open_game, plot, plots_with,
+  progress_of, shares, total, window,
 }
-import ../rules/grid
 import ../rules/helpers { house_in_the_way, one_city, seven_houses }
 
 with test_tabs
 
-// The total, and then each town's share.
-fn points(tab: BrowserTab) -> Text {
-  (tab.texts(css(".total")) + tab.texts(css(".share"))).join(" ").replace(" points", "")
-}
-
-fn dotted(tab: BrowserTab) -> Text {
-  names = grid.all_plots.map(it => it.name()).sorted()
-  names.filter(name => tab.count(css(".dot[data-plot={name}]")) > 0).join(" ")
-}
-
 fn has_house(tab: BrowserTab, name: Str) -> Bool { tab.count(css(".house[data-plot={name}]")) == 1 }
 fn note(tab: BrowserTab) -> Text { tab.texts(css(".inspection h3")).join("") }
-fn excuse(tab: BrowserTab) -> Text { tab.texts(css(".excuse")).join("") }
 
 test "Clear pulls down a built house, a reload keeps that, and Undo brings it back as it was" {
   set_time_limit(120s)
   tab = open_game(seven_houses)
   tab.click("Clear")
-  expect points(tab) == "20 12 8" and dotted(tab) == "D4 D6 E4 E6 F4 F6 G5"
+  expect total(tab) == "20" and shares(tab) == ["12 points", "8 points"]
+  expect plots_with(tab, ".dot") == "D4 D6 E4 E6 F4 F6 G5"
   tab.hover(plot("E6"))
   expect note(tab) == "Clearing this house gives up 3 points" and tab.count(css(".lane")) == 0
   click_plots(tab, "E6")
-  expect dotted(tab) == "D4 D6 E4 F4 F6 G5" and excuse(tab) == ""
+  expect plots_with(tab, ".dot") == "D4 D6 E4 F4 F6 G5" and excuse(tab) == ""
 
   if each(false, true) { tab.reload() }
-  expect points(tab) == "18 9 9" and moves_left(tab) == ["16 moves left", "18 moves left"]
+  expect total(tab) == "18" and shares(tab) == ["9 points", "9 points"]
+  expect moves_left(tab) == ["16 moves left", "18 moves left"]
   expect not has_house(tab, "E6") and tab.name_of(plot("E6")) == "E6, empty quay"
   expect tab.count(css(".house[data-plot=F4] .awning.west")) == 1
   tab.click("Copy link")
   expect (tab.copied() else "").ends_with("?game={seven_houses}.xE6")
 
   tab.click("Undo")
-  expect points(tab) == "20 12 8" and tab.texts(css(".house[data-plot=E6] .points")) == ["3"]
+  expect total(tab) == "20" and shares(tab) == ["12 points", "8 points"]
+  expect tab.texts(css(".house[data-plot=E6] .points")) == ["3"]
   expect tab.count(css(".house[data-plot=E6] .awning.east")) == 1
 }
 
@@ -49,7 +41,8 @@ test "a house that's built on a cleared plot has none of the old one's features"
   make_moves(tab, "xE6.hE6")
   expect tab.texts(css(".house[data-plot=E6] .points")) == ["2"]
   expect tab.count(css(".house[data-plot=E6] .awning")) == 0
-  expect points(tab) == "21 11 10" and moves_left(tab) == ["15 moves left", "18 moves left"]
+  expect total(tab) == "21" and shares(tab) == ["11 points", "10 points"]
+  expect moves_left(tab) == ["15 moves left", "18 moves left"]
 }
 
 test "only Clear removes a house that's in the way, and a bridge can then start there" {
@@ -58,14 +51,16 @@ test "only Clear removes a house that's in the way, and a bridge can then start 
   for tool in ["Street", "House"] {
     tab.click(tool)
     click_plots(tab, "E6")
-    expect note(tab) == "This house scores 2" and excuse(tab) == "" and points(tab) == "6 4 2"
+    expect note(tab) == "This house scores 2" and excuse(tab) == ""
+    expect total(tab) == "6" and shares(tab) == ["4 points", "2 points"]
   }
 
   make_moves(tab, "xE6")
-  expect points(tab) == "4 2 2"
+  expect total(tab) == "4" and shares(tab) == ["2 points", "2 points"]
   make_moves(tab, "bE6-12.bF613")
   expect headline(tab) == "Joined with a pavilion!" and progress_of(tab)[0] == "Met"
-  expect points(tab) == "48 24 24" and moves_left(tab) == ["17 moves left", "19 moves left"]
+  expect total(tab) == "48" and shares(tab) == ["24 points", "24 points"]
+  expect moves_left(tab) == ["17 moves left", "19 moves left"]
 }
 
 test "the notebook says why a plot can't be cleared, and nothing changes" {
@@ -81,7 +76,8 @@ test "the notebook says why a plot can't be cleared, and nothing changes" {
     expect excuse(tab) == "There's no house here, and only a house can be cleared."
   }
 
-  expect points(tab) == "20 12 8" and moves_left(tab) == ["17 moves left", "18 moves left"]
+  expect total(tab) == "20" and shares(tab) == ["12 points", "8 points"]
+  expect moves_left(tab) == ["17 moves left", "18 moves left"]
 }
 
 test "between friends, clearing is a move of the turn" {
@@ -91,7 +87,7 @@ test "between friends, clearing is a move of the turn" {
   tab.hover(plot("C5"))
   expect note(tab) == "Clearing this house gives up 0 points"
   click_plots(tab, "C5")
-  expect tab.texts(css(".turn")) == ["Hexley's turn: 3 moves"] and dotted(tab) == ""
+  expect tab.texts(css(".turn")) == ["Hexley's turn: 3 moves"] and plots_with(tab, ".dot") == ""
   click_plots(tab, "C4")
   expect excuse(tab) == "It's the other town's turn." and has_house(tab, "C4")
   expect moves_left(tab) == ["21 moves left", "24 moves left"]
@@ -103,9 +99,10 @@ test "clearing can be the last move, and the time-lapse shows the house come and
   tab.set_frame_rate(2)
   tab.click("Clear")
   click_plots(tab, "H7")
-  expect excuse(tab) == "This town has used all its moves." and tab.texts(css(".total")) == ["229"]
+  expect excuse(tab) == "This town has used all its moves." and total(tab) == "229"
   click_plots(tab, "E7")
-  expect points(tab) == "225 114 111" and headline(tab) == "Twin towns"
+  expect total(tab) == "225" and shares(tab) == ["114 points", "111 points"]
+  expect headline(tab) == "Twin towns"
   expect tab.texts(css(".ending li")) == [
     "3 bridges and 3 fishing piers",
     "28 of 28 houses with a route across",
@@ -125,7 +122,7 @@ test "a house that a met commission needs has no dot, and the notebook names the
   set_time_limit(120s)
   tab = open_game("{helpers.eight_in_back_lanes}.hE1")
   tab.click("Clear")
-  expect dotted(tab) == "E1"
+  expect plots_with(tab, ".dot") == "E1"
   click_plots(tab, "J8")
   expect excuse(tab) == "Back lanes is met, and has to stay met. It needs this house."
   expect note(tab).starts_with("This house scores")
@@ -141,7 +138,7 @@ test "a clearing that meets commissions says so first, and then announces them" 
   click_plots(tab, "E7")
   expect tab.texts(css(".toast"))
     == ["Old town is met: 40 points! ×", "Anglers' club is met: 40 points! ×"]
-  expect points(tab) == "345 174 171"
+  expect total(tab) == "345" and shares(tab) == ["174 points", "171 points"]
 }
 
 test "the tools and Undo sit in one row with their whole labels, in a wide window or on a phone" {
