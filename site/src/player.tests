@@ -28,7 +28,8 @@ pub fn open_game(written: Str, device: Device = laptop, browser: Str = "tab") ->
 
 pub fn follow_link(tab: BrowserTab, written: Str) { tab.visit("/?game={written}") }
 
-pub fn plot(name: Str) -> Text { css(".target[aria-label^='{name},']") }
+pub fn plot_selector(name: Str) -> Text { ".target[aria-label^='{name},']" }
+pub fn plot(name: Str) -> Text { css(plot_selector(name)) }
 
 pub fn click_plots(tab: BrowserTab, names: Str) {
   for name in names.words() { tab.click(plot(name)) }
@@ -94,14 +95,35 @@ pub fn keeps_text(tab: BrowserTab, area: TabStorageArea, text: Text?) -> Bool {
   tab.stored_keys(area).any(key => tab.stored(area, key) == text)
 }
 
-pub fn window_box(width: Int, height: Int) -> BoundingBox {
-  BoundingBox { x: 0.0, y: 0.0, width: F64(width), height: F64(height) }
+// Whether all that a selector matches is wholly on screen: inside the window, inside any map or
+// dialog that it's in, and with no notice over it.
+pub fn is_in_view(
+  tab: BrowserTab,
+  selector: Str,
+  device: Device,
+  is_scrolled: Bool = false,
+) -> Bool {
+  screen = BoundingBox { x: 0.0, y: 0.0, width: F64(device.width), height: F64(device.height) }
+  frames = boxes_if_any(tab, ":is(.board, dialog, dialog *):has({selector})") + [screen]
+  notices = boxes_if_any(tab, "[popover] > *")
+
+  // Scrolling rounds to a whole pixel, so it can leave a fraction of one out.
+  slack = if is_scrolled { 0.99 } else { 0.0 }
+  for box in tab.bounding_boxes(css(selector)) {
+    if frames.any(frame => overhang(box, frame) > slack) { return false }
+    if notices.any(notice => notice.overlaps(box)) { return false }
+  }
+
+  true
 }
 
-// Scrolling rounds to a whole pixel, so a fraction of one doesn't count.
-pub fn is_within(box: BoundingBox, frame: BoundingBox) -> Bool {
-  box.x > frame.x - 1.0
-    and box.y > frame.y - 1.0
-    and box.x + box.width < frame.x + frame.width + 1.0
-    and box.y + box.height < frame.y + frame.height + 1.0
+fn boxes_if_any(tab: BrowserTab, selector: Str) -> List<BoundingBox> {
+  if tab.is_visible(css(selector)) { tab.bounding_boxes(css(selector)) } else { [] }
+}
+
+// How many pixels a box sticks out of a frame, on its worst side.
+pub fn overhang(box: BoundingBox, frame: BoundingBox) -> F64 {
+  across = max(frame.x - box.x, box.x + box.width - (frame.x + frame.width))
+  down = max(frame.y - box.y, box.y + box.height - (frame.y + frame.height))
+  max(0.0, max(across, down))
 }

@@ -1,7 +1,7 @@
 import test_tabs { BrowserTab, TabStorageArea, css, open_tab, wait }
 import ./player {
-  follow_link, is_within, keeps_text, make_moves, moves_left, open_game, plot, save_game,
-  saved_game, total, window, window_box,
+  follow_link, is_in_view, keeps_text, laptop, make_moves, moves_left, open_game, plot, save_game,
+  saved_game, total, window,
 }
 
 with test_tabs
@@ -182,16 +182,16 @@ test "a link's notice stays until it's dismissed or the game changes, and doesn'
 
 test "a link's notice is in view in any window, and the map doesn't move when it goes" {
   set_time_limit(120s)
-  (width, height) = each((320, 320), (844, 390), (915, 412), (1280, 800))
-  tab = open_game("1.alone", device: window(width, height))
+  device = each(window(320, 320), window(844, 390), window(915, 412), laptop)
+  tab = open_game("1.alone", device: device)
   save_game(tab, damaged)
   follow_link(tab, "2.alone.hA1")
-  notice = tab.bounding_boxes(css("p", showing: "can't be opened")) + [tab.bounding_box("Dismiss")]
+  notice = "header .alert :is(p, button)"
+  expect tab.texts(css(notice))
+    == ["Your last game can't be opened. The browser has kept a copy.", "Dismiss"]
+  expect is_in_view(tab, notice, device)
   usual = tab.bounding_boxes(css(".board, .total"))
-  for box in notice {
-    expect is_within(box, window_box(width, height))
-    expect not usual.any(it => it.overlaps(box))
-  }
+  for box in tab.bounding_boxes(css(notice)) { expect not usual.any(it => it.overlaps(box)) }
 
   tab.click("Dismiss")
   expect tab.bounding_boxes(css(".board, .total")) == usual

@@ -1,8 +1,8 @@
 import random
 import test_tabs { BrowserTab, css, open_tab, wait }
 import ../player {
-  click_plots, headline, make_moves, measurements, moves_left, open_game, plot, saved_game, total,
-  touch_screen, window,
+  click_plots, headline, laptop, make_moves, measurements, moves_left, open_game, plot, saved_game,
+  total, touch_screen, window,
 }
 import ../rules/geometry { Point }
 import ../rules/helpers
@@ -98,8 +98,7 @@ fn middle_of(tab: BrowserTab, target: Str) -> Point {
 
 test "a mouse that crosses the river on its way to Build leaves the aim alone" {
   set_time_limit(120s)
-  (width, height) = each((1280, 800), (1920, 1000))
-  tab = open_game("664.alone.sG7.bF7-35.sC5.sD5", device: window(width, height))
+  tab = open_game("664.alone.sG7.bF7-35.sC5.sD5", device: each(laptop, window(1920, 1000)))
   click_plots(tab, "E5")
   (from, to) = (middle_of(tab, plot("E5")), middle_of(tab, "Build"))
   for step in 0..=40 {

@@ -1,8 +1,8 @@
 import random
 import test_tabs { BrowserTab, css, open_tab, wait }
 import ../player {
-  click_plots, is_within, laptop, moves_left, open_game, plot, saved_game, touch_screen, window,
-  window_box,
+  click_plots, is_in_view, laptop, moves_left, open_game, overhang, plot, plot_selector, saved_game,
+  touch_screen, window,
 }
 
 with test_tabs
@@ -48,14 +48,12 @@ test "two quick presses on any control of the map don't zoom, by mouse or by fin
 }
 
 test "on a phone, the whole map and the Build button are on one screen" {
-  tab = open_game("1.alone", device: touch_screen(375, 667))
+  phone = touch_screen(375, 667)
+  tab = open_game("1.alone", device: phone)
   for name in ["C5", "D5", "E5"] { tab.tap(plot(name)) }
   expect not tab.overflows_horizontally(css("html"))
-  for target in [plot("A1"), plot("J1"), plot("J9"), "Build"] {
-    box = tab.bounding_box(target)
-    expect box.x >= 0.0 and box.x + box.width <= 375.0 and box.y + box.height <= 667.0
-  }
-
+  for name in ["A1", "J1", "J9"] { expect is_in_view(tab, plot_selector(name), phone) }
+  expect is_in_view(tab, ".controls .primary", phone) and tab.is_visible("Build")
   expect not tab.bounding_box("Zoom in").overlaps(tab.bounding_box(plot("H9")))
 }
 
@@ -86,18 +84,12 @@ test "a pinch and a drag aren't put back" {
   expect tab.bounding_box(plot("E5")).x > before.x + 50.0
 }
 
-fn is_in_sight(tab: BrowserTab, target: Str) -> Bool {
-  wait(1s)
-  (box, frame) = (tab.bounding_box(target), tab.bounding_box(css(".board")))
-  0.0 < box.x + box.width / 2.0 - frame.x < frame.width
-    and 0.0 < box.y + box.height / 2.0 - frame.y < frame.height
-}
-
 test "on a zoomed map, the keyboard can see the plot that it would build on" {
   tab = open_tab("/")
   tab.press_in("Zoom in", "enter")
   tab.press("shift+tab")
-  expect tab.is_focused(plot("C5")) and is_in_sight(tab, plot("C5"))
+  wait(1s)
+  expect tab.is_focused(plot("C5")) and is_in_view(tab, ":focus", laptop)
 }
 
 test "the focus stays in sight and is what the notebook describes, in a window of any shape" {
@@ -106,13 +98,15 @@ test "the focus stays in sight and is what the notebook describes, in a window o
   tab = open_game("1.alone", device: device)
   for _ in 0..2 { tab.press_in("Zoom in", "enter") }
   tab.press("shift+tab")
-  expect is_in_sight(tab, css(":focus"))
+  wait(1s)
+  expect is_in_view(tab, ":focus", device)
 
   // The mouse is left lying on the map, while the focus goes round its corners.
   tab.hover(plot("D5"))
   for (key, count) in [("up", 1), ("left", 2), ("up", 3), ("right", 9), ("down", 8), ("left", 9)] {
     for _ in 0..count { tab.press(key) }
-    expect is_in_sight(tab, css(":focus")) and tab.is_focused(css(".target.current"))
+    wait(1s)
+    expect is_in_view(tab, ":focus", device) and tab.is_focused(css(".target.current"))
   }
 }
 
@@ -130,26 +124,30 @@ test "Enter brings a zoomed map back to a plot that was dragged out of sight, an
   tab.pointer_up()
   wait(1s)
   tab.hover(plot("D4"))
-  expect tab.is_focused(plot("G4")) and not is_in_sight(tab, plot("G4"))
+  wait(1s)
+  expect tab.is_focused(plot("G4")) and not is_in_view(tab, plot_selector("G4"), laptop)
 
   tab.press("enter")
-  expect is_in_sight(tab, plot("G4")) and saved_game(tab) == "1.alone"
+  wait(1s)
+  expect is_in_view(tab, plot_selector("G4"), laptop) and saved_game(tab) == "1.alone"
   tab.press("enter")
   expect saved_game(tab) == "1.alone.hG4"
 }
 
 test "Enter brings the page back to a plot that was scrolled out of sight, and then builds" {
   set_time_limit(120s)
-  (tab, frame) = (open_game("1.alone", device: window(844, 390)), window_box(844, 390))
+  short = window(844, 390)
+  tab = open_game("1.alone", device: short)
   tab.press_in(plot("D1"), "h")
   tab.scroll_by(plot("D4"), 0.0, 200.0)
   wait(1s)
   tab.hover(plot("D8"))
-  expect not is_within(tab.bounding_box(plot("D1")), frame)
+  expect not is_in_view(tab, plot_selector("D1"), short, is_scrolled: true)
 
   tab.press("enter")
   wait(1s)
-  expect is_within(tab.bounding_box(plot("D1")), frame) and saved_game(tab) == "1.alone"
+  expect is_in_view(tab, plot_selector("D1"), short, is_scrolled: true)
+    and saved_game(tab) == "1.alone"
   tab.press("enter")
   expect saved_game(tab) == "1.alone.hD1"
 }
@@ -181,8 +179,9 @@ test "in any window, no button covers any part of a plot, and the zoom buttons k
     wait(500ms)
     (plots, buttons) = (tab.bounding_boxes(css(".target")), tab.bounding_boxes(css("button")))
     board = tab.bounding_box(css(".board"))
-    expect plots.size == 90 and plots.all(it => is_within(it, board))
+    expect plots.size == 90 and plots.all(it => overhang(it, board) < 1.0)
     expect not buttons.any(button => plots.any(it => it.overlaps(button)))
-    expect buttons.count(it => it.width == 32.0 and it.height == 32.0 and is_within(it, board)) == 3
+    expect buttons.count(it => it.width == 32.0 and it.height == 32.0 and overhang(it, board) < 1.0)
+      == 3
   }
 }

@@ -1,7 +1,7 @@
 import test_tabs { BrowserTab, css, open_tab, wait }
 import ../player {
-  choose_aim, click_plots, follow_link, headline, make_moves, open_game, plot, progress_of,
-  save_game, shares, total, window,
+  choose_aim, click_plots, follow_link, headline, is_in_view, laptop, make_moves, open_game, plot,
+  progress_of, save_game, shares, total, window,
 }
 import ../rules/helpers { good_neighbors, near_a_ring, one_city, trading_partners }
 
@@ -165,13 +165,10 @@ test "at 1280 by 800, all that an aim needs is in view, alone or with a friend" 
   )
   click_plots(tab, "F6")
   choose_aim(tab, each("13° downstream", "25° downstream"))
-  boxes = tab.bounding_boxes(css(".total, .commission, .measurements, .controls .primary, .limits"))
-  expect boxes.size == 9
+  needed = ".total, .commission, .measurements, .controls .primary, .limits"
+  boxes = tab.bounding_boxes(css(needed))
+  expect boxes.size == 9 and is_in_view(tab, needed, laptop)
   for i, box in boxes {
-    expect box.x >= 0.0
-      and box.y >= 0.0
-      and box.x + box.width <= 1280.0
-      and box.y + box.height <= 800.0
     expect not boxes[..i].any(other => other.overlaps(box))
       and not box.overlaps(tab.bounding_box(css(".board")))
   }

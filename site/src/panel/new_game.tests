@@ -1,8 +1,8 @@
 import random
 import test_tabs { BrowserTab, css, open_tab, wait }
 import ../player {
-  click_plots, follow_link, is_within, make_moves, moves_left, open_game, saved_game, window,
-  window_box,
+  Device, click_plots, follow_link, is_in_view, make_moves, moves_left, open_game, saved_game,
+  window,
 }
 import ../rules/game { Company }
 import ../rules/helpers { all_but_the_last_move, random_game }
@@ -73,43 +73,43 @@ test "at any stage, New game and another game's link both warn just if there are
   expect tab.is_visible("It will replace the game that you have here.") == (count > 0)
 }
 
-const small_windows: List<(Int, Int)> = [(844, 390), (915, 412), (640, 400), (320, 568), (320, 320)]
+const smallest: Device = window(320, 320)
+
+const small_windows: List<Device> = [
+  window(844, 390),
+  window(915, 412),
+  window(640, 400),
+  window(320, 568),
+  smallest,
+]
+
 const begun = "1.alone.sC5.sD5.bE50"
 const finished: Text = "{all_but_the_last_move}.hJ9"
 
-// Whether all of an element is inside the window and every box round it, with no notice over it.
-fn is_in_view(tab: BrowserTab, selector: Str, width: Int, height: Int) -> Bool {
-  (box, notices) = (tab.bounding_box(css(selector)), css("[popover] > *"))
-  frames = tab.bounding_boxes(css(":is(dialog, dialog *):has({selector})"))
-  is_within(box, window_box(width, height))
-    and frames.all(frame => is_within(box, frame))
-    and not (tab.is_visible(notices) and tab.bounding_boxes(notices).any(it => it.overlaps(box)))
-}
-
-fn expect_warning_and_focus_in_view(tab: BrowserTab, width: Int, height: Int) {
-  expect is_in_view(tab, ".warning", width, height)
-  expect is_in_view(tab, ":is(button, input):focus", width, height)
+fn expect_warning_and_focus_in_view(tab: BrowserTab, device: Device) {
+  expect is_in_view(tab, ".warning", device)
+  expect is_in_view(tab, ":is(button, input):focus", device, is_scrolled: true)
   expect not tab.bounding_box(css(".warning")).overlaps(tab.bounding_box(css(":focus")))
 }
 
 test "in a small window, the warning and the focus are in view whenever a game could be replaced" {
   set_time_limit(120s)
-  (width, height) = each(small_windows)
+  device = each(small_windows)
   (written, warning) = each(
     (begun, "This will replace the game that you're playing."),
     (finished[..], finished_warning),
   )
-  tab = open_game(written, device: window(width, height))
+  tab = open_game(written, device: device)
   tab.set_frame_rate(2)
   for is_ticked in [true, false] {
     tab.click("New game")
     wait(1s)
     expect tab.texts(css("dialog .warning")) == [warning]
-    expect_warning_and_focus_in_view(tab, width, height)
+    expect_warning_and_focus_in_view(tab, device)
     if not is_ticked { tab.click("With commissions") }
     for control in ["River number", "Start"] {
       tab.focus(control)
-      expect_warning_and_focus_in_view(tab, width, height)
+      expect_warning_and_focus_in_view(tab, device)
     }
 
     tab.click("Keep this game")
@@ -118,7 +118,7 @@ test "in a small window, the warning and the focus are in view whenever a game c
 
   tab.click("New game")
   tab.type("River number", "7")
-  expect_warning_and_focus_in_view(tab, width, height)
+  expect_warning_and_focus_in_view(tab, device)
   tab.press("enter")
   expect saved_game(tab) == "7c.alone"
 }
@@ -129,7 +129,7 @@ test "in any window, nothing hides the warning or the focus, on any of the dialo
   set_time_limit(120s)
   notice = each(Notice.all)
   var rng = random.new(Int(notice))
-  tab = open_game(if notice == :toast { finished } else { begun }, device: window(320, 320))
+  tab = open_game(if notice == :toast { finished } else { begun }, device: smallest)
   tab.set_frame_rate(2)
   tab.set_storage_full(notice == :failed_save)
   tab.click(if notice == :toast { "Copy link" } else { "Undo" })
@@ -142,25 +142,25 @@ test "in any window, nothing hides the warning or the focus, on any of the dialo
     if control != "Alone" { tab.press("tab") }
     expect tab.is_focused(control)
     if control is "With a friend" | "Another" | "With commissions" { tab.press("space") }
-    expect_warning_and_focus_in_view(tab, 320, 320)
+    expect_warning_and_focus_in_view(tab, smallest)
 
     // The window grows until nothing scrolls, and then shrinks.
-    for (width, height) in [(320, 900), (320 + rng.below(700), 320 + rng.below(200)), (320, 320)] {
-      tab.resize(width, height)
+    for device in [window(320, 900), window(320 + rng.below(700), 320 + rng.below(200)), smallest] {
+      tab.resize(device.width, device.height)
       wait(500ms)
-      expect_warning_and_focus_in_view(tab, width, height)
+      expect_warning_and_focus_in_view(tab, device)
     }
   }
 
   for pixels in [-900.0, 100.0, 900.0] {
     tab.scroll_by(css("dialog form"), 0.0, pixels)
-    expect is_in_view(tab, ".warning", 320, 320)
+    expect is_in_view(tab, ".warning", smallest)
   }
 }
 
 test "in a small window, there's no warning before the first move" {
-  (width, height) = each(small_windows)
-  tab = open_game("1.alone", device: window(width, height))
+  device = each(small_windows)
+  tab = open_game("1.alone", device: device)
   tab.click("New game")
   expect tab.is_visible("A new river") and tab.count(css(".warning")) == 0
 }
