@@ -12,6 +12,8 @@ import ./panel/tools { Tools }
 import ./play
 import ./sharing
 
+with sharing.LinkClipboard = sharing.BrowserClipboard {}
+
 task open_shared_game { sharing.open_link() }
 
 view Page() {

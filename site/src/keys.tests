@@ -123,6 +123,16 @@ test "Ctrl+C is left to the browser, and doesn't choose Clear" {
   expect tab.texts(css(".tool[aria-pressed=true]")) == ["Street"]
 }
 
+test "Enter and the arrows are left to the browser while Alt, Ctrl or Meta is held" {
+  tab = open_game("1.alone")
+  held = each("alt", "ctrl", "meta")
+  tab.focus(plot("C5"))
+  press_all(tab, "{held}+enter {held}+down")
+  expect saved_game(tab) == "1.alone" and tab.is_focused(plot("C5"))
+  tab.press("enter")
+  expect saved_game(tab) == "1.alone.sC5"
+}
+
 test "the focus stops at the edge of the map" {
   tab = open_tab("/")
   tab.focus(plot("A1"))

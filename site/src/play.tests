@@ -1,8 +1,5 @@
 import test_tabs { BrowserTab, css, open_tab, wait }
-import ./player {
-  click_plots, follow_link, keeps_text, make_moves, moves_left, open_game, plot, save_game,
-  saved_game, total,
-}
+import ./player { click_plots, follow_link, keeps_text, make_moves, moves_left, open_game, plot, save_game, saved_game, total }
 import ./rules/helpers { to_a_kink }
 
 with test_tabs

@@ -6,11 +6,24 @@ import widgets/toasts
 import ./play
 import ./rules/record
 
+// A test's browser never refuses the clipboard, so a test that needs it to replaces this port.
+pub port LinkClipboard {
+  write(link: Str) within forever -> copied | refused
+}
+
+pub data BrowserClipboard {}
+
+pub BrowserClipboard is LinkClipboard {
+  fn write(self, link: Str) -> LinkClipboard.write {
+    if await Clipboard.write(link) { :copied } else { :refused }
+  }
+}
+
 pub action copy_link() {
   skip if running
 
   link = "{window.location.origin}{window.location.pathname}?game={record.write(play.current)}"
-  if await Clipboard.write(link) {
+  if await LinkClipboard.write(link) == :copied {
     toasts.show("Copied. Whoever opens the link can carry on from here.", kind: :success)
   } else {
     toasts.show("This browser wouldn't copy the link. It's {link}", kind: :error, duration: 0s)

@@ -25,6 +25,21 @@ test "two friends can play by sending links back and forth" {
   expect total(ours) == "4"
 }
 
+type RefusingClipboard {}
+
+RefusingClipboard is LinkClipboard {
+  fn write(self, _link: Str) -> LinkClipboard.write { :refused }
+}
+
+test "if the browser won't copy the link, a toast gives all of it, and stays"
+    with LinkClipboard = RefusingClipboard {} {
+  tab = open_game("1.alone.sC5")
+  tab.click("Copy link")
+  wait(1m)
+  expect tab.texts(css(".toast"))
+    == ["This browser wouldn't copy the link. It's https://page.test/?game=1.alone.sC5 ×"]
+}
+
 test "a reload doesn't go back to the link's game" {
   tab = open_game("1.alone.sC5")
   make_moves(tab, "sD5")
@@ -126,6 +141,17 @@ test "a link that replaces a save that can't be opened says so, until a reload" 
   expect tab.count(css(".house[data-plot=A1]")) == 1 and not tab.has_text(css("main"), "be opened")
 }
 
+test "if a link can't be saved over a save that can't be opened, just the notebook reports it" {
+  tab = open_tab("/")
+  save_game(tab, damaged)
+  tab.set_storage_full(true)
+  follow_link(tab, "2.alone.hA1")
+  expect copied_game(tab) == "2.alone.hA1" and tab.count(css(".house[data-plot=A1]")) == 1
+  expect tab.texts(css(".notebook .alert"))
+    == ["Your last game can't be opened, so this is another. The browser will keep a copy."]
+  expect tab.count(css("header .alert")) == 0 and saved_game(tab) == damaged
+}
+
 test "however the page is opened, it reports a save just if that can't be opened, and keeps it" {
   set_time_limit(120s)
   (area, text, opens) = each<(TabStorageArea, Text?, Bool)>(
@@ -178,6 +204,15 @@ test "a link's notice stays until it's dismissed or the game changes, and doesn'
   wait(1s)
   expect reports_a_copy(tab) == (deed == :look_about)
   expect saved_game(tab, key: "game.unread") == damaged
+}
+
+test "a link's notice stays when another save that can't be opened is reported" {
+  tab = open_tab("/")
+  save_game(tab, damaged)
+  follow_link(tab, "2.alone.hA1")
+  save_game(tab, "2.alone.hA1.zZ9")
+  wait(1s)
+  expect tab.count(css("header .alert")) == 1 and tab.count(css(".notebook .alert")) == 1
 }
 
 test "a link's notice is in view in any window, and the map doesn't move when it goes" {

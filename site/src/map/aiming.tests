@@ -135,6 +135,30 @@ test "one click on the tip of the first aim builds it" {
   expect saved_game(tab) == "{facing_a_kink}.bE50" and headline(tab) == "Joined with a kink!"
 }
 
+test "the keys go on swinging and building while a clicked buoy has the focus" {
+  tab = open_game(facing_a_kink)
+  click_plots(tab, "E5")
+  tab.click("Aim 12° upstream")
+  expect headline(tab) == "Joins with a pavilion"
+  tab.press("down")
+  expect headline(tab) == "Joins with a kink" and tab.is_focused("Aim 12° upstream")
+  tab.press("enter")
+  expect saved_game(tab) == "{facing_a_kink}.bE50" and total(tab) == "4"
+}
+
+test "a click on the quay keeps its aim, and one on another plot puts the aim away for good" {
+  tab = open_game(facing_a_kink)
+  click_plots(tab, "E5")
+  tab.click("Aim 12° downstream")
+  click_plots(tab, "E5")
+  expect tab.has_text(css(".bearing"), "It heads 12° downstream,")
+  click_plots(tab, "D4")
+  expect tab.count(css(".buoy")) == 0 and saved_game(tab) == facing_a_kink
+  click_plots(tab, "E5")
+  expect tab.has_text(css(".bearing"), "It heads straight across,")
+  expect headline(tab) == "Joins with a kink"
+}
+
 test "a mouse that's lying where a buoy appears doesn't decide the keyboard's first aim" {
   tab = open_game("1.alone.sH3.sG3.bF3-23.sC2.sD2")
 
@@ -169,6 +193,27 @@ test "the list of joints strikes out the limits that an aim breaks, and counts w
   expect tab.texts(css(".called-for h3")) == ["Pavilion"]
   tab.click("Build")
   expect tab.texts(css(".tally")) == ["none built", "none built", "1 built"]
+}
+
+// Each joint's limits that are struck out, as in "gap rise".
+fn struck_out(tab: BrowserTab) -> List<Text> {
+  [1, 2, 3].map(
+    place => tab.texts(css(".entry:nth-child({place}) .broken")).map(it => it.cut(' ').0).join(" ")
+  )
+}
+
+test "the list of joints follows a swing from a stair to a miss, and on to a half that waits" {
+  tab = open_game("1.alone.sC2.sD2.bE20.sH3.sG3")
+  click_plots(tab, "F3")
+  expect measurements(tab) == ["1.0 m", "23°", "0.9 m"]
+  expect tab.texts(css(".called-for h3")) == ["Stair"] and struck_out(tab) == ["rise", "", "rise"]
+
+  tab.click("Swing upstream")
+  expect measurements(tab) == ["4.6 m", "35°", "0.9 m"] and tab.count(css(".called-for")) == 0
+  expect struck_out(tab) == ["gap angle rise", "gap angle", "gap rise"]
+
+  tab.click("Swing upstream")
+  expect headline(tab) == "Waits for a partner" and struck_out(tab) == ["", "", ""]
 }
 
 // The game so far, a quay, and what comes of each of its aims, from upstream.

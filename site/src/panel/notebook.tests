@@ -1,5 +1,7 @@
 import test_tabs { BrowserTab, css, open_tab }
-import ../player { excuse, headline, make_moves, measurements, open_game, plot, shares, total }
+import ../player {
+  excuse, headline, make_moves, measurements, open_game, plot, saved_game, shares, total,
+}
 import ../rules/helpers { all_but_the_last_move, first_moves, to_a_kink, to_a_stair }
 
 with test_tabs
@@ -69,6 +71,27 @@ test "clicking a house describes it, with no complaint" {
   expect tab.is_visible("This house scores 2") and excuse(tab) == ""
   tab.click(plot("B5"))
   expect excuse(tab) == "There's something there already."
+}
+
+test "a refused street changes nothing, and its excuse goes when the mouse moves on" {
+  (written, name, reason) = each(
+    (
+      "1.alone.sC5.sD5.bE50",
+      "E6",
+      "A street has to come to a quay from inland, and not along the shore.",
+    ),
+    (
+      "1.alone.sH2.sG1",
+      "F1",
+      "There's no room for a bridge here. It would crowd another, or leave the map.",
+    ),
+    (helpers.one_city, "A1", "The towns are finished."),
+  )
+  tab = open_game(written)
+  tab.click(plot(name))
+  expect excuse(tab) == reason
+  tab.hover(plot("D6"))
+  expect excuse(tab) == "" and saved_game(tab) == written
 }
 
 test "a half is described as waiting, and after a miss as a pier" {

@@ -35,6 +35,18 @@ test "Clear pulls down a built house, a reload keeps that, and Undo brings it ba
   expect tab.count(css(".house[data-plot=E6] .awning.east")) == 1
 }
 
+fn tool_in_hand(tab: BrowserTab) -> List<Text> { tab.texts(css(".tool[aria-pressed=true]")) }
+
+test "the tool stays in hand after Undo and after backing out of New game, but not in a new game" {
+  tab = open_game(seven_houses)
+  for control in ["Clear", "Undo"] { tab.click(control) }
+  expect tool_in_hand(tab) == ["Clear"] and total(tab) == "17"
+  for control in ["New game", "Keep this game"] { tab.click(control) }
+  expect tool_in_hand(tab) == ["Clear"]
+  for control in ["New game", "Start"] { tab.click(control) }
+  expect tool_in_hand(tab) == ["Street"]
+}
+
 test "a house that's built on a cleared plot has none of the old one's features" {
   set_time_limit(120s)
   tab = open_game(seven_houses)
