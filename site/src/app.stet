@@ -10,6 +10,7 @@ import ./panel/notebook { Notebook }
 import ./panel/scores { Scores }
 import ./panel/tools { Tools }
 import ./play
+import ./save { Notice }
 import ./sharing
 
 with sharing.LinkClipboard = sharing.BrowserClipboard {}
@@ -24,10 +25,10 @@ view Page() {
   >
     <header>
       <h1>"Two Grids, " <em>"One River"</em></h1>
-      if play.has_link_notice {
+      if play.saved.shows(:replaced) {
         <div class="alert warning" role="alert">
-          <p>"Your last game can't be opened. The browser has kept a copy."</p>
-          <button class="ghost small" on.click={play.dismiss_link_notice()}>"Dismiss"</button>
+          <p>{Notice.replaced.text}</p>
+          <button class="ghost small" on.click={play.saved.dismiss_replaced()}>"Dismiss"</button>
         </div>
       }
     </header>

@@ -1,6 +1,4 @@
-// The game that's being played, and what the player is doing to it.
-import json
-import storage
+// What the player is doing to the game: the tool, the cursor, the aim and the moves.
 import widgets/toasts
 import ./rules/commissions { Commission }
 import ./rules/game { Company, Game, Refusal }
@@ -11,6 +9,7 @@ import ./rules/moves { Move, Work }
 import ./rules/prospects
 import ./rules/record
 import ./rules/trade { Standing }
+import ./save
 
 pub table Tool | label: Str {
   street       | "Street"
@@ -18,36 +17,8 @@ pub table Tool | label: Str {
   clear        | "Clear"
 }
 
-// This isn't any game's record, since the slot won't write its default over a save that it can't
-// read.
-const no_save = ""
-
-// Earlier versions kept the game here. It stands in until the next save.
-var older_save: Text = json.try_decode<Text>(Storage.get(:local, "game") else "") else no_save
-
-// The game's record is all that's kept, and every tab shares it. Its area outlasts a crash.
-live saved = storage.slot(
-  "game",
-  @older_save,
-  from_text: playable_record,
-  area: :unsent,
-  on.outside_change: leave_old_game(),
-)
-
-live replayed = record.parse(@saved.value)
-pub live current = @replayed else Game(1, :alone)
-
-pub live is_save_unreadable =
-  @saved.is_unreadable or (@replayed is none and @saved.value != no_save)
-
-// A link has replaced a save that couldn't be opened, before the player could be told of it.
-pub var has_link_notice = false
-
-// If this refuses a save, the slot keeps a copy of it before writing over it.
-fn playable_record(stored: Str) -> Text? {
-  text = try json.try_decode<Text>(stored)
-  if record.parse(text) is none { none } else { text }
-}
+pub live saved = save.kept_game(on.leave: drop_aim_and_refusal())
+pub live current = @saved.current
 
 pub var tool = Tool.street
 
@@ -109,7 +80,7 @@ fn move_at(plot: Plot) -> Move { Move { plot, work: work_of(@tool) } }
 fn move_for(half: Half) -> Move { Move { plot: half.quay, work: :half_bridge(half.heading) } }
 
 pub fn pick_tool(picked: Tool) {
-  put_down_tools()
+  drop_aim_and_refusal()
   @tool = picked
 }
 
@@ -157,7 +128,7 @@ pub fn build_half() {
 fn make(move: Move) {
   next = @current.after(move) else return
   newly_met = @current.newly_met_by(move)
-  if not switch_to(next) { return }
+  if not @saved.switch_to(next) { return }
   for commission in newly_met {
     toasts.show("{commission.title} is met: {commissions.reward} points!", kind: :success)
   }
@@ -165,52 +136,17 @@ fn make(move: Move) {
 
 pub fn undo() {
   if not @current.moves.is_empty() {
-    _ = switch_to(record.rewound(@current, @current.moves.size - 1))
+    _ = @saved.switch_to(record.rewound(@current, @current.moves.size - 1))
   }
 }
 
 pub fn start(number: RiverNumber, company: Company, has_commissions: Bool) {
   @tool = :street
-  _ = switch_to(Game(number, company, has_commissions: has_commissions))
+  _ = @saved.switch_to(Game(number, company, has_commissions: has_commissions))
 }
 
-pub fn open_sent(sent: Game) {
-  was_unreadable = @is_save_unreadable
-
-  // If that save couldn't be written over, the notebook goes on reporting it.
-  if switch_to(sent) {
-    @has_link_notice = was_unreadable and not @is_save_unreadable
-  }
-}
-
-pub fn dismiss_link_notice() { @has_link_notice = false }
-
-// A tab that was asleep may be showing an old game. It then catches up, changes nothing, and
-// returns false.
-fn switch_to(next: Game) -> Bool {
-  leave_old_game()
-  seen = copy @saved.value
-  written = record.write(next)
-  was_up_to_date = @saved.change(newest => {
-    if newest != seen { return false }
-    newest = copy written
-    true
-  })
-
-  if not was_up_to_date {
-    toasts.show("The game has changed in another tab. Have a look, and try again.")
-  }
-
-  was_up_to_date
-}
-
-fn leave_old_game() {
-  put_down_tools()
-  dismiss_link_notice()
-}
-
-// An aim or an excuse was about the game as it stood, so it goes when the game changes.
-fn put_down_tools() {
+// These are about one tool in the game as it stood, so they go when either changes.
+fn drop_aim_and_refusal() {
   @aim = none
   @refused = none
 }

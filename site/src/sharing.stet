@@ -43,7 +43,7 @@ pub action open_link() {
   }
 
   loses_nothing = play.current.moves.is_empty() or sent.continues(play.current)
-  if loses_nothing or await may_replace() { play.open_sent(sent) }
+  if loses_nothing or await may_replace() { play.saved.switch_to_link(sent) }
 }
 
 fn may_replace() -> Bool {

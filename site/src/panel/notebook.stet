@@ -1,6 +1,7 @@
 // The surveyor's notebook, which says what has just happened and what to do next.
 import ../play
 import ../rules/commissions
+import ../save { Notice }
 import ../timelapse
 import ../words
 import ./advice { Advice }
@@ -11,11 +12,7 @@ import ./preview { Preview }
 pub view Notebook() {
   <section class="notebook" aria-label="Surveyor's notebook">
     <div role="status">
-      if play.is_save_unreadable {
-        <p class="alert warning">
-          "Your last game can't be opened, so this is another. The browser will keep a copy."
-        </p>
-      }
+      if play.saved.shows(:unopened) { <p class="alert warning">{Notice.unopened.text}</p> }
       // A finger has to tap a house to look at it, which is no mistake unless it's clearing.
       if play.refused is some(refusal) and (play.inspected is none or play.tool == :clear) {
         <p class="excuse">{words.excuse(refusal)}</p>
