@@ -1,5 +1,6 @@
 // Playing by keyboard.
 import widgets/shortcuts { Command }
+import ./map/viewport
 import ./play
 import ./rules/grid { Plot }
 
@@ -31,14 +32,13 @@ pub fn on_page(event: KeyEvent) {
 
 pub fn id_of(plot: Plot) -> HtmlName { "plot-{plot.map_column()}-{plot.row}" }
 
-// The arrows move between plots, or swing the half bridge that's being aimed. Returns true if
-// the key has only called the cursor back from another plot.
-pub fn on_plot(event: KeyEvent, plot: Plot) -> ignorable Bool {
-  if event.alt or event.ctrl or event.meta { return false }
+// The arrows move between plots, or swing the half bridge that's being aimed.
+pub fn on_plot(event: KeyEvent, plot: Plot) {
+  if event.alt or event.ctrl or event.meta { return }
   if arrow(event.key) is some((right, down)) {
     event.prevent_default()
     if play.aim is none {
-      Window.focus(id_of(plot.moved(right, down) else return false))
+      Window.focus(id_of(plot.moved(right, down) else return))
     } else {
       play.swing(down)
     }
@@ -46,18 +46,22 @@ pub fn on_plot(event: KeyEvent, plot: Plot) -> ignorable Bool {
     event.prevent_default()
 
     // A key that's held down would build a half bridge before its preview was seen.
-    if event.repeat { return false }
-    if play.aim is not none {
-      play.build_half()
-    } else if play.cursor is some(described) and described != plot {
-      play.point_at(plot)
-      return true
-    } else {
-      play.choose(plot)
-    }
+    if not event.repeat { act_on(plot) }
   }
+}
 
-  false
+// A key makes no move on one plot while the notebook describes another. It only brings the
+// notebook, the map and the page back to the focused plot, and the next press acts there.
+fn act_on(focused: Plot) {
+  if play.aim is not none {
+    play.build_half()
+  } else if play.cursor is some(described) and described != focused {
+    play.point_at(focused)
+    viewport.follow_focus()
+    Window.scroll_into_view(id_of(focused))
+  } else {
+    play.choose(focused)
+  }
 }
 
 table arrow(key: Str) -> (Int, Int)? {

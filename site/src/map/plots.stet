@@ -9,8 +9,7 @@ import ./shapes
 // The Tab key stops at one plot only, which is the last that had the focus.
 var tab_stop = Plot { bank: :west, column: 2, row: 4 }
 
-// `on.recall` runs when a key has called the cursor back to the focused plot.
-pub view Plots(on.recall) {
+pub view Plots() {
   if play.tool != :house and play.aim is none {
     for plot in play.open_plots key plot.name() {
       <circle
@@ -27,14 +26,14 @@ pub view Plots(on.recall) {
 
   if planned is some(plot) and play.open_plots.has(plot) { <Ghost plot={plot}/> }
   <g on.pointerleave={if not (event.touch or is_keyboard_pointing()) { play.point_at(none) }}>
-    for plot in grid.all_plots key plot.name() { <Target plot={plot} on.recall={on.recall()}/> }
+    for plot in grid.all_plots key plot.name() { <Target plot={plot}/> }
   </g>
 }
 
 // The map slides under a resting mouse as it follows the focus, which mustn't take the cursor away.
 fn is_keyboard_pointing() -> Bool { not Window.find(".current:focus-visible", "id").is_empty() }
 
-view Target(plot: Plot, on.recall) {
+view Target(plot: Plot) {
   <path
     id={keys.id_of(plot)}
     class="target"
@@ -50,12 +49,7 @@ view Target(plot: Plot, on.recall) {
       @tab_stop = plot
       play.point_at(plot)
     }
-    on.keydown={
-      if keys.on_plot(event, plot) {
-        on.recall()
-        Window.scroll_into_view(keys.id_of(plot))
-      }
-    }
+    on.keydown={keys.on_plot(event, plot)}
   />
 }
 
