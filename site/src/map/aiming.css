@@ -4,7 +4,8 @@
 .planned { opacity: 0.85 }
 .miss { stroke: #b3261e; stroke-width: 3; stroke-dasharray: 4 4 }
 
-.buoy { cursor: pointer }
+/* A clicked buoy keeps the focus when the aim swings on, so a box round it would mislead. */
+.buoy { cursor: pointer; outline: none }
 .handle { fill: transparent }
 
 .caption rect { fill: var(--ink); opacity: 0.92 }
