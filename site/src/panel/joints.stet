@@ -35,14 +35,15 @@ view Entry(kind: Joint) {
 }
 
 view Limits(kind: Joint) {
-  least_rise = if kind == :stair { Joint.kink.max_rise + 1 } else { 0 }
-  measured = @misfit else Misfit { gap: 0, angle: 0, rise: least_rise }
-
   <small class="limits">
-    <span class.broken={measured.gap > kind.max_gap}>"gap ≤ {meters(kind.max_gap)}"</span>
-    <span class.broken={measured.angle > kind.max_angle}>"angle ≤ {kind.max_angle}°"</span>
-    <span class.broken={not (least_rise <= measured.rise <= kind.max_rise)}>
-      if least_rise > 0 { "rise {F64(least_rise) / 10.0}–" } else { "rise ≤ " }
+    <span class.broken={@misfit is some(misfit) and not kind.mends_gap(misfit)}>
+      "gap ≤ {meters(kind.max_gap)}"
+    </span>
+    <span class.broken={@misfit is some(misfit) and not kind.mends_angle(misfit)}>
+      "angle ≤ {kind.max_angle}°"
+    </span>
+    <span class.broken={@misfit is some(misfit) and not kind.mends_rise(misfit)}>
+      if kind.min_rise is some(least) { "rise {F64(least) / 10.0}–" } else { "rise ≤ " }
       {meters(kind.max_rise)}
     </span>
   </small>

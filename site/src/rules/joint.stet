@@ -38,15 +38,24 @@ pub proof fn either_bank_measures_the_same(a: Half, b: Half) {
   claim measure(a, b) == measure(b, a)
 }
 
-// The joints, from the plainest to the grandest, and the most that each can make up for.
-pub table Joint | title: Str | max_gap: Int | max_angle: Int | max_rise: Int {
-  kink          | "Kink"     | 12           | 25             | 4
-  stair         | "Stair"    | 25           | 25             | 15
-  pavilion      | "Pavilion" | 40           | 50             | 8
+// The joints, from the plainest to the grandest, and the most that each can make up for. Only a
+// stair has a least rise too, since it needs something to climb.
+pub table Joint | title: Str | max_gap: Int | max_angle: Int | min_rise: Int? | max_rise: Int {
+  kink          | "Kink"     | 12           | 25             | none           | 4
+  stair         | "Stair"    | 25           | 25             | 5              | 15
+  pavilion      | "Pavilion" | 40           | 50             | none           | 8
+}
+
+pub fn Joint.mends_gap(self, misfit: Misfit) -> Bool { misfit.gap <= @max_gap }
+pub fn Joint.mends_angle(self, misfit: Misfit) -> Bool { misfit.angle <= @max_angle }
+
+pub fn Joint.mends_rise(self, misfit: Misfit) -> Bool {
+  if @min_rise is some(least) and misfit.rise < least { return false }
+  misfit.rise <= @max_rise
 }
 
 fn Joint.can_mend(self, misfit: Misfit) -> Bool {
-  misfit.gap <= @max_gap and misfit.angle <= @max_angle and misfit.rise <= @max_rise
+  @mends_gap(misfit) and @mends_angle(misfit) and @mends_rise(misfit)
 }
 
 // Returns none for a hopeless miss.
@@ -58,9 +67,8 @@ pub fn joint_for(misfit: Misfit) -> Joint? {
   claim (result == Joint.stair) == is_stair
   claim (result == Joint.pavilion) == (is_roofable and not is_kink and not is_stair)
 
-  has_a_climb = misfit.rise > Joint.kink.max_rise
   if Joint.kink.can_mend(misfit) { return :kink }
-  if has_a_climb and Joint.stair.can_mend(misfit) { return :stair }
+  if Joint.stair.can_mend(misfit) { return :stair }
   if Joint.pavilion.can_mend(misfit) { return :pavilion }
   none
 }

@@ -17,9 +17,9 @@ pub fn Move.written(self) -> Text {
 }
 
 pub fn parse(word: Str) -> Move? {
-  start = word.first_bytes(3)
-  plot = try grid.all_plots.first_where(plot => start.ends_with(plot.name()))
-  work: Work = match word.first_bytes(1) {
+  (letter, start) = (word.first_bytes(1), word.first_bytes(3))
+  plot = try grid.plot_named(start[letter.size..])
+  work: Work = match letter {
     "h" => :house
     "s" => :street
     "x" => :clear
