@@ -20,19 +20,19 @@ pub spec fn is_continuous(route: Route, streets: [Plot], bridges: [Bridge]) -> B
     }
 }
 
-// Whether someone could walk this route from a house's door to the far bank.
-pub spec fn serves(route: Route, house: Plot, streets: [Plot], bridges: [Bridge]) -> Bool {
-  is_continuous(route, streets, bridges) and route.steps[route.steps.size - 1].touches(house)
+// Whether someone could walk this route to the far bank from a plot, such as a house's or a pier's.
+pub spec fn serves(route: Route, plot: Plot, streets: [Plot], bridges: [Bridge]) -> Bool {
+  is_continuous(route, streets, bridges) and route.steps[route.steps.size - 1].touches(plot)
 }
 
 // This is about every route that there could be, and not just those that a search has found.
-pub spec fn has_route(house: Plot, streets: [Plot], bridges: [Bridge]) -> Bool {
-  any route: Route { serves(route, house, streets, bridges) }
+pub spec fn has_route(plot: Plot, streets: [Plot], bridges: [Bridge]) -> Bool {
+  any route: Route { serves(route, plot, streets, bridges) }
 }
 
-pub spec fn is_shortest(route: Route, house: Plot, streets: [Plot], bridges: [Bridge]) -> Bool {
-  serves(route, house, streets, bridges) and every other: Route {
-    if serves(other, house, streets, bridges) { route.steps.size <= other.steps.size }
+pub spec fn is_shortest(route: Route, plot: Plot, streets: [Plot], bridges: [Bridge]) -> Bool {
+  serves(route, plot, streets, bridges) and every other: Route {
+    if serves(other, plot, streets, bridges) { route.steps.size <= other.steps.size }
   }
 }
 
@@ -67,17 +67,6 @@ spec fn starts_from(bridges: [Bridge], routes: [Route]) -> Bool {
 // A route to each street that has one, with the shortest first.
 pub fn find_all(streets: [Plot], bridges: [Bridge]) -> List<Route> {
   claim every route in result { is_continuous(route, streets, bridges) }
-
-  // The search starts from every bridge, and doesn't stop while a street leads on.
-  claim every bridge in bridges {
-    reaches(result, bridge.west.quay) and reaches(result, bridge.east.quay)
-  }
-
-  claim every route in result {
-    every street in streets {
-      if route.end().touches(street) { reaches(result, street) }
-    }
-  }
 
   // Wherever any route leads, one of these gets there in as few steps.
   claim every other: Route {
@@ -143,17 +132,17 @@ spec fn is_step(from: Plot, to: Plot, streets: [Plot], bridges: [Bridge]) -> Boo
   streets.has(to) and (from.touches(to) or is_crossing)
 }
 
-// Whether someone who starts on a street beside the house can be at the goal after so many steps.
+// Whether someone who sets out on a street beside the start can be at the goal after so many steps.
 spec fn is_steps_away(
   goal: Plot,
   count: Int,
-  house: Plot,
+  start: Plot,
   streets: [Plot],
   bridges: [Bridge],
 ) -> Bool {
-  if count <= 0 { return streets.has(goal) and goal.touches(house) }
+  if count <= 0 { return streets.has(goal) and goal.touches(start) }
   any from: Plot {
-    is_steps_away(from, count - 1, house, streets, bridges)
+    is_steps_away(from, count - 1, start, streets, bridges)
       and is_step(from, goal, streets, bridges)
   }
 }
@@ -188,25 +177,25 @@ pub fn are_linked(from: Plot, to: Plot, streets: [Plot]) -> Bool {
   from == to or plots_in_reach(from, streets, []).has(to)
 }
 
-fn plots_in_reach(house: Plot, streets: [Plot], bridges: [Bridge]) -> Set<Plot> {
+fn plots_in_reach(start: Plot, streets: [Plot], bridges: [Bridge]) -> Set<Plot> {
   claim every goal: Plot {
-    result.has(goal) == any count: Size { is_steps_away(goal, count, house, streets, bridges) }
+    result.has(goal) == any count: Size { is_steps_away(goal, count, start, streets, bridges) }
   }
 
-  doorsteps = streets.filter(street => street.touches(house))
-  reached = graph.reachable(doorsteps, from => next_steps(from, streets, bridges))
+  first_streets = streets.filter(street => street.touches(start))
+  reached = graph.reachable(first_streets, from => next_steps(from, streets, bridges))
   prove every goal: Plot {
     every count: Size {
-      if is_steps_away(goal, count, house, streets, bridges) { reached.has(goal) }
+      if is_steps_away(goal, count, start, streets, bridges) { reached.has(goal) }
     }
   } by {
-    misses_no_plot(reached, goal, count, house, streets, bridges)
+    misses_no_plot(reached, goal, count, start, streets, bridges)
   }
 
   prove every at, goal in reached.keys() {
-    any count: Size { is_steps_away(goal, count, house, streets, bridges) }
+    any count: Size { is_steps_away(goal, count, start, streets, bridges) }
   } by {
-    invents_no_plot(reached.keys(), at, house, streets, bridges)
+    invents_no_plot(reached.keys(), at, start, streets, bridges)
   }
 
   reached

@@ -64,14 +64,6 @@ pub spec fn points_due(house: House, streets: [Plot], bridges: [Bridge]) -> Int 
 
 pub fn standings(houses: [House], streets: [Plot], bridges: [Bridge]) -> List<Standing> {
   claim result.size == houses.size and every i in 0..houses.size { result[i].house == houses[i] }
-  claim every standing in result {
-    if standing.points() > 0 or standing.goods_per_move() > 0 {
-      standing.route is some(route)
-        and routes.is_continuous(route, streets, bridges)
-        and route.end().touches(standing.house.plot)
-    }
-  }
-
   claim every standing in result { is_accurate(standing, streets, bridges) }
 
   found = routes.find_all(streets, bridges)

@@ -15,12 +15,12 @@ proof fn misses_no_plot(
   reached: Set<Plot>,
   goal: Plot,
   count: Int,
-  house: Plot,
+  start: Plot,
   streets: [Plot],
   bridges: [Bridge],
 ) {
   require every street in streets {
-    if street.touches(house) { reached.has(street) }
+    if street.touches(start) { reached.has(street) }
   }
 
   require every from in reached {
@@ -29,13 +29,13 @@ proof fn misses_no_plot(
     }
   }
 
-  claim if is_steps_away(goal, count, house, streets, bridges) { reached.has(goal) }
+  claim if is_steps_away(goal, count, start, streets, bridges) { reached.has(goal) }
 
   if count > 0 {
     prove every from: Plot {
-      if is_steps_away(from, count - 1, house, streets, bridges) { reached.has(from) }
+      if is_steps_away(from, count - 1, start, streets, bridges) { reached.has(from) }
     } by {
-      misses_no_plot(reached, from, count - 1, house, streets, bridges)
+      misses_no_plot(reached, from, count - 1, start, streets, bridges)
     }
   }
 }
@@ -43,26 +43,26 @@ proof fn misses_no_plot(
 proof fn invents_no_plot(
   reached: [Plot],
   at: Int,
-  house: Plot,
+  start: Plot,
   streets: [Plot],
   bridges: [Bridge],
 ) {
   require 0 <= at < reached.size
   require every i, plot in reached {
-    (streets.has(plot) and plot.touches(house))
+    (streets.has(plot) and plot.touches(start))
       or any earlier in 0..i { is_step(reached[earlier], plot, streets, bridges) }
   }
 
-  claim any count in 0..=at { is_steps_away(reached[at], count, house, streets, bridges) }
+  claim any count in 0..=at { is_steps_away(reached[at], count, start, streets, bridges) }
   decreases at
 
-  if not is_steps_away(reached[at], 0, house, streets, bridges) {
+  if not is_steps_away(reached[at], 0, start, streets, bridges) {
     if reached[..at].find_where(from => is_step(from, reached[at], streets, bridges))
         is some(earlier) {
-      invents_no_plot(reached, earlier, house, streets, bridges)
+      invents_no_plot(reached, earlier, start, streets, bridges)
       prove every count in 0..=earlier {
-        if is_steps_away(reached[earlier], count, house, streets, bridges) {
-          is_steps_away(reached[at], count + 1, house, streets, bridges)
+        if is_steps_away(reached[earlier], count, start, streets, bridges) {
+          is_steps_away(reached[at], count + 1, start, streets, bridges)
         }
       }
     }
