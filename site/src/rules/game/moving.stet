@@ -44,13 +44,9 @@ pub fn Game.play(edit self, move: Move) {
     }
   }
 
-  // Only clearing takes away anything that a commission counts.
-  claim if move.work != :clear { progress.has_grown(old self, self) }
+  claim spares_commissions(old self, move, self)
 
-  // Even clearing loses no commission that's met.
-  claim if move.work == :clear { keeps_commissions(old self, self) }
-
-  // Nobody builds over what's there, or after the end.
+  // Nobody builds over what's there, clears an empty plot, or moves after the end.
   claim if succeeds {
     old @is_free(move.plot) == (move.work != :clear) and not old @is_over()
   }
@@ -83,13 +79,7 @@ pub fn Game.after(self, move: Move) -> Game? {
   claim (result is not none) == @allows(move)
   claim if result is some(later) { later.moves == @moves + [move] }
   claim if result is some(later) { later.commissions() == @commissions() }
-  claim if result is some(later) {
-    if move.work == :clear {
-      keeps_commissions(self, later)
-    } else {
-      progress.has_grown(self, later)
-    }
-  }
+  claim if result is some(later) { spares_commissions(self, move, later) }
 
   var next = self
   next.play(move) catch _ { return none }

@@ -35,3 +35,13 @@ spec fn keeps_commissions(earlier: Game, later: Game) -> Bool {
     if progress.is_true_of(commission, earlier) { progress.is_true_of(commission, later) }
   }
 }
+
+// Why no move loses a commission. Building only adds to all that any commission counts. Clearing
+// takes a house away, so it's only allowed if the game's commissions that were met still are.
+spec fn spares_commissions(earlier: Game, move: Move, later: Game) -> Bool {
+  if move.work == :clear {
+    keeps_commissions(earlier, later)
+  } else {
+    progress.has_grown(earlier, later)
+  }
+}

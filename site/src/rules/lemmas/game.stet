@@ -45,17 +45,20 @@ proof fn all_but_one_are_elsewhere(houses: [House], plot: Plot) {
 // A move keeps all that was met, and adds just what was previewed. So no commission pays twice.
 pub proof fn a_commission_pays_once_as_previewed(played: Game, move: Move, later: Game) {
   require played.after(move) == later
-
-  // Clearing only has to spare the commissions that the game has.
-  claim every commission: Commission {
-    if move.work != :clear or played.commissions().has(commission) {
-      if progress.is_true_of(commission, played) { progress.is_true_of(commission, later) }
-    }
-  } by {
-    if move.work != :clear { progress.stays_true(commission, played, later) }
-  }
-
+  claim keeps_commissions(played, later)
   claim later.rewards_due() == played.rewards_due() + newly_true(played, later).size
+
+  if move.work != :clear { building_undoes_no_commission(played, move, later) }
+}
+
+// This holds of all nine commissions, and not just of the three that the game has.
+pub proof fn building_undoes_no_commission(played: Game, move: Move, later: Game) {
+  require played.after(move) == later and move.work != :clear
+  claim every commission: Commission {
+    if progress.is_true_of(commission, played) { progress.is_true_of(commission, later) }
+  } by {
+    progress.stays_true(commission, played, later)
+  }
 }
 
 // Piers and waiting halves are worth nothing, however many houses stand beside them.
