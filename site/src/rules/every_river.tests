@@ -1,61 +1,51 @@
 // Builds the joints and meets the commissions on every river, by moves that the game itself has to
 // allow.
+import ./crossings { Aim, Crossing }
 import ./game { Company, Game }
-import ./grid { Bank, Plot }
-import ./joint { Half, Joint, joint_for, measure }
+import ./grid { Plot }
+import ./joint { Joint }
 import ./land { RiverNumber }
 import ./moves { Move }
 import ./planner { Planner }
 import ./river { River }
 import ./stubborn
-import ./survey
 import ./helpers
 
-// A half bridge, and the streets that would lead to it from a well.
-data Plan { streets: List<Plot>, half: Half }
+// A new game, the streets that would lead from a well to each plot inland, and the crossings that
+// those streets could make.
+data Site { start: Game, walks: Map<Plot, List<Plot>>, crossings: List<Crossing> }
 
-fn plans_on(start: Game, bank: Bank) -> List<Plan> {
-  var walks = start.streets.filter(well => well.bank == bank).map(well => List.filled(1, well))
-  var open = grid.plots_of(bank).filter(plot => start.is_free(plot))
-  var plans = List<Plan>()
-  while not walks.is_empty() {
-    streets = walks.remove(0)
-    end = streets[streets.size - 1]
+fn Site.new(number: RiverNumber) -> Site {
+  start = Game(number, :alone)
+  var walks = Map.of(start.streets, well => (well, List<Plot>()))
+  var open = grid.all_plots.filter(plot => start.is_free(plot) and not plot.is_quay())
+  var ends = copy start.streets
+  while not ends.is_empty() {
+    end = ends.remove(0)
     for next in open.filter(plot => plot.touches(end)) {
-      if next.is_quay() {
-        plans += survey.fan(start.land, end, next).map(half => Plan { streets, half })
-      } else {
-        walks.push(streets + [next])
-        open.retain(plot => plot != next)
-      }
+      walks[next] = (walks.get(end) else panic("every end has a walk")) + [next]
+      ends.push(next)
     }
+
+    open.retain(plot => not plot.touches(end))
   }
 
-  plans
+  found = crossings.among(crossings.aims_from(walks.keys(), start))
+  Site { start, walks, crossings: found }
 }
 
-// Each pair of plans whose halves would meet in this joint.
-fn places_for(kind: Joint, start: Game) -> List<List<Plan>> {
-  var places = List<List<Plan>>()
-  eastern = plans_on(start, :east)
-  for west in plans_on(start, :west) {
-    for east in eastern {
-      if joint_for(measure(west.half, east.half)) == kind { places.push([west, east]) }
-    }
-  }
-
-  places
+fn Site.places_for(self, kind: Joint) -> List<Crossing> {
+  @crossings.filter(it => it.joint == kind)
 }
 
-fn plans_for_all_three(start: Game) -> List<Plan> {
-  (stairs, pavilions) = (places_for(:stair, start), places_for(:pavilion, start))
-  for kink in places_for(:kink, start) {
+fn Site.places_for_all_three(self) -> List<Crossing> {
+  (stairs, pavilions) = (@places_for(:stair), @places_for(:pavilion))
+  for kink in @places_for(:kink) {
     for stair in stairs {
       for pavilion in pavilions {
-        plans = kink + stair + pavilion
         var water = River()
-        for plan in plans { water.add(plan.half) }
-        if water.bridges.map(bridge => bridge.joint) == Joint.all { return plans }
+        for aim in aims_of([kink, stair, pavilion]) { water.add(aim.half) }
+        if water.bridges.map(bridge => bridge.joint) == Joint.all { return [kink, stair, pavilion] }
       }
     }
   }
@@ -63,14 +53,16 @@ fn plans_for_all_three(start: Game) -> List<Plan> {
   []
 }
 
-fn joints_built(start: Game, plans: [Plan]) -> List<Joint> {
-  var played = copy start
-  for plan in plans {
-    for plot in plan.streets {
+fn aims_of(places: [Crossing]) -> List<Aim> { places.flat_map(it => [it.west, it.east]) }
+
+fn Site.joints_built(self, places: [Crossing]) -> List<Joint> {
+  var played = copy @start
+  for aim in aims_of(places) {
+    for plot in @walks.get(aim.from) else panic("every aim has a walk") {
       if not played.streets.has(plot) { played.play(Move { plot, work: :street }) }
     }
 
-    played.play(Move { plot: plan.half.quay, work: :half_bridge(plan.half.heading) })
+    played.play(Move { plot: aim.half.quay, work: :half_bridge(aim.half.heading) })
   }
 
   played.river.bridges.map(bridge => bridge.joint)
@@ -80,9 +72,9 @@ test "a player can build each joint on every river" {
   set_time_limit(120s)
   var missing = List<Text>()
   for number in 1..=land.river_count {
-    start = Game(number, :alone)
+    site = Site(number)
     for kind in Joint.all {
-      if not places_for(kind, start).any(plans => joints_built(start, plans) == [kind]) {
+      if not site.places_for(kind).any(place => site.joints_built([place]) == [kind]) {
         missing.push("a {kind.name} on river {number}")
       }
     }
@@ -95,8 +87,8 @@ test "one game can have all three joints, on every river" {
   set_time_limit(120s)
   var cramped = List<RiverNumber>()
   for number in 1..=land.river_count {
-    start = Game(number, :alone)
-    if joints_built(start, plans_for_all_three(start)) != Joint.all { cramped.push(number) }
+    site = Site(number)
+    if site.joints_built(site.places_for_all_three()) != Joint.all { cramped.push(number) }
   }
 
   expect cramped == []

@@ -1,37 +1,19 @@
 // Drafts games that might meet a river's commissions. It only proposes moves, and the rules judge.
 import random
 import ./commissions { Commission }
+import ./crossings { Aim, Crossing }
 import ./game { Game, moves_per_bank, moves_per_turn }
 import ./grid { Bank, Plot }
-import ./joint { Half, Joint, joint_for, measure }
 import ./moves { Move }
 import ./river { River }
 import ./routes
-import ./survey
 import ./trade
-
-// A half bridge, and the plot that its street has to come from.
-data Aim { from: Plot, half: Half }
-data Crossing { west: Aim, east: Aim, joint: Joint }
 
 pub type Planner { start: Game, aims: List<Aim>, crossings: List<Crossing> }
 
 pub fn Planner.new(start: Game) -> Planner {
-  aims = grid.all_plots.flat_map(quay => survey.approaches(quay).flat_map(from => {
-    if not start.is_free(from) { return List<Aim>() }
-    survey.fan(start.land, from, quay).map(half => Aim { from, half })
-  }))
-
-  var crossings = List<Crossing>()
-  for west in aims.filter(it => it.half.bank() == :west) {
-    for east in aims.filter(it => it.half.bank() == :east) {
-      if joint_for(measure(west.half, east.half)) is some(joint) {
-        crossings.push(Crossing { west, east, joint })
-      }
-    }
-  }
-
-  Planner { start, aims, crossings }
+  aims = crossings.aims_from(grid.all_plots.filter(it => start.is_free(it)), start)
+  Planner { start, aims, crossings: crossings.among(aims) }
 }
 
 // A game's 48 moves, in friends' turns, or none if this seed's choices don't work out.
@@ -54,8 +36,8 @@ pub fn Planner.propose(self, seed: Int) -> List<Move>? {
   for _ in 1..bridge_count { try draft.build_next_bridge(for_bridges, @crossings) }
   draft.mark_urgent()
 
-  // The piers' streets delay any quick houses, but can bring more plots near a bridge. So some
-  // drafts lay them first.
+  // Cosmopolitans needs houses that are built early and near a bridge. The piers' streets would
+  // delay those, but can bring more plots near one, so some drafts lay them first.
   try draft.build_piers(for_piers, @aims)
   if draft.rng.chance(0.3) { draft.mark_urgent() }
 
@@ -163,8 +145,8 @@ fn Draft.bridge(edit self, crossing: Crossing, is_linked: Bool) -> ()? {
   if @water.bridge_of(crossing.east.half) is none { none } else { some(()) }
 }
 
-fn Draft.build_first_bridge(edit self, commission: Commission, crossings: [Crossing]) -> ()? {
-  suitable = crossings.filter(
+fn Draft.build_first_bridge(edit self, commission: Commission, choices: [Crossing]) -> ()? {
+  suitable = choices.filter(
     it => commission != :edge_of_town or is_at_an_end(it.west) or is_at_an_end(it.east)
   )
   @bridge(try @pick(suitable), is_linked: false)
@@ -173,10 +155,10 @@ fn Draft.build_first_bridge(edit self, commission: Commission, crossings: [Cross
 fn is_at_an_end(aim: Aim) -> Bool { aim.half.quay.row == 0 or aim.half.quay.row == grid.rows - 1 }
 
 // It's the second bridge that meets Matching pair or Ring road, so a third can be any.
-fn Draft.build_next_bridge(edit self, commission: Commission, crossings: [Crossing]) -> ()? {
+fn Draft.build_next_bridge(edit self, commission: Commission, choices: [Crossing]) -> ()? {
   is_second = @water.bridges.size == 1
   must_match = is_second and commission == :matching_pair
-  suitable = crossings.filter(
+  suitable = choices.filter(
     it => @has_room(it.west)
       and @has_room(it.east)
       and (not must_match or it.joint == @water.bridges[0].joint)
