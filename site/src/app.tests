@@ -1,5 +1,5 @@
 import test_tabs { css, open_tab }
-import ./player { click_plots, excuse, moves_left, open_game, plot, total }
+import ./player { click_plots, excuse, headline, moves_left, open_game, plot, saved_game, total }
 import ./rules/helpers
 
 with test_tabs
@@ -8,6 +8,21 @@ test "each town starts with three wells and three houses, none of which scores" 
   tab = open_tab("/")
   expect tab.count(css(".well.west")) == 3 and tab.count(css(".well.east")) == 3
   expect tab.count(css(".house")) == 6 and tab.count(css(".points")) == 0
+}
+
+test "the README's first bridge goes as it says" {
+  tab = open_tab("/")
+  expect [plot("B5"), plot("I5")].map(it => tab.name_of(it)) == ["B5, well", "I5, well"]
+  click_plots(tab, "C5 D5 E5")
+  expect headline(tab) == "Waits for a partner"
+  tab.click("Build")
+  click_plots(tab, "H5 G4 F5")
+  expect headline(tab) == "Joins with a pavilion"
+  tab.click("Swing upstream")
+  expect headline(tab) == "Joins with a kink"
+  tab.click("Build")
+  expect total(tab) == "4" and tab.texts(css(".house .points")) == ["2", "2"]
+  expect saved_game(tab) == "1.alone.sC5.sD5.bE50.sH5.sG4.bF513"
 }
 
 test "every grove is drawn, and nothing can be built on one" {
