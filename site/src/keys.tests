@@ -1,6 +1,6 @@
 import random
 import test_tabs { BrowserTab, css, open_tab }
-import ./player { headline, moves_left, open_game, plot, saved_game, total }
+import ./player { headline, moves_left, open_game, plot, saved_game, tool_in_hand, total }
 import ./rules/helpers
 
 with test_tabs
@@ -120,7 +120,7 @@ test "pointing at another plot delays the start of aiming by a press, but not th
 test "Ctrl+C is left to the browser, and doesn't choose Clear" {
   tab = open_tab("/")
   tab.press_in(plot("E6"), "ctrl+c")
-  expect tab.texts(css(".tool[aria-pressed=true]")) == ["Street"]
+  expect tool_in_hand(tab) == ["Street"]
 }
 
 test "Enter and the arrows are left to the browser while Alt, Ctrl or Meta is held" {

@@ -66,12 +66,22 @@ pub fn headline(tab: BrowserTab) -> Text { tab.texts(css(".notebook h2")).join("
 pub fn measurements(tab: BrowserTab) -> List<Text> { tab.texts(css(".measurements dd")) }
 pub fn progress_of(tab: BrowserTab) -> List<Text> { tab.texts(css(".commission .count")) }
 
+pub fn tool_in_hand(tab: BrowserTab) -> List<Text> { tab.texts(css(".tool[aria-pressed=true]")) }
+
 // The names of the plots on which such a thing is drawn, once each, as in "D4 E6".
 pub fn plots_with(tab: BrowserTab, selector: Str) -> Text {
   names = grid.all_plots.map(it => it.name()).sorted()
   found = names.filter(name => tab.count(css("{selector}[data-plot={name}]")) > 0)
   expect found.size == tab.count(css(selector))
   found.join(" ")
+}
+
+// The game in the link that Copy link gives.
+pub fn copied_game(tab: BrowserTab) -> Text {
+  tab.click("Copy link")
+  link = tab.copied() else panic("nothing was copied")
+  expect link.starts_with("http")
+  link.cut_text("/?game=").1 else panic("the link holds no game")
 }
 
 // The game that's saved, or none if the save is missing or isn't even a text.

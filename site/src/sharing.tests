@@ -1,18 +1,10 @@
 import test_tabs { BrowserTab, TabStorageArea, css, open_tab, wait }
 import ./player {
-  follow_link, is_in_view, keeps_text, laptop, make_moves, moves_left, open_game, plot, save_game,
-  saved_game, total, window,
+  copied_game, follow_link, is_in_view, keeps_text, laptop, make_moves, moves_left, open_game, plot,
+  save_game, saved_game, total, window,
 }
 
 with test_tabs
-
-// The game in the link that Copy link gives.
-fn copied_game(tab: BrowserTab) -> Text {
-  tab.click("Copy link")
-  link = tab.copied() else panic("nothing was copied")
-  expect link.starts_with("http")
-  link.cut_text("/?game=").1 else panic("the link holds no game")
-}
 
 test "two friends can play by sending links back and forth" {
   set_time_limit(120s)

@@ -1,8 +1,8 @@
 import random
 import test_tabs { BrowserTab, css, open_tab, wait }
 import ../player {
-  Device, click_plots, follow_link, is_in_view, make_moves, moves_left, open_game, saved_game,
-  window,
+  Device, click_plots, copied_game, follow_link, is_in_view, make_moves, moves_left, open_game,
+  saved_game, window,
 }
 import ../rules/game { Company }
 import ../rules/helpers { all_but_the_last_move, random_game }
@@ -199,8 +199,7 @@ test "the box decides whether a game has commissions, and is ticked whenever the
   tab.type("River number", "14")
   if not is_wanted { tab.click("With commissions") }
   tab.click("Start")
-  tab.click("Copy link")
-  expect tab.copied()?.cut('=').1 == "{if is_wanted { "14c" } else { "14" }}.{company}"
+  expect copied_game(tab) == "{if is_wanted { "14c" } else { "14" }}.{company}"
 
   tab.click("New game")
   expect tab.is_checked("With commissions")

@@ -1,7 +1,7 @@
 import test_tabs { BrowserTab, css, wait }
 import ../player {
-  click_plots, excuse, headline, laptop, make_moves, moves_left, open_game, plot, plots_with,
-  progress_of, shares, total, window,
+  click_plots, copied_game, excuse, headline, laptop, make_moves, moves_left, open_game, plot,
+  plots_with, progress_of, shares, tool_in_hand, total, window,
 }
 import ../rules/helpers { house_in_the_way, one_city, seven_houses }
 
@@ -26,16 +26,13 @@ test "Clear pulls down a built house, a reload keeps that, and Undo brings it ba
   expect moves_left(tab) == ["16 moves left", "18 moves left"]
   expect not has_house(tab, "E6") and tab.name_of(plot("E6")) == "E6, empty quay"
   expect tab.count(css(".house[data-plot=F4] .awning.west")) == 1
-  tab.click("Copy link")
-  expect (tab.copied() else "").ends_with("?game={seven_houses}.xE6")
+  expect copied_game(tab) == "{seven_houses}.xE6"
 
   tab.click("Undo")
   expect total(tab) == "20" and shares(tab) == ["12 points", "8 points"]
   expect tab.texts(css(".house[data-plot=E6] .points")) == ["3"]
   expect tab.count(css(".house[data-plot=E6] .awning.east")) == 1
 }
-
-fn tool_in_hand(tab: BrowserTab) -> List<Text> { tab.texts(css(".tool[aria-pressed=true]")) }
 
 test "the tool stays in hand after Undo and after backing out of New game, but not in a new game" {
   tab = open_game(seven_houses)
